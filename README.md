@@ -1,0 +1,3 @@
+# Retirement Notices by Usage
+
+An HTTP service that shows merchants only the interface retirements that their own traffic runs into.

@@ -1,0 +1,18 @@
+// The parts of the processor's interface that can be used, retired or recommended.
+import json { Json }
+
+// Names are compared exactly, so one with a stray space would silently match no traffic.
+fn is_tidy(name: Str) -> Bool { name == name.trim() and name.bytes.all(byte => byte >= ' ') }
+
+pub type Name = Text
+  where 1 <= it.size <= 200 and is_tidy(it),
+    "must have 1 to 200 bytes, with no control characters and no spaces at its ends"
+
+// A whole call, such as "POST /v1/charges", or one of its fields.
+pub data Feature { call: Name, field: Name? = none }
+pub Feature is Json
+
+pub type FeatureKey = (Text, Text)
+
+// A whole call has "" for its field, which no Name can be.
+pub fn Feature.key(self) -> FeatureKey { (@call, @field else "") }
