@@ -1,4 +1,5 @@
 // These tests run the real server on a simulated network, disk and clock.
+import tasks
 import server/scenarios { anonymous, kill, start }
 import ./scenes { retire, team }
 
@@ -26,5 +27,44 @@ test "a retirement needs the team's token, a real date and tidy names" with scen
         `{"retires_on":"2027-09-01","replacement":{"call":"b"},"feature":{"call":` + call + "}}"
       expect team().post("/retirements", body).text_at("field") == "feature.call"
     }
+  })
+}
+
+test "a replacement that's being retired is refused" with scenarios {
+  with_server(() => {
+    expect retire("charges", "intents").status() == 201
+    for (name, replacement) in [
+      ("a", "a"),
+      ("a", "a.x"),
+      ("a", "charges.x"),
+      ("intents", "charges"),
+    ] {
+      expect retire(name, replacement).text_at("error") == "replacement_retired"
+    }
+
+    expect team().get("/retirements").int_at("items.size") == 1
+  })
+}
+
+test "retiring a replacement moves its recommendations on" with scenarios {
+  with_server(() => {
+    id = retire("charges", "intents", on: "2027-12-01").text_at("id")
+    expect retire("intents", "orders", on: "2027-06-01").status() == 201
+    expect team().get("/retirements/{id}").text_at("replacement.call") == "orders"
+
+    first = team().get("/retirements?limit=1")
+    expect first.text_at("items.0.feature.call") == "intents"
+    second = team().get("/retirements?limit=1&from={first.text_at("next")}")
+    expect second.text_at("items.0.replacement.call") == "orders"
+      and second.json_at("next") == "null"
+  })
+}
+
+test "of two features that name each other at once, only one is retired" with scenarios {
+  with_server(() => {
+    pairs = [("a", "b"), ("b", "a")]
+    statuses =
+      simulate(only: [], () => tasks.map_index(2, i => retire(pairs[i].0, pairs[i].1).status()))
+    expect statuses.sorted() == [201, 409]
   })
 }

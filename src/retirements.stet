@@ -6,11 +6,17 @@ import server/http { Created, Reply, Request, Response }
 import server/verbs { Verbs }
 import ./access { Team }
 import ./feature { Feature }
-import ./state { database, Guidance, Retirement }
+import ./paging { Paged, Paging }
+import ./replacements
+import ./state { database, Guidance, Retirement, Retirements }
 
-pub fn add_routes(edit router: http.Router<Text>) { router.write("POST /retirements", create) }
+pub fn add_routes(edit router: http.Router<Text>) {
+  router.write("POST /retirements", create)
+  router.read("GET /retirements", list)
+  router.read("GET /retirements/:id", show)
+}
 
-// A retirement as it's shown.
+// A retirement as it's shown. Its replacement is the one that's recommended today.
 pub data Notice is Json {
   id: Text,
   feature: Feature,
@@ -19,9 +25,19 @@ pub data Notice is Json {
   guidance: Text,
 }
 
-pub fn notice_of(id: Str, retirement: Retirement) -> Notice {
-  Retirement { feature, retires_on, replacement, guidance } = retirement
+pub fn notice_of(retirements: Retirements, id: Str, retirement: Retirement) -> Notice {
+  claim replacements.is_staying(retirements, result.replacement)
+
+  Retirement { feature, retires_on, guidance, .. } = retirement
+  replacement = replacements.recommendation(retirements, retirement)
   Notice { id, feature, retires_on, replacement, guidance }
+}
+
+// Call this once the retirement is in the table, so that it can't be its own replacement.
+fn check_replacement(retirements: Retirements, replacement: Feature) {
+  if replacements.retirement_of(retirements, replacement) is not none {
+    fail error.conflict("the replacement is itself being retired", code: "replacement_retired")
+  }
 }
 
 data NewRetirement is Json {
@@ -41,6 +57,22 @@ fn create(team: Team, request: Request, new: NewRetirement) -> Response {
     }
 
     state.retirements.insert(id, retirement)
-    Created(notice_of(id, retirement)).respond()
+    check_replacement(state.retirements, retirement.replacement)
+    Created(notice_of(state.retirements, id, retirement)).respond()
+  })
+}
+
+fn list(_: Team, request: Request, paging: Paging) -> Paged<Notice> {
+  database.read(request, state => {
+    soonest_first = state.retirements.all_by(it => it.date)
+    Paged(soonest_first.page<Notice>(paging.from, paging.limit, (id, retirement) => {
+      notice_of(state.retirements, id, retirement)
+    }))
+  })
+}
+
+fn show(_: Team, request: Request, id: Str) -> Notice {
+  database.read(request, state => {
+    notice_of(state.retirements, id, error.found(state.retirements.get(id)))
   })
 }

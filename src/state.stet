@@ -4,9 +4,11 @@ import server/saved_state { Tx }
 import server/store
 import ./access { Role }
 import ./feature { Feature, FeatureKey }
+import ./replacements
 
 pub type Guidance = Text where it.char_count() <= 4_000
 
+// `replacement` is as it was posted. Show `replacements.recommendation` instead.
 pub data Retirement { feature: Feature, retires_on: Date, replacement: Feature, guidance: Guidance }
 
 pub data RetirementIndexes { feature: store.Index<FeatureKey>, date: store.Index<Date> }
@@ -34,5 +36,12 @@ pub State is saved_state.Stored {
       "only the team changes retirements",
       retirements.all_changes(before.retirements, (_, _, _) => is_team),
     )
+
+    replacements_stay = retirements.all_new_values(
+      before.retirements,
+      retirement => retirement.replacement,
+      replacement => replacements.retirement_of(retirements, replacement) is none,
+    )
+    tx.guard_rule("a replacement is staying when it's set", replacements_stay)
   }
 }

@@ -32,3 +32,11 @@ test "only the team changes retirements" {
   expect is_allowed(Role.team.rank, state => state.retirements.remove("r1"))
   expect not is_allowed(0, state => state.retirements.remove("r1"))
 }
+
+test "a replacement is staying when it's set" {
+  rank = Role.team.rank
+  expect is_allowed(rank, state => state.retirements.put("r2", retirement_of("intents", "orders")))
+  expect not is_allowed(rank, state => {
+    state.retirements.put("r2", retirement_of("intents", "charges.amount"))
+  })
+}
