@@ -68,3 +68,24 @@ test "of two features that name each other at once, only one is retired" with sc
     expect statuses.sorted() == [201, 409]
   })
 }
+
+test "a correction or a withdrawal reaches the recommendations that lead through it"
+    with scenarios {
+  with_server(() => {
+    first = retire("charges", "intents").text_at("id")
+    second = retire("intents", "odrers").text_at("id")
+    expect team().patch("/retirements/{second}", `{"replacement":{"call":"orders"}}`).status()
+      == 200
+
+    postponed = team().patch("/retirements/{first}", `{"retires_on":"2028-01-01"}`)
+    expect postponed.text_at("retires_on") == "2028-01-01"
+    expect postponed.text_at("replacement.call") == "orders"
+
+    circle = team().patch("/retirements/{second}", `{"replacement":{"call":"charges"}}`)
+    expect circle.text_at("error") == "replacement_retired"
+
+    expect team().delete("/retirements/{second}").status() == 204
+    expect team().delete("/retirements/{second}").status() == 404
+    expect team().get("/retirements/{first}").text_at("replacement.call") == "intents"
+  })
+}

@@ -14,6 +14,8 @@ pub fn add_routes(edit router: http.Router<Text>) {
   router.write("POST /retirements", create)
   router.read("GET /retirements", list)
   router.read("GET /retirements/:id", show)
+  router.write("PATCH /retirements/:id", correct)
+  router.write("DELETE /retirements/:id", withdraw)
 }
 
 // A retirement as it's shown. Its replacement is the one that's recommended today.
@@ -74,5 +76,31 @@ fn list(_: Team, request: Request, paging: Paging) -> Paged<Notice> {
 fn show(_: Team, request: Request, id: Str) -> Notice {
   database.read(request, state => {
     notice_of(state.retirements, id, error.found(state.retirements.get(id)))
+  })
+}
+
+data Correction { retires_on: Date?, replacement: Feature?, guidance: Guidance? }
+Correction is Json { null_is_none = false }
+
+fn correct(team: Team, request: Request, id: Str, correction: Correction) -> Response {
+  database.write(request, team.caller, (state, _) => {
+    var retirement = error.found(state.retirements.get(id))
+    if correction.retires_on is some(date) { retirement.retires_on = date }
+    if correction.guidance is some(guidance) { retirement.guidance = guidance }
+    if correction.replacement is some(replacement) {
+      check_replacement(state.retirements, replacement)
+      retirement.replacement = replacement
+    }
+
+    state.retirements.put(id, retirement)
+    http.json_of(200, notice_of(state.retirements, id, retirement))
+  })
+}
+
+fn withdraw(team: Team, request: Request, id: Str) -> Response {
+  database.write(request, team.caller, (state, _) => {
+    if not state.retirements.has(id) { fail error.not_found() }
+    state.retirements.remove(id)
+    http.empty(204)
   })
 }
