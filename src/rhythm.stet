@@ -1,0 +1,98 @@
+// Decides from a merchant's past use of a feature whether that use has really stopped.
+import json { Json }
+import time { Date, DayNumber }
+
+pub type Days = List<DayNumber> where every i in 1..it.size { it[i - 1] < it[i] }
+
+pub type Status = open | fading | finished
+pub Status is Json
+
+// Months, quarters and working days drift, so a silence has to beat the longest gap by this much.
+const margin_days = 7
+
+// The gap between two calls that are a long month apart.
+const monthly_gap = 30
+
+// A gap that ended this many days before the last use is no longer part of the merchant's habit.
+const habit_days = 62
+
+// A gap counts every calendar day between two uses, even one with no data. Otherwise an outage
+// would make a merchant's rhythm look quicker than it is.
+fn longest_gap_in(uses: [DayNumber]) -> Int {
+  claim 0 <= result < 4_000_000
+  claim every i in 1..uses.size { uses[i] - uses[i - 1] - 1 <= result }
+  claim result == 0 or any i in 1..uses.size { uses[i] - uses[i - 1] - 1 == result }
+
+  var longest = 0
+  for i in 1..uses.size { longest = max(longest, uses[i] - uses[i - 1] - 1) }
+  longest
+}
+
+// The longest gap that the merchant has had lately. A silence that outlasts it is unusual.
+fn usual_gap_in(uses: Days, last: DayNumber) -> Int {
+  claim result >= 0
+
+  start = uses.find_last_where(day => day < last - habit_days) else 0
+  longest_gap_in(uses[start..])
+}
+
+pub data Assessment is Json {
+  status: Status,
+  last_used: Date,
+  days_used: Int,
+  longest_gap_days: Int,
+  silent_days: Int,
+  silent_days_needed: Int,
+}
+
+// `uses` are the days on which the merchant used the feature, and `complete` are those for which
+// all usage has been uploaded.
+pub fn assess(uses: Days, complete: Days) -> Assessment {
+  require not uses.is_empty()
+
+  spec last_use = uses[uses.size - 1]
+  spec silence = complete.count(day => day > last_use)
+
+  // Only days with data are silence, and a use that none of them follows leaves the item open.
+  claim result.silent_days == silence
+  claim if every day in complete { day <= last_use } { result.status is :open }
+
+  // An item closes only after a silence that's a week longer than each earlier gap.
+  claim if result.status is :finished {
+    silence >= 7 and every i in 1..uses.size { silence >= (uses[i] - uses[i - 1] - 1) + 7 }
+  }
+
+  // A monthly call isn't taken for one that has stopped, just because it's only been seen once.
+  claim if result.status is :finished and last_use - uses[0] <= 30 { silence >= 37 }
+
+  // It does close.
+  claim if silence >= 37
+      and every i in 1..uses.size { silence >= (uses[i] - uses[i - 1] - 1) + 7 } {
+    result.status is :finished
+  }
+
+  (first, last) = (uses[0], uses[uses.size - 1])
+  silent_days = complete.count(day => day > last)
+  longest_gap = longest_gap_in(uses)
+
+  // Less than a month of history can't show that the merchant isn't monthly.
+  gap_to_beat = if last - first > monthly_gap { longest_gap } else { max(longest_gap, monthly_gap) }
+  silent_days_needed = gap_to_beat + margin_days
+
+  status: Status = if silent_days >= silent_days_needed {
+    :finished
+  } else if silent_days > usual_gap_in(uses, last) {
+    :fading
+  } else {
+    :open
+  }
+
+  Assessment {
+    status,
+    last_used: Date.from_day_number(last),
+    days_used: uses.size,
+    longest_gap_days: longest_gap,
+    silent_days,
+    silent_days_needed,
+  }
+}
