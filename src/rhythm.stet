@@ -36,6 +36,42 @@ fn usual_gap_in(uses: Days, last: DayNumber) -> Int {
   longest_gap_in(uses[start..])
 }
 
+// A month's end is its last four days and the next month's first three, since a job may move to
+// the nearest working day.
+fn is_at_month_end(day: DayNumber) -> Bool {
+  date = Date.from_day_number(day)
+  date.day <= 3 or date.day >= time.days_in_month(date.year, date.month) - 3
+}
+
+fn starts_month_end(day: DayNumber) -> Bool {
+  date = Date.from_day_number(day)
+  date.day == time.days_in_month(date.year, date.month) - 3
+}
+
+spec fn is_whole_month_end(complete: [DayNumber], start: DayNumber) -> Bool {
+  starts_month_end(start) and every day in start..start + 7 {
+    any seen in complete { seen == day }
+  }
+}
+
+fn has_month_end_after(last: DayNumber, complete: Days) -> Bool {
+  claim result == any start in complete { start > last and is_whole_month_end(complete, start) }
+
+  complete.any(start => start > last and starts_month_end(start) and has_week_from(start, complete))
+}
+
+fn has_week_from(start: DayNumber, complete: Days) -> Bool {
+  claim result == every day in start..start + 7 {
+    any seen in complete { seen == day }
+  }
+
+  for day in start..start + 7 {
+    if not complete.any(seen => seen == day) { return false }
+  }
+
+  true
+}
+
 pub data Assessment is Json {
   status: Status,
   last_used: Date,
@@ -43,6 +79,8 @@ pub data Assessment is Json {
   longest_gap_days: Int,
   silent_days: Int,
   silent_days_needed: Int,
+  is_month_end_rhythm: Bool,
+  awaits_month_end: Bool,
 }
 
 // `uses` are the days on which the merchant used the feature, and `complete` are those for which
@@ -65,8 +103,19 @@ pub fn assess(uses: Days, complete: Days) -> Assessment {
   // A monthly call isn't taken for one that has stopped, just because it's only been seen once.
   claim if result.status is :finished and last_use - uses[0] <= 30 { silence >= 37 }
 
+  // Someone who calls at month's end isn't finished until a later one has been seen, all of it.
+  spec has_seen_month_end = any start in complete {
+    start > last_use and is_whole_month_end(complete, start)
+  }
+
+  claim if result.status is :finished and is_at_month_end(last_use) { has_seen_month_end }
+  claim if result.status is :finished and 2 * uses.count(day => is_at_month_end(day)) > uses.size {
+    has_seen_month_end
+  }
+
   // It does close.
-  claim if silence >= 37
+  claim if has_seen_month_end
+      and silence >= 37
       and every i in 1..uses.size { silence >= (uses[i] - uses[i - 1] - 1) + 7 } {
     result.status is :finished
   }
@@ -79,9 +128,18 @@ pub fn assess(uses: Days, complete: Days) -> Assessment {
   gap_to_beat = if last - first > monthly_gap { longest_gap } else { max(longest_gap, monthly_gap) }
   silent_days_needed = gap_to_beat + margin_days
 
-  status: Status = if silent_days >= silent_days_needed {
+  // The data may be missing for just the days that matter. The last use counts by itself too, as
+  // it may be a month-end job that was hidden among daily calls until they stopped.
+  is_month_end_rhythm = 2 * uses.count(day => is_at_month_end(day)) > uses.size
+  awaits_month_end =
+    (is_month_end_rhythm or is_at_month_end(last)) and not has_month_end_after(last, complete)
+
+  // An item mustn't fade in the middle of each month.
+  usual_gap = max(usual_gap_in(uses, last), if is_month_end_rhythm { monthly_gap } else { 0 })
+
+  status: Status = if silent_days >= silent_days_needed and not awaits_month_end {
     :finished
-  } else if silent_days > usual_gap_in(uses, last) {
+  } else if silent_days > usual_gap {
     :fading
   } else {
     :open
@@ -94,5 +152,7 @@ pub fn assess(uses: Days, complete: Days) -> Assessment {
     longest_gap_days: longest_gap,
     silent_days,
     silent_days_needed,
+    is_month_end_rhythm,
+    awaits_month_end,
   }
 }

@@ -66,3 +66,63 @@ test "a new use reopens an item, and its gap has to be beaten next time" {
 test "the first and last dates are assessed like any others" {
   expect assess(on(["0000-01-01", "9999-12-30"]), on(["9999-12-31"])).status == :open
 }
+
+test "a month's end is its last four days and the next three" {
+  for (first, last) in [
+    ("2026-01-28", "2026-02-03"),
+    ("2026-02-25", "2026-03-03"),
+    ("2024-02-26", "2024-03-03"),
+    ("2026-04-27", "2026-05-03"),
+    ("2026-12-28", "2027-01-03"),
+  ] {
+    around = span("2024-01-01", "2027-02-01").filter(number => (number - day(first)).abs() <= 15)
+    expect around.filter(number => is_at_month_end(number)) == span(first, last)
+    expect around.filter(number => starts_month_end(number)) == [day(first)]
+  }
+}
+
+const month_ends: List<Str> = ["2025-12-31", "2026-01-31", "2026-02-28"]
+
+test "a month-end merchant is open until they miss one" {
+  expect assess(on(month_ends), []).is_month_end_rhythm
+  expect status_on("2026-03-30", on(month_ends)) == :open
+  expect status_on("2026-03-30", on(["2026-02-28"])) == :open
+  expect status_on("2026-03-31", on(month_ends)) == :fading
+  expect status_on("2026-04-05", on(month_ends)) == :fading
+  expect status_on("2026-04-06", on(month_ends)) == :finished
+}
+
+test "a month's end with a day missing doesn't show that the calls have stopped" {
+  missing = [day("2026-03-31")]
+  expect status_on("2026-05-02", on(month_ends), missing) == :fading
+  expect status_on("2026-05-03", on(month_ends), missing) == :finished
+
+  with_a_stray_call = on(month_ends) + on(["2026-03-05"])
+  expect status_on("2026-05-02", with_a_stray_call, missing) == :fading
+}
+
+test "a month-end job that's left when daily calls stop keeps the item from closing" {
+  uses = span("2026-01-01", "2026-03-25") + on(["2026-03-31"])
+  expect not assess(uses, []).is_month_end_rhythm
+  expect status_on("2026-05-02", uses) == :fading
+  expect status_on("2026-05-03", uses) == :finished
+}
+
+type DayOfMonthEnd = Int where 0 <= it < 7
+type DayOfYear = Int where 0 <= it < 365
+
+// The collector misses some days, and with them any call that was made then.
+test "a merchant who calls at every month's end is never finished, whatever data is lost" (
+  calls: [DayOfMonthEnd; 12],
+  outages: List<(DayOfYear, u8)>,
+) {
+  new_year = day("2026-01-01")
+  made = List.filled_by(12, month => day("2026-{(month + 1).zero_pad(2)}-01") - 4 + calls[month])
+  var uses = List<DayNumber>(), complete = List<DayNumber>()
+  for today in new_year - 4..=made[11] {
+    if outages.any(((start, length)) => 0 <= today - new_year - start < length) { continue }
+    complete.push(today)
+    if made.has(today) { uses.push(today) }
+    if not uses.is_empty() { expect assess(uses, complete).status != :finished }
+  }
+}
