@@ -1,5 +1,6 @@
 // Who may do what. Every test of a caller's role or identity is here.
 import error
+import settings
 import server/auth
 import server/config
 import server/http { SignedIn }
@@ -7,17 +8,43 @@ import server/verbs
 
 // A role's rank is its number for the server library. No role includes another.
 pub table Role | rank: Int {
+  collector    | 1
   team         | 2
 }
 
-pub type StaffTokens { team: config.Tokens }
-
-pub fn StaffTokens.from_env() -> StaffTokens {
-  StaffTokens { team: config.tokens_from_env("TEAM_TOKENS") }
+fn is_merchant_id(id: Str) -> Bool {
+  1 <= id.size <= 64 and id.bytes.all(c => c.is_letter() or c.is_digit() or c is '_' | '-')
 }
 
+// The processor's own id for a merchant.
+pub type MerchantId = Text where is_merchant_id(it), "must have 1 to 64 letters, digits, _ or -"
+
+pub type StaffTokens { team: config.Tokens, collectors: config.Tokens }
+
+pub fn StaffTokens.from_env() -> StaffTokens {
+  team = config.tokens_from_env("TEAM_TOKENS")
+  collectors = config.tokens_from_env("COLLECTOR_TOKENS")
+  if team.overlaps(collectors) {
+    fail settings.invalid("COLLECTOR_TOKENS", "shares a token with TEAM_TOKENS")
+  }
+
+  StaffTokens { team, collectors }
+}
+
+// A caller's id begins with their role, so that namesakes in two roles aren't one user.
+fn Role.caller_id(self, name: Str) -> Text { "{@name}:{name}" }
+
+fn Role.found(self, name: Str) -> auth.LookupResult<Text> { :found(@caller_id(name), @rank) }
+
 pub fn sign_in(tokens: StaffTokens, request: http.SignInRequest) -> auth.SignIn<Text> {
-  auth.by_proof(auth.verify_token(request.bearer(), tokens.team), Role.team.rank)
+  if auth.verify_token(request.bearer(), tokens.team) is some(proof) {
+    return auth.by_proof_lookup(proof, proved => Role.team.found(proved.subject))
+  }
+
+  auth.by_proof_lookup(
+    auth.verify_token(request.bearer(), tokens.collectors),
+    proved => Role.collector.found(proved.subject),
+  )
 }
 
 // Someone on the migration team.
@@ -30,3 +57,16 @@ pub Team is verbs.Caller<Text> {
     Team { caller: by }
   }
 }
+
+pub check Collector { pub readonly caller: SignedIn<Text> }
+
+pub Collector is verbs.Caller<Text> {
+  checks = ["collector"]
+  fn admit(take by: SignedIn<Text>, _given: (), edit _tx: verbs.NoDatabase) -> Collector {
+    if by.role != Role.collector.rank { fail error.forbidden("only the collector may do this") }
+    Collector { caller: by }
+  }
+}
+
+// The team or the collector.
+pub type Staff = verbs.HasRole<Text, 1>

@@ -1,7 +1,7 @@
 // These tests run the real server on a simulated network, disk and clock.
 import tasks
 import server/scenarios { anonymous, kill, start }
-import ./scenes { retire, team }
+import ./scenes { collector, complete, retire, team, upload }
 
 fn with_server(scene: fn()) { scenarios.run(main, settings: scenes.settings, scene) }
 
@@ -87,5 +87,44 @@ test "a correction or a withdrawal reaches the recommendations that lead through
     expect team().delete("/retirements/{second}").status() == 204
     expect team().delete("/retirements/{second}").status() == 404
     expect team().get("/retirements/{first}").text_at("replacement.call") == "intents"
+  })
+}
+
+// A scene begins on 2027-03-01.
+test "a day is complete only once it has data and is over" with scenarios {
+  with_server(() => {
+    expect complete("2027-02-28").text_at("error") == "no_data"
+    expect upload("2027-03-02", [("ann", "charges")]).text_at("error") == "future_day"
+    expect upload("2027-03-01", [("ann", "charges")]).text_at("coverage") == "partial"
+    expect complete("2027-03-01").text_at("error") == "day_not_over"
+
+    scenarios.wait(scenarios.day)
+    expect complete("2027-03-01").status() == 200
+    expect upload("2027-03-01", [("bo", "charges")]).text_at("coverage") == "complete"
+    expect collector().delete("/days/2027-03-01/complete").status() == 200
+    expect collector().delete("/days/2027-02-28/complete").status() == 404
+    expect team().get("/days").json_at("items") == `[{"day":"2027-03-01","coverage":"partial"}]`
+  })
+}
+
+test "a batch that's empty or makes no sense saves nothing" with scenarios {
+  with_server(() => {
+    expect upload("2027-02-01", []).status() == 400
+    expect upload("2027-02-01", [("ann", "charges")], count: -1).status() == 400
+    expect upload("2027-02-01", [("a/b", "charges")]).status() == 400
+    expect upload("2027-02-01", [("ann", "a"), ("ann", "a.x")]).text_at("error") == "repeated_row"
+
+    no_call = `{"counts":[{"merchant":"ann","call":"a","count":0,"fields":{"x":1}}]}`
+    expect collector().post("/days/2027-02-01/counts", no_call).text_at("error")
+      == "field_without_call"
+    expect collector().get("/days").int_at("items.size") == 0
+  })
+}
+
+test "the team and the collector can't do each other's jobs" with scenarios {
+  with_server(() => {
+    expect collector().post("/retirements", `{}`).status() == 403
+    expect team().post("/days/2027-02-01/counts", `{}`).status() == 403
+    expect team().put("/days/2027-02-01/complete", "").status() == 403
   })
 }

@@ -3,13 +3,18 @@ import json
 import server/scenarios { Reply, TestClient, as_user }
 import ./feature { Feature }
 
-const team_token = "the-team's-token-for-tests"
+pub const settings: List<Str> = [
+  "TEAM_TOKENS=tess:team-token-for-tests",
+  "COLLECTOR_TOKENS=nightly:collector-token-for-tests",
+]
 
-pub const settings: List<Str> = ["TEAM_TOKENS=tess:the-team's-token-for-tests"]
-
-pub fn team() -> TestClient {
-  as_user("tess").with_header("authorization", "Bearer {team_token}")
+pub fn with_token(name: Str, token: Str) -> TestClient {
+  as_user(name).with_header("authorization", "Bearer {token}")
 }
+
+pub fn team() -> TestClient { with_token("tess", "team-token-for-tests") }
+
+pub fn collector() -> TestClient { with_token("nightly", "collector-token-for-tests") }
 
 // Reads "charges" as a call, and "charges.source" as one of its fields.
 pub fn feature_named(name: Str) -> Feature {
@@ -25,3 +30,21 @@ pub fn retire(name: Str, replacement: Str, on: Str = "2027-09-01") -> Reply {
 
   team().post("/retirements", body.finish())
 }
+
+// Uploads one count for each pair of a merchant and a feature's name.
+pub fn upload(day: Str, uses: [(Str, Str)], count: Int = 1) -> Reply {
+  rows = uses.map(((merchant, name)) => {
+    Feature { call, field } = feature_named(name)
+    fields = if field is some(used) { json.object().put(used, count) } else { json.object() }
+    json.object()
+      .put("merchant", merchant)
+      .put("call", call)
+      .put("count", count)
+      .object("fields", fields)
+      .finish()
+  })
+
+  collector().post("/days/{day}/counts", `{"counts":[` + rows.join(",") + "]}")
+}
+
+pub fn complete(day: Str) -> Reply { collector().put("/days/{day}/complete", "") }

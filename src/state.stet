@@ -1,9 +1,11 @@
 // The stored data, and the rules that every change to it has to follow.
+import json { Json }
 import time { Date }
+import server/private_rows { Private }
 import server/saved_state { Tx }
 import server/store
 import ./access { Role }
-import ./feature { Feature, FeatureKey }
+import ./feature { Feature, FeatureKey, Name }
 import ./replacements
 
 pub type Guidance = Text where it.char_count() <= 4_000
@@ -22,14 +24,31 @@ pub RetirementIndexes is store.Indexes<Text, Retirement> {
 
 pub type Retirements = store.Table<Text, Retirement, store.InMemory, RetirementIndexes>
 
-pub type State { pub retirements: Retirements = store.Table() }
+pub type Count = Int where it >= 0
+
+// One merchant's use of one call on one day. There's no row if they didn't call it.
+pub data DayUse { count: Count, fields: Map<Name, Count> }
+
+// Whether some or all of a day's usage has been uploaded.
+pub type Coverage = partial | complete
+pub Coverage is Json
+
+pub type State {
+  pub retirements: Retirements = store.Table(),
+
+  // By call, merchant and day. This has the calls that aren't being retired too, since a rhythm
+  // has to be known on the day that a retirement is posted.
+  pub usage: store.Table<(Text, Text, Date), Private<DayUse>, store.OnDisk> = store.Table(),
+  pub days: store.Table<Date, Coverage> = store.Table(),
+}
+
 pub State is store.Tables
 
 pub const database = saved_state.Database<State>.new()
 
 pub State is saved_state.Stored {
   fn rules(before: State, after: State, edit tx: Tx) {
-    State { retirements } = after  // A new table won't compile until it's listed here.
+    State { retirements, usage, days } = after  // A new table won't compile until it's listed here.
 
     is_team = tx.role == Role.team.rank
     tx.guard_rule(
@@ -43,5 +62,22 @@ pub State is saved_state.Stored {
       replacement => replacements.retirement_of(retirements, replacement) is none,
     )
     tx.guard_rule("a replacement is staying when it's set", replacements_stay)
+
+    is_collector = tx.role == Role.collector.rank
+    today = time.date(tx.now)
+    usage_is_sound = usage.all_changes(before.usage, ((_, merchant, day), _, row) => {
+      is_collector and day <= today and (row is none or row?.owner == merchant)
+    })
+
+    tx.guard_rule("only the collector changes usage, of days that have begun", usage_is_sound)
+
+    days_are_sound = days.all_changes(before.days, (day, was, coverage) => {
+      is_collector and (coverage != :complete or (was is not none and day < today))
+    })
+
+    tx.guard_rule(
+      "only the collector completes a day, once it has data and is over",
+      days_are_sound,
+    )
   }
 }

@@ -3,6 +3,8 @@
 import ./scenes { feature_named }
 
 const today = Date { year: 2027, month: 3, day: 1 }
+const yesterday = Date { year: 2027, month: 2, day: 28 }
+const tomorrow = Date { year: 2027, month: 3, day: 2 }
 
 fn retirement_of(name: Str, replacement: Str) -> Retirement {
   Retirement {
@@ -16,6 +18,7 @@ fn retirement_of(name: Str, replacement: Str) -> Retirement {
 fn sample_state() -> State {
   var state = State {}
   state.retirements.put("r1", retirement_of("charges", "intents"))
+  for day in [yesterday, today] { state.days.put(day, :partial) }
   state
 }
 
@@ -39,4 +42,24 @@ test "a replacement is staying when it's set" {
   expect not is_allowed(rank, state => {
     state.retirements.put("r2", retirement_of("intents", "charges.amount"))
   })
+}
+
+fn add_use(edit state: State, day: Date, owner: Str = "ann") {
+  state.usage.put(("charges", "ann", day), Private(owner, DayUse { count: 1, fields: Map() }))
+}
+
+test "only the collector changes usage, of days that have begun" {
+  rank = Role.collector.rank
+  expect is_allowed(rank, state => add_use(edit state, today))
+  expect not is_allowed(rank, state => add_use(edit state, tomorrow))
+  expect not is_allowed(rank, state => add_use(edit state, today, owner: "bo"))
+  expect not is_allowed(Role.team.rank, state => add_use(edit state, today))
+}
+
+test "only the collector completes a day, once it has data and is over" {
+  rank = Role.collector.rank
+  expect is_allowed(rank, state => state.days.put(yesterday, :complete))
+  expect not is_allowed(rank, state => state.days.put(today, :complete))
+  expect not is_allowed(rank, state => state.days.put(yesterday.with_day(1), :complete))
+  expect not is_allowed(Role.team.rank, state => state.days.put(yesterday, :complete))
 }

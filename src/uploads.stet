@@ -1,0 +1,110 @@
+// The collector's routes. A day's counts may come in many batches and in any order, so the day
+// isn't anyone's silence until the collector says that it's complete.
+import error
+import json { Json }
+import time { Date }
+import server/http { Request, Response }
+import server/private_rows { Private }
+import server/verbs { Verbs }
+import ./access { Collector, MerchantId, Staff }
+import ./feature { Name }
+import ./paging { Paged, Paging }
+import ./state { Count, Coverage, database, DayUse }
+
+pub fn add_routes(edit router: http.Router<Text>) {
+  router.with(http.Options { max_body: 2 << 20, cpu: 5s }, group => {
+    group.write("POST /days/:day/counts", upload)
+  })
+
+  router.write("PUT /days/:day/complete", mark_complete)
+  router.write("DELETE /days/:day/complete", mark_partial)
+  router.read("GET /days", list)
+}
+
+// One merchant's total for one call on one day.
+data CallCount is Json {
+  merchant: MerchantId,
+  call: Name,
+  count: Count,
+  fields: Map<Name, Count> = Map(),
+}
+
+type CallCounts = List<CallCount> where 1 <= it.size <= 5_000, "must have 1 to 5000 rows"
+data Batch is Json { counts: CallCounts }
+
+fn check_batch(batch: Batch) {
+  var seen = Set<(Text, Text)>()
+  for at, row in batch.counts {
+    if seen.has((row.merchant, row.call)) {
+      fail error.bad_request("counts[{at}] repeats a merchant and call", code: "repeated_row")
+    }
+
+    if row.count == 0 and row.fields.any((_, count) => count > 0) {
+      fail error.bad_request(
+        "counts[{at}] uses a field but not its call",
+        code: "field_without_call",
+      )
+    }
+
+    seen.add((row.merchant, row.call))
+  }
+}
+
+data DayReply is Json { day: Date, coverage: Coverage }
+
+// A row replaces any earlier one for its merchant, call and day, so a batch can be sent twice, and
+// a count of 0 takes back a mistake.
+fn upload(collector: Collector, request: Request, day: Date, batch: Batch) -> Response {
+  check_batch(batch)
+  database.write(request, collector.caller, (state, tx) => {
+    if day > time.date(tx.now) {
+      fail error.conflict("that day hasn't begun", code: "future_day")
+    }
+
+    for row in batch.counts {
+      key = (row.call, row.merchant, day)
+      if row.count == 0 {
+        state.usage.remove(key)
+      } else {
+        state.usage.put(key, Private(row.merchant, DayUse { count: row.count, fields: row.fields }))
+      }
+    }
+
+    coverage = state.days.get(day) else :partial
+    state.days.put(day, coverage)
+    http.json_of(200, DayReply { day, coverage })
+  })
+}
+
+fn mark_complete(collector: Collector, request: Request, day: Date) -> Response {
+  database.write(request, collector.caller, (state, tx) => {
+    if day >= time.date(tx.now) {
+      fail error.conflict("that day isn't over", code: "day_not_over")
+    }
+
+    if not state.days.has(day) {
+      fail error.conflict("that day has no counts", code: "no_data")
+    }
+
+    state.days.put(day, :complete)
+    http.json_of(200, DayReply { day, coverage: :complete })
+  })
+}
+
+// For a day that turns out to have lost some of its traffic.
+fn mark_partial(collector: Collector, request: Request, day: Date) -> Response {
+  database.write(request, collector.caller, (state, _) => {
+    if not state.days.has(day) { fail error.not_found() }
+    state.days.put(day, :partial)
+    http.json_of(200, DayReply { day, coverage: :partial })
+  })
+}
+
+fn list(_: Staff, request: Request, paging: Paging) -> Paged<DayReply> {
+  database.read(request, state => {
+    latest_first = state.days.all().reversed()
+    Paged(latest_first.page<DayReply>(paging.from, paging.limit, (day, coverage) => {
+      DayReply { day, coverage }
+    }))
+  })
+}
