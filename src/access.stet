@@ -1,13 +1,16 @@
 // Who may do what. Every test of a caller's role or identity is here.
+import codec
 import error
 import settings
 import server/auth
 import server/config
 import server/http { SignedIn }
 import server/verbs
+import ./state { database }
 
 // A role's rank is its number for the server library. No role includes another.
 pub table Role | rank: Int {
+  merchant     | 0
   collector    | 1
   team         | 2
 }
@@ -41,10 +44,14 @@ pub fn sign_in(tokens: StaffTokens, request: http.SignInRequest) -> auth.SignIn<
     return auth.by_proof_lookup(proof, proved => Role.team.found(proved.subject))
   }
 
-  auth.by_proof_lookup(
-    auth.verify_token(request.bearer(), tokens.collectors),
-    proved => Role.collector.found(proved.subject),
-  )
+  if auth.verify_token(request.bearer(), tokens.collectors) is some(proof) {
+    return auth.by_proof_lookup(proof, proved => Role.collector.found(proved.subject))
+  }
+
+  auth.by_hash(request.bearer(), hash => {
+    (merchant, _) = database.state().keys.find(it => it.hash, codec.hex(hash)) else return :unknown
+    Role.merchant.found(merchant)
+  })
 }
 
 // Someone on the migration team.

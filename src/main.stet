@@ -9,6 +9,7 @@ import server/http
 import server/saved_state
 import server/saved_state_disk
 import ./access
+import ./merchant_keys
 import ./retirements
 import ./state { database }
 import ./uploads
@@ -16,6 +17,7 @@ import ./uploads
 fn add_routes(edit router: http.Router<Text>) {
   retirements.add_routes(edit router)
   uploads.add_routes(edit router)
+  merchant_keys.add_routes(edit router)
   router.health("/healthz", () => true)
 }
 
@@ -24,7 +26,7 @@ fn main() {
   host = settings.host("HOST") else "127.0.0.1"
   port = settings.port("PORT") else 8080
   tokens = access.StaffTokens.from_env()
-  http_config = http.Config { max_body: 65_536, logged_params: ["id", "day"] }
+  http_config = http.Config { max_body: 65_536, logged_params: ["id", "day", "merchant"] }
 
   // Check the settings first, since opening the data may upgrade it, and that can't be undone.
   http_config.validate(host)

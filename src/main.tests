@@ -1,7 +1,7 @@
 // These tests run the real server on a simulated network, disk and clock.
 import tasks
 import server/scenarios { anonymous, kill, start }
-import ./scenes { collector, complete, retire, team, upload }
+import ./scenes { collector, complete, merchant, retire, team, upload }
 
 fn with_server(scene: fn()) { scenarios.run(main, settings: scenes.settings, scene) }
 
@@ -126,5 +126,21 @@ test "the team and the collector can't do each other's jobs" with scenarios {
     expect collector().post("/retirements", `{}`).status() == 403
     expect team().post("/days/2027-02-01/counts", `{}`).status() == 403
     expect team().put("/days/2027-02-01/complete", "").status() == 403
+  })
+}
+
+// Merchants may not list retirements, so 403 shows that the key signed them in.
+test "a merchant's key works until it's replaced or revoked" with scenarios {
+  with_server(() => {
+    first = merchant("ann")
+    expect first.get("/retirements").status() == 403
+    expect first.post("/merchants/bo/key", "").status() == 403
+
+    second = merchant("ann")
+    expect first.get("/retirements").status() == 401
+    expect second.get("/retirements").status() == 403
+
+    expect team().delete("/merchants/ann/key").status() == 204
+    expect second.get("/retirements").status() == 401
   })
 }

@@ -48,3 +48,8 @@ pub fn upload(day: Str, uses: [(Str, Str)], count: Int = 1) -> Reply {
 }
 
 pub fn complete(day: Str) -> Reply { collector().put("/days/{day}/complete", "") }
+
+// Issues the merchant a new key, and returns a client that sends it.
+pub fn merchant(id: Str) -> TestClient {
+  with_token(id, team().post("/merchants/{id}/key", "").text_at("key"))
+}

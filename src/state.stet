@@ -1,4 +1,5 @@
 // The stored data, and the rules that every change to it has to follow.
+import error
 import json { Json }
 import time { Date }
 import server/private_rows { Private }
@@ -33,6 +34,13 @@ pub data DayUse { count: Count, fields: Map<Name, Count> }
 pub type Coverage = partial | complete
 pub Coverage is Json
 
+pub data MerchantKey { hash: Text }
+pub data KeyIndexes { hash: store.Index<Text> }
+
+pub KeyIndexes is store.Indexes<Text, MerchantKey> {
+  fn add_keys(edit self, _merchant: Text, key: MerchantKey) { @hash.add_unique(key.hash) }
+}
+
 pub type State {
   pub retirements: Retirements = store.Table(),
 
@@ -40,6 +48,7 @@ pub type State {
   // has to be known on the day that a retirement is posted.
   pub usage: store.Table<(Text, Text, Date), Private<DayUse>, store.OnDisk> = store.Table(),
   pub days: store.Table<Date, Coverage> = store.Table(),
+  pub keys: store.Table<Text, MerchantKey, store.InMemory, KeyIndexes> = store.Table(),
 }
 
 pub State is store.Tables
@@ -47,14 +56,24 @@ pub State is store.Tables
 pub const database = saved_state.Database<State>.new()
 
 pub State is saved_state.Stored {
+  // A key may be revoked while a request that used it is still running.
+  fn check_caller(self, user: saved_state.AppUser, _now: Moment) {
+    if user.key_hash is some(hash) and @keys.find(it => it.hash, hash) is none {
+      fail error.new(401, code: "key_revoked")
+    }
+  }
+
   fn rules(before: State, after: State, edit tx: Tx) {
-    State { retirements, usage, days } = after  // A new table won't compile until it's listed here.
+    // A new table won't compile until it's listed here.
+    State { retirements, usage, days, keys } = after
 
     is_team = tx.role == Role.team.rank
     tx.guard_rule(
       "only the team changes retirements",
       retirements.all_changes(before.retirements, (_, _, _) => is_team),
     )
+
+    tx.guard_rule("only the team changes keys", keys.all_changes(before.keys, (_, _, _) => is_team))
 
     replacements_stay = retirements.all_new_values(
       before.retirements,

@@ -63,3 +63,9 @@ test "only the collector completes a day, once it has data and is over" {
   expect not is_allowed(rank, state => state.days.put(yesterday.with_day(1), :complete))
   expect not is_allowed(Role.team.rank, state => state.days.put(yesterday, :complete))
 }
+
+test "only the team changes keys" {
+  key = MerchantKey { hash: "00" }
+  expect is_allowed(Role.team.rank, state => state.keys.put("ann", key))
+  expect not is_allowed(Role.collector.rank, state => state.keys.put("ann", key))
+}
