@@ -5,6 +5,7 @@ import settings
 import server/auth
 import server/config
 import server/http { SignedIn }
+import server/private_rows { Private, Reader }
 import server/verbs
 import ./state { database }
 
@@ -77,3 +78,28 @@ pub Collector is verbs.Caller<Text> {
 
 // The team or the collector.
 pub type Staff = verbs.HasRole<Text, 1>
+
+// Leave to read one merchant's rows.
+pub check Viewer { reader: Reader }
+
+// A merchant may see their own rows, and the team may see anyone's.
+pub fn viewer_for(caller: SignedIn<Text>, merchant: Str) -> Viewer {
+  claim succeeds == (caller.role == 2 or (caller.role == 0 and caller.id == "merchant:{merchant}"))
+  claim if succeeds { result.reader.owner == merchant }
+
+  is_own = caller.role == Role.merchant.rank and caller.id == Role.merchant.caller_id(merchant)
+  if not is_own and caller.role != Role.team.rank {
+    fail error.forbidden("only that merchant and the migration team may do this")
+  }
+
+  Viewer { reader: private_rows.read_as(merchant) }
+}
+
+pub fn Viewer.merchant(self) -> Str { @reader.owner }
+
+// Rows are found under their merchant's id, so only a bug could pass another's.
+pub fn Viewer.open<T: Copy>(self, stored: Private<T>) -> read T {
+  claim stored.owner == @reader.owner
+
+  stored.read(@reader) else panic("that's another merchant's row")
+}

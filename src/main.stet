@@ -6,18 +6,25 @@ import settings
 import system
 import server/config
 import server/http
+import server/private_rows
 import server/saved_state
 import server/saved_state_disk
 import ./access
+import ./feed
 import ./merchant_keys
 import ./retirements
 import ./state { database }
 import ./uploads
 
+// A merchant's rows can only be opened for a caller whom `viewer_for` lets in. That trusts sign-in,
+// and doesn't hide the rows' keys.
+claim never uses private_rows.read_as except [access.viewer_for]
+
 fn add_routes(edit router: http.Router<Text>) {
   retirements.add_routes(edit router)
   uploads.add_routes(edit router)
   merchant_keys.add_routes(edit router)
+  feed.add_routes(edit router)
   router.health("/healthz", () => true)
 }
 

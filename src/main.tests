@@ -1,7 +1,7 @@
 // These tests run the real server on a simulated network, disk and clock.
 import tasks
 import server/scenarios { anonymous, kill, start }
-import ./scenes { collector, complete, merchant, retire, team, upload }
+import ./scenes { collector, complete, merchant, retire, team, upload, upload_days }
 
 fn with_server(scene: fn()) { scenarios.run(main, settings: scenes.settings, scene) }
 
@@ -142,5 +142,89 @@ test "a merchant's key works until it's replaced or revoked" with scenarios {
 
     expect team().delete("/merchants/ann/key").status() == 204
     expect second.get("/retirements").status() == 401
+  })
+}
+
+fn status_of(id: Str) -> Text { team().get("/merchants/{id}/feed").text_at("items.0.status") }
+
+test "a feed has only what the merchant's own traffic runs into, soonest first" with scenarios {
+  with_server(() => {
+    (ann, bo, cy) = (merchant("ann"), merchant("bo"), merchant("an"))
+    _ = upload(
+      "2027-02-10",
+      [("ann", "charges.source"), ("ann", "tokens.card"), ("bo", "charges.amount")],
+      count: 12,
+    )
+    _ = retire("charges.source", "charges.method", on: "2027-09-01")
+    _ = retire("tokens", "methods", on: "2027-06-01")
+    _ = retire("plans", "prices")
+
+    feed = ann.get("/merchants/ann/feed")
+    expect feed.int_at("items.size") == 2
+    expect feed.text_at("items.0.retirement.replacement.call") == "methods"
+    expect feed.text_at("items.1.retirement.feature.field") == "source"
+    expect feed.text_at("items.1.last_used") == "2027-02-10"
+      and feed.int_at("items.1.last_count") == 12
+    expect bo.get("/merchants/bo/feed").int_at("items.size") == 0
+    expect cy.get("/merchants/an/feed").int_at("items.size") == 0
+
+    expect bo.get("/merchants/ann/feed").status() == 403
+    expect collector().get("/merchants/ann/feed").status() == 403
+
+    _ = retire("methods", "wallets")
+    expect ann.get("/merchants/ann/feed").text_at("items.0.retirement.replacement.call")
+      == "wallets"
+  })
+}
+
+test "an item fades, finishes and is reopened by one more use" with scenarios {
+  with_server(() => {
+    _ = retire("charges", "intents")
+    upload_days("2027-01-01", "2027-02-10", [("ann", "charges")])
+    expect status_of("ann") == "open"
+    upload_days("2027-02-11", "2027-02-16")
+    expect status_of("ann") == "fading"
+    upload_days("2027-02-17", "2027-02-17")
+    expect status_of("ann") == "finished"
+    expect team().get("/merchants/ann/feed?status=finished").int_at("items.size") == 1
+    expect team().get("/merchants/ann/feed?status=open").int_at("items.size") == 0
+
+    // A use counts before its day is complete, and a count of 0 takes it back.
+    _ = upload("2027-03-01", [("ann", "charges.amount")])
+    expect status_of("ann") == "open"
+    _ = upload("2027-03-01", [("ann", "charges")], count: 0)
+    expect status_of("ann") == "finished"
+  })
+}
+
+test "neither time passing nor a partly uploaded day is silence" with scenarios {
+  with_server(() => {
+    _ = retire("charges", "intents")
+    upload_days("2027-01-01", "2027-02-10", [("ann", "charges")])
+    for day in 11..=28 { _ = upload("2027-02-{day}", [("bo", "charges")]) }
+    scenarios.move_clock(scenarios.day * 400)
+    expect status_of("ann") == "open"
+
+    for day in 11..=17 { _ = complete("2027-02-{day}") }
+    expect status_of("ann") == "finished"
+    _ = collector().delete("/days/2027-02-12/complete")
+    expect status_of("ann") == "fading"
+  })
+}
+
+test "a month-end merchant stays open through the month, and waits for a month's end with data"
+    with scenarios {
+  with_server(() => {
+    _ = retire("payouts", "transfers")
+    for day in ["2026-11-30", "2026-10-31"] { upload_days(day, day, [("ann", "payouts")]) }
+    upload_days("2026-12-01", "2026-12-30")
+    expect status_of("ann") == "open"
+
+    upload_days("2027-01-01", "2027-01-20")
+    expect status_of("ann") == "fading"
+    expect team().get("/merchants/ann/feed").json_at("items.0.awaits_month_end") == "true"
+
+    upload_days("2026-12-31", "2026-12-31")
+    expect status_of("ann") == "finished"
   })
 }

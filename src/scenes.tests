@@ -1,5 +1,6 @@
 // Helpers for the tests that run the real server on a simulated network, disk and clock.
 import json
+import time { Date }
 import server/scenarios { Reply, TestClient, as_user }
 import ./feature { Feature }
 
@@ -52,4 +53,13 @@ pub fn complete(day: Str) -> Reply { collector().put("/days/{day}/complete", "")
 // Issues the merchant a new key, and returns a client that sends it.
 pub fn merchant(id: Str) -> TestClient {
   with_token(id, team().post("/merchants/{id}/key", "").text_at("key"))
+}
+
+// Uploads and completes each day from `first` through `last`. Someone else has traffic too.
+pub fn upload_days(first: Str, last: Str, uses: [(Str, Str)] = []) {
+  (some(from), some(to)) = (Date.parse(first), Date.parse(last)) else panic("that's no date")
+  for day in from.through(to) {
+    expect upload("{day}", uses + [("someone_else", "ping")]).status() == 200
+    expect complete("{day}").status() == 200
+  }
 }

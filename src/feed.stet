@@ -1,0 +1,47 @@
+// Each merchant's feed of the retirements that their own traffic runs into.
+import format
+import json { Json }
+import server/http { Request, SignedIn }
+import server/verbs { Verbs }
+import ./access { MerchantId }
+import ./paging { Paged, PageSize }
+import ./retirements { Notice }
+import ./rhythm { Assessment, Status }
+import ./state { database }
+import ./usage
+
+pub fn add_routes(edit router: http.Router<Text>) {
+  router.read("GET /merchants/:merchant/feed", show_feed)
+}
+
+data Wanted is http.Query { status: Status?, from: Text = "", limit: PageSize = 50 }
+
+fn Wanted.includes(self, assessment: Assessment) -> Bool {
+  @status is none or @status == assessment.status
+}
+
+data Item is Json { retirement: Notice, assessment: format.Flat<Assessment>, last_count: Int }
+
+fn show_feed(
+  caller: SignedIn<Text>,
+  request: Request,
+  merchant: MerchantId,
+  wanted: Wanted,
+) -> Paged<Item> {
+  database.read(request, state => {
+    viewer = access.viewer_for(caller, merchant)
+    complete = usage.complete_days(state)
+    soonest_first = state.retirements.all_by(it => it.date)
+    Paged(soonest_first.page<Item>(wanted.from, wanted.limit, (id, retirement) => {
+      history = try usage.history(state, viewer, retirement.feature)
+      assessment = rhythm.assess(history.days, complete)
+      if not wanted.includes(assessment) { return none }
+      notice = retirements.notice_of(state.retirements, id, retirement)
+      Item {
+        retirement: notice,
+        assessment: format.Flat(assessment),
+        last_count: history.last_count,
+      }
+    }))
+  })
+}
