@@ -1,9 +1,11 @@
-// Each merchant's feed of the retirements that their own traffic runs into.
+// Each merchant's feed of the retirements that their own traffic runs into, and the team's
+// view of the same items for one retirement.
+import error
 import format
 import json { Json }
 import server/http { Request, SignedIn }
 import server/verbs { Verbs }
-import ./access { MerchantId }
+import ./access { MerchantId, Team }
 import ./paging { Paged, PageSize }
 import ./retirements { Notice }
 import ./rhythm { Assessment, Status }
@@ -12,6 +14,7 @@ import ./usage
 
 pub fn add_routes(edit router: http.Router<Text>) {
   router.read("GET /merchants/:merchant/feed", show_feed)
+  router.read("GET /retirements/:id/merchants", show_progress)
 }
 
 data Wanted is http.Query { status: Status?, from: Text = "", limit: PageSize = 50 }
@@ -43,5 +46,31 @@ fn show_feed(
         last_count: history.last_count,
       }
     }))
+  })
+}
+
+data Progress is Json { merchant: Text, assessment: format.Flat<Assessment>, last_count: Int }
+
+// Each page looks at `limit` of the call's merchants, so that its cost is bounded. It's short if
+// some of them don't use the field, or have another status.
+fn show_progress(team: Team, request: Request, id: Str, wanted: Wanted) -> Paged<Progress> {
+  database.read(request, state => {
+    feature = error.found(state.retirements.get(id)).feature
+    complete = usage.complete_days(state)
+    merchants = usage.callers_of(state, team, feature.call, wanted.from, wanted.limit)
+    var items = List<Progress>()
+    for merchant in merchants {
+      history =
+        usage.history(state, access.viewer_for(team.caller, merchant), feature) else continue
+      assessment = rhythm.assess(history.days, complete)
+      if not wanted.includes(assessment) { continue }
+      items.push(Progress {
+        merchant,
+        assessment: format.Flat(assessment),
+        last_count: history.last_count,
+      })
+    }
+
+    Paged { items, next: if merchants.size == wanted.limit { merchants.last() } else { none } }
   })
 }

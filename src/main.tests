@@ -228,3 +228,24 @@ test "a month-end merchant stays open through the month, and waits for a month's
     expect status_of("ann") == "finished"
   })
 }
+
+test "the team sees who still has to move, a page at a time" with scenarios {
+  with_server(() => {
+    id = retire("charges.source", "charges.method").text_at("id")
+    upload_days("2027-01-10", "2027-01-11", [
+      ("ann", "charges.source"),
+      ("bo", "charges"),
+      ("cy", "charges.source"),
+    ])
+    upload_days("2027-01-12", "2027-02-20", [("cy", "charges.source"), ("di", "charges2.source")])
+
+    first = team().get("/retirements/{id}/merchants?limit=2")
+    expect first.int_at("items.size") == 1 and first.text_at("items.0.status") == "finished"
+    second = team().get("/retirements/{id}/merchants?limit=2&from={first.text_at("next")}")
+    expect second.text_at("items.0.merchant") == "cy" and second.json_at("next") == "null"
+
+    still_open = team().get("/retirements/{id}/merchants?status=open")
+    expect still_open.int_at("items.size") == 1 and still_open.text_at("items.0.merchant") == "cy"
+    expect merchant("ann").get("/retirements/{id}/merchants").status() == 403
+  })
+}

@@ -1,6 +1,6 @@
 // Reads the uploaded usage. Nothing about an item is stored, so its status can't be out of date.
 import time { DayNumber }
-import ./access { Viewer }
+import ./access { Team, Viewer }
 import ./feature { Feature }
 import ./rhythm { Assessment, Days }
 import ./state { Count, DayUse, State }
@@ -31,4 +31,17 @@ pub fn history(state: State, viewer: Viewer, feature: Feature) -> History? {
   }
 
   if days.is_empty() { none } else { History { days, last_count } }
+}
+
+// Returns up to `limit` of the merchants who have made this call, in order of id from `after` on.
+pub fn callers_of(state: State, _team: Team, call: Str, after: Str, limit: Size) -> List<Text> {
+  var merchants = List<Text>()
+  while merchants.size < limit {
+    previous: Text = merchants.last() else after
+    [(_, merchant, _)] =
+      state.usage.all().under(call).after((call, previous)).limit(1).keys() else break
+    merchants.push(merchant)
+  }
+
+  merchants
 }
