@@ -7,7 +7,7 @@ import server/config
 import server/http { SignedIn }
 import server/private_rows { Private, Reader }
 import server/verbs
-import ./state { database }
+import ./state { database, Side }
 
 // A role's rank is its number for the server library. No role includes another.
 pub table Role | rank: Int {
@@ -36,7 +36,7 @@ pub fn StaffTokens.from_env() -> StaffTokens {
 }
 
 // A caller's id begins with their role, so that namesakes in two roles aren't one user.
-fn Role.caller_id(self, name: Str) -> Text { "{@name}:{name}" }
+pub fn Role.caller_id(self, name: Str) -> Text { "{@name}:{name}" }
 
 fn Role.found(self, name: Str) -> auth.LookupResult<Text> { :found(@caller_id(name), @rank) }
 
@@ -80,7 +80,7 @@ pub Collector is verbs.Caller<Text> {
 pub type Staff = verbs.HasRole<Text, 1>
 
 // Leave to read one merchant's rows.
-pub check Viewer { reader: Reader }
+pub check Viewer { reader: Reader, pub readonly side: Side }
 
 // A merchant may see their own rows, and the team may see anyone's.
 pub fn viewer_for(caller: SignedIn<Text>, merchant: Str) -> Viewer {
@@ -92,7 +92,7 @@ pub fn viewer_for(caller: SignedIn<Text>, merchant: Str) -> Viewer {
     fail error.forbidden("only that merchant and the migration team may do this")
   }
 
-  Viewer { reader: private_rows.read_as(merchant) }
+  Viewer { reader: private_rows.read_as(merchant), side: if is_own { :merchant } else { :team } }
 }
 
 pub fn Viewer.merchant(self) -> Str { @reader.owner }

@@ -14,6 +14,7 @@ import ./feed
 import ./merchant_keys
 import ./retirements
 import ./state { database }
+import ./threads
 import ./uploads
 
 // A merchant's rows can only be opened for a caller whom `viewer_for` lets in. That trusts sign-in,
@@ -25,6 +26,7 @@ fn add_routes(edit router: http.Router<Text>) {
   uploads.add_routes(edit router)
   merchant_keys.add_routes(edit router)
   feed.add_routes(edit router)
+  threads.add_routes(edit router)
   router.health("/healthz", () => true)
 }
 

@@ -249,3 +249,58 @@ test "the team sees who still has to move, a page at a time" with scenarios {
     expect merchant("ann").get("/retirements/{id}/merchants").status() == 403
   })
 }
+
+// Puts an item in Ann's and Bo's feeds, and returns its retirement's id.
+fn shared_item() -> Text {
+  _ = upload("2027-02-10", [("ann", "charges"), ("bo", "charges")])
+  retire("charges", "intents").text_at("id")
+}
+
+test "a question waits for the team's answer, and only its merchant sees either" with scenarios {
+  with_server(() => {
+    (ann, bo, id) = (merchant("ann"), merchant("bo"), shared_item())
+    thread = "/merchants/ann/threads/{id}"
+    expect ann.post(thread, `{"text":" "}`).status() == 400
+    expect ann.post(thread, `{"text":"Do refunds change?"}`).status() == 201
+    expect team().get("/unanswered").text_at("items.0.merchant") == "ann"
+
+    expect team().post(thread, `{"text":"No."}`).status() == 201
+    expect team().get("/unanswered").int_at("items.size") == 0
+    expect ann.get("/merchants/ann/threads").text_at("items.0.last_from") == "team"
+    expect ann.get(thread).text_at("items.0.from") == "merchant"
+    expect ann.get(thread).text_at("items.1.text") == "No."
+
+    expect bo.get("/merchants/bo/threads/{id}").int_at("items.size") == 0
+    for outsider in [bo, collector()] {
+      expect outsider.get(thread).status() == 403
+      expect outsider.post(thread, `{"text":"Hello"}`).status() == 403
+      expect outsider.get("/merchants/ann/threads").status() == 403
+      expect outsider.get("/unanswered").status() == 403
+    }
+  })
+}
+
+test "a thread needs an item to start, and outlasts its withdrawal" with scenarios {
+  with_server(() => {
+    (ann, cy, id) = (merchant("ann"), merchant("cy"), shared_item())
+    question = `{"text":"When?"}`
+    expect cy.post("/merchants/cy/threads/{id}", question).status() == 404
+    expect cy.get("/merchants/cy/threads/{id}").body == cy.get("/merchants/cy/threads/none").body
+    expect ann.post("/merchants/ann/threads/{id}", question).status() == 201
+
+    _ = team().delete("/retirements/{id}")
+    expect ann.get("/merchants/ann/feed").int_at("items.size") == 0
+    expect team().post("/merchants/ann/threads/{id}", `{"text":"It's off."}`).status() == 201
+    expect ann.get("/merchants/ann/threads/{id}").int_at("items.size") == 2
+  })
+}
+
+test "a merchant can't add to a thread of 1,000 messages, but the team can" with scenarios {
+  set_time_limit(120s)
+  with_server(() => {
+    (ann, thread) = (merchant("ann"), "/merchants/ann/threads/{shared_item()}")
+    for _ in 0..1_000 { expect ann.post(thread, `{"text":"Well?"}`).status() == 201 }
+    expect ann.post(thread, `{"text":"Well?"}`).text_at("error") == "thread_full"
+    expect team().post(thread, `{"text":"Yes."}`).status() == 201
+  })
+}

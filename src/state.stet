@@ -41,6 +41,25 @@ pub KeyIndexes is store.Indexes<Text, MerchantKey> {
   fn add_keys(edit self, _merchant: Text, key: MerchantKey) { @hash.add_unique(key.hash) }
 }
 
+pub type Side = merchant | team
+pub Side is Json
+
+pub type MessageText = Text
+  where not it.is_blank() and it.char_count() <= 4_000, "must have 1 to 4000 characters"
+
+// `author` is the caller's id, which is kept as a record and isn't shown.
+pub data Message { from: Side, author: Text, text: MessageText, sent_at: Moment }
+
+pub data Thread { feature: Feature, message_count: Int, last_from: Side, last_sent_at: Moment }
+pub data ThreadIndexes { unanswered: store.Index<Moment> }
+
+pub ThreadIndexes is store.Indexes<(Text, Text), Private<Thread>> {
+  fn add_keys(edit self, _key: (Text, Text), stored: Private<Thread>) {
+    thread = stored.read_for_index(@unanswered)
+    if thread.last_from is :merchant { @unanswered.add(thread.last_sent_at) }
+  }
+}
+
 pub type State {
   pub retirements: Retirements = store.Table(),
 
@@ -49,6 +68,11 @@ pub type State {
   pub usage: store.Table<(Text, Text, Date), Private<DayUse>, store.OnDisk> = store.Table(),
   pub days: store.Table<Date, Coverage> = store.Table(),
   pub keys: store.Table<Text, MerchantKey, store.InMemory, KeyIndexes> = store.Table(),
+
+  // By merchant and retirement, and for a message, its place in the thread.
+  pub threads: store.Table<(Text, Text), Private<Thread>, store.InMemory, ThreadIndexes> =
+    store.Table(),
+  pub messages: store.Table<(Text, Text, Int), Private<Message>, store.OnDisk> = store.Table(),
 }
 
 pub State is store.Tables
@@ -65,7 +89,7 @@ pub State is saved_state.Stored {
 
   fn rules(before: State, after: State, edit tx: Tx) {
     // A new table won't compile until it's listed here.
-    State { retirements, usage, days, keys } = after
+    State { retirements, usage, days, keys, threads, messages } = after
 
     is_team = tx.role == Role.team.rank
     tx.guard_rule(
@@ -97,6 +121,23 @@ pub State is saved_state.Stored {
     tx.guard_rule(
       "only the collector completes a day, once it has data and is over",
       days_are_sound,
+    )
+
+    threads_are_private = threads.all_changes(before.threads, ((merchant, _), _, row) => {
+      (is_team or tx.user_id == Role.merchant.caller_id(merchant)) and row?.owner == merchant
+    })
+
+    tx.guard_rule("only its merchant and the team add to a thread", threads_are_private)
+
+    messages_are_private = messages.all_changes(before.messages, ((merchant, _, _), was, row) => {
+      (is_team or tx.user_id == Role.merchant.caller_id(merchant))
+        and row?.owner == merchant
+        and was is none
+    })
+
+    tx.guard_rule(
+      "only its merchant and the team add a message, which then stays",
+      messages_are_private,
     )
   }
 }

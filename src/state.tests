@@ -19,13 +19,14 @@ fn sample_state() -> State {
   var state = State {}
   state.retirements.put("r1", retirement_of("charges", "intents"))
   for day in [yesterday, today] { state.days.put(day, :partial) }
+  add_message(edit state, 0)
   state
 }
 
 // Returns whether the rules let this caller make this edit to the sample state.
-fn is_allowed(rank: Int, make_edit: fn(edit State)) -> Bool {
+fn is_allowed(rank: Int, user_id: Str = "someone", make_edit: fn(edit State)) -> Bool {
   before = sample_state()
-  var after = copy before, tx = saved_state.fake_tx("someone", today.start_of_day(), rank)
+  var after = copy before, tx = saved_state.fake_tx(user_id, today.start_of_day(), rank)
   make_edit(edit after)
   saved_state.run_rules(before, after, edit tx)
   tx.broken_rule is none
@@ -68,4 +69,37 @@ test "only the team changes keys" {
   key = MerchantKey { hash: "00" }
   expect is_allowed(Role.team.rank, state => state.keys.put("ann", key))
   expect not is_allowed(Role.collector.rank, state => state.keys.put("ann", key))
+}
+
+fn add_message(edit state: State, place: Int, text: MessageText = "Why?", owner: Str = "ann") {
+  message = Message { from: :merchant, author: "", text, sent_at: Moment.epoch() }
+  state.messages.put(("ann", "r1", place), Private(owner, message))
+}
+
+fn add_thread(edit state: State, owner: Str = "ann") {
+  thread = Thread {
+    feature: feature_named("charges"),
+    message_count: 1,
+    last_from: :merchant,
+    last_sent_at: Moment.epoch(),
+  }
+
+  state.threads.put(("ann", "r1"), Private(owner, thread))
+}
+
+test "only its merchant and the team add to a thread" {
+  rank = Role.merchant.rank
+  expect is_allowed(rank, "merchant:ann", state => add_thread(edit state))
+  expect is_allowed(Role.team.rank, state => add_thread(edit state))
+  expect not is_allowed(rank, "merchant:bo", state => add_thread(edit state))
+  expect not is_allowed(rank, "merchant:ann", state => add_thread(edit state, owner: "bo"))
+}
+
+test "only its merchant and the team add a message, which then stays" {
+  rank = Role.merchant.rank
+  expect is_allowed(rank, "merchant:ann", state => add_message(edit state, 1))
+  expect not is_allowed(rank, "merchant:bo", state => add_message(edit state, 1))
+  expect not is_allowed(Role.team.rank, state => add_message(edit state, 1, owner: "bo"))
+  expect not is_allowed(Role.team.rank, state => add_message(edit state, 0, text: "Edited"))
+  expect not is_allowed(Role.team.rank, state => state.messages.remove(("ann", "r1", 0)))
 }
