@@ -50,7 +50,8 @@ pub fn sign_in(tokens: StaffTokens, request: http.SignInRequest) -> auth.SignIn<
   }
 
   auth.by_hash(request.bearer(), hash => {
-    (merchant, _) = database.state().keys.find(it => it.hash, codec.hex(hash)) else return :unknown
+    ((merchant, _), _) =
+      database.state().keys.find(it => it.hash, codec.hex(hash)) else return :unknown
     Role.merchant.found(merchant)
   })
 }

@@ -130,18 +130,19 @@ test "the team and the collector can't do each other's jobs" with scenarios {
 }
 
 // Merchants may not list retirements, so 403 shows that the key signed them in.
-test "a merchant's key works until it's replaced or revoked" with scenarios {
+test "each of a merchant's keys works until the team revokes it" with scenarios {
   with_server(() => {
-    first = merchant("ann")
-    expect first.get("/retirements").status() == 403
-    expect first.post("/merchants/bo/key", "").status() == 403
+    (first, second) = (merchant("ann"), merchant("ann"))
+    path = "/merchants/ann/keys/{team().get("/merchants/ann/keys").text_at("items.0.id")}"
+    for outsider in [first, collector()] {
+      expect outsider.post("/merchants/bo/keys", "").status() == 403
+      expect outsider.delete(path).status() == 403
+    }
 
-    second = merchant("ann")
+    expect first.get("/retirements").status() == 403
+    expect team().delete(path).status() == 204
     expect first.get("/retirements").status() == 401
     expect second.get("/retirements").status() == 403
-
-    expect team().delete("/merchants/ann/key").status() == 204
-    expect second.get("/retirements").status() == 401
   })
 }
 

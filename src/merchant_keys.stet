@@ -1,31 +1,50 @@
-// The team gives each merchant a key to sign in with.
+// The team gives merchants keys to sign in with. A merchant may have several, so that they can
+// start on a new one before the old one is revoked.
 import codec
 import error
-import json
+import json { Json }
 import server/auth
 import server/http { Request, Response }
 import server/verbs { Verbs }
 import ./access { MerchantId, Team }
+import ./paging { Paged, Paging }
 import ./state { database, MerchantKey }
 
 pub fn add_routes(edit router: http.Router<Text>) {
-  router.write("POST /merchants/:merchant/key", issue)
-  router.write("DELETE /merchants/:merchant/key", revoke)
+  router.write("POST /merchants/:merchant/keys", issue)
+  router.read("GET /merchants/:merchant/keys", list)
+  router.write("DELETE /merchants/:merchant/keys/:id", revoke)
 }
 
-// The key is shown this once, and takes the place of any earlier one.
+data KeyReply is Json { id: Text, issued_at: Moment }
+
+// The key itself is shown just this once.
 fn issue(team: Team, request: Request, merchant: MerchantId) -> Response {
-  database.write(request, team.caller, (state, _) => {
-    token = auth.new_token()
-    state.keys.put(merchant, MerchantKey { hash: codec.hex(token.hash) })
-    http.json(201, json.object().put("merchant", merchant).finish()).with_token("key", token)
+  database.write(request, team.caller, (state, tx) => {
+    (id, token) = (tx.new_id(), auth.new_token())
+    state.keys.insert((merchant, id), MerchantKey {
+      hash: codec.hex(token.hash),
+      issued_at: tx.now,
+    })
+
+    http.json_of(201, KeyReply { id, issued_at: tx.now }).with_token("key", token)
   })
 }
 
-fn revoke(team: Team, request: Request, merchant: MerchantId) -> Response {
+fn list(_: Team, request: Request, merchant: MerchantId, paging: Paging) -> Paged<KeyReply> {
+  database.read(request, state => {
+    keys = state.keys.all().under(merchant)
+    Paged(keys.page<KeyReply>(paging.from, paging.limit, ((_, id), key) => KeyReply {
+      id,
+      issued_at: key.issued_at,
+    }))
+  })
+}
+
+fn revoke(team: Team, request: Request, merchant: MerchantId, id: Str) -> Response {
   database.write(request, team.caller, (state, _) => {
-    if not state.keys.has(merchant) { fail error.not_found() }
-    state.keys.remove(merchant)
+    if not state.keys.has((merchant, id)) { fail error.not_found() }
+    state.keys.remove((merchant, id))
     http.empty(204)
   })
 }

@@ -52,7 +52,7 @@ pub fn complete(day: Str) -> Reply { collector().put("/days/{day}/complete", "")
 
 // Issues the merchant a new key, and returns a client that sends it.
 pub fn merchant(id: Str) -> TestClient {
-  with_token(id, team().post("/merchants/{id}/key", "").text_at("key"))
+  with_token(id, team().post("/merchants/{id}/keys", "").text_at("key"))
 }
 
 // Uploads and completes each day from `first` through `last`. Someone else has traffic too.

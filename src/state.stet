@@ -34,11 +34,11 @@ pub data DayUse { count: Count, fields: Map<Name, Count> }
 pub type Coverage = partial | complete
 pub Coverage is Json
 
-pub data MerchantKey { hash: Text }
+pub data MerchantKey { hash: Text, issued_at: Moment }
 pub data KeyIndexes { hash: store.Index<Text> }
 
-pub KeyIndexes is store.Indexes<Text, MerchantKey> {
-  fn add_keys(edit self, _merchant: Text, key: MerchantKey) { @hash.add_unique(key.hash) }
+pub KeyIndexes is store.Indexes<(Text, Text), MerchantKey> {
+  fn add_keys(edit self, _id: (Text, Text), key: MerchantKey) { @hash.add_unique(key.hash) }
 }
 
 pub type Side = merchant | team
@@ -67,7 +67,9 @@ pub type State {
   // has to be known on the day that a retirement is posted.
   pub usage: store.Table<(Text, Text, Date), Private<DayUse>, store.OnDisk> = store.Table(),
   pub days: store.Table<Date, Coverage> = store.Table(),
-  pub keys: store.Table<Text, MerchantKey, store.InMemory, KeyIndexes> = store.Table(),
+
+  // By merchant and id.
+  pub keys: store.Table<(Text, Text), MerchantKey, store.InMemory, KeyIndexes> = store.Table(),
 
   // By merchant and retirement, and for a message, its place in the thread.
   pub threads: store.Table<(Text, Text), Private<Thread>, store.InMemory, ThreadIndexes> =

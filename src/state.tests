@@ -66,9 +66,9 @@ test "only the collector completes a day, once it has data and is over" {
 }
 
 test "only the team changes keys" {
-  key = MerchantKey { hash: "00" }
-  expect is_allowed(Role.team.rank, state => state.keys.put("ann", key))
-  expect not is_allowed(Role.collector.rank, state => state.keys.put("ann", key))
+  key = MerchantKey { hash: "00", issued_at: Moment.epoch() }
+  expect is_allowed(Role.team.rank, state => state.keys.put(("ann", "k1"), key))
+  expect not is_allowed(Role.collector.rank, state => state.keys.put(("ann", "k1"), key))
 }
 
 fn add_message(edit state: State, place: Int, text: MessageText = "Why?", owner: Str = "ann") {
