@@ -1,6 +1,10 @@
 // These tests run the real server on a simulated network, disk and clock.
+import json
 import tasks
-import server/scenarios { anonymous, kill, start }
+import server/access_test { Customer }
+import server/request_search
+import server/scenarios { Reply, TestClient, anonymous, kill, start }
+import server/two_worlds
 import ./scenes { collector, complete, merchant, retire, team, upload, upload_days }
 
 fn with_server(scene: fn()) { scenarios.run(main, settings: scenes.settings, scene) }
@@ -303,5 +307,91 @@ test "a merchant can't add to a thread of 1,000 messages, but the team can" with
     for _ in 0..1_000 { expect ann.post(thread, `{"text":"Well?"}`).status() == 201 }
     expect ann.post(thread, `{"text":"Well?"}`).text_at("error") == "thread_full"
     expect team().post(thread, `{"text":"Yes."}`).status() == 201
+  })
+}
+
+fn with_charges_retired(scene: fn()) {
+  with_server(() => {
+    _ = retire("charges", "intents")
+    scene()
+  })
+}
+
+// A customer is one merchant, with an item and a thread. Every merchant uses the same call.
+fn set_up_customer(name: Str) -> Customer {
+  owner = merchant(name)
+  issued = team().post("/merchants/{name}/keys", "")
+  spare = scenes.with_token("{name}_spare", issued.text_at("key"))
+  revocation = team().new_request("DELETE", "/merchants/{name}/keys/{issued.text_at("id")}", "")
+  upload_days("2027-02-10", "2027-02-11", [(name, "charges"), (name, "{name}_only.source")])
+  id = retire("{name}_only.source", "orders").text_at("id")
+  _ = team().patch("/retirements/{id}", `{"guidance":"Use orders."}`)
+  question = json.object().put("text", "A question from {name}").finish()
+  _ = owner.post("/merchants/{name}/threads/{id}", question)
+  Customer {
+    people: [owner],
+    staff: [team(), collector()],
+    staff_only: ["/retirements/*", "/days/*", "/unanswered", "/merchants/:merchant/keys/*"],
+    leavers: [(spare, revocation)],
+  }
+}
+
+test "each route keeps merchants apart" with scenarios {
+  set_time_limit(5m)
+  access_test.run(with_charges_retired, set_up_customer)
+}
+
+test "no sequence of requests breaks a rule" (seed: request_search.Seed) with scenarios {
+  set_time_limit(5m)
+  request_search.run(with_charges_retired, seed, set_up_customer)
+}
+
+test "no other merchant can tell that Ann has asked a question" with scenarios {
+  two_worlds.run(with_server, worlds => {
+    (ann, bo, id) = (merchant("ann"), merchant("bo"), shared_item())
+    _ = worlds.secretly(
+      owner: ann,
+      outsiders: [bo, anonymous()],
+      () => ann.post("/merchants/ann/threads/{id}", `{"text":"Why?"}`),
+    )
+  })
+}
+
+fn send_message(sender: TestClient, thread: Str, i: Int) -> Reply {
+  body = json.object().put("text", "message {i}").finish()
+  sender.with_header("idempotency-key", "key-{i}").post(thread, body)
+}
+
+test "whatever fails, messages that are sent together are each saved once" with scenarios {
+  set_time_limit(5m)
+  with_server(() => {
+    (ann, thread) = (merchant("ann"), "/merchants/ann/threads/{shared_item()}")
+    senders = [ann, team(), ann]
+    replies = simulate(() => tasks.map_index(3, i => send_message(senders[i], thread, i)))
+    for i, reply in replies {
+      if reply.end is :status(201) { expect ann.get(thread).contains("message {i}") }
+    }
+
+    for i, sender in senders { expect send_message(sender, thread, i).status() == 201 }
+    expect ann.get(thread).int_at("items.size") == 3
+    expect ann.get("/merchants/ann/threads").int_at("items.0.message_count") == 3
+  })
+}
+
+test "whatever fails, a day is never complete without the batch that came with it" with scenarios {
+  set_time_limit(5m)
+  with_server(() => {
+    id = retire("charges", "intents").text_at("id")
+    replies = simulate(() => tasks.map_index(2, i => {
+      if i == 0 {
+        upload("2027-02-10", [("ann", "charges"), ("bo", "charges")])
+      } else {
+        complete("2027-02-10")
+      }
+    }))
+
+    users = team().get("/retirements/{id}/merchants").int_at("items.size")
+    expect users == 2 * team().get("/days").int_at("items.size")
+    if replies.any(reply => reply.end is :status(200)) { expect users == 2 }
   })
 }
