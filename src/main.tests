@@ -1,10 +1,12 @@
 // These tests run the real server on a simulated network, disk and clock.
 import json
 import tasks
+import time { Date }
 import server/access_test { Customer }
 import server/request_search
 import server/scenarios { Reply, TestClient, anonymous, kill, start }
 import server/two_worlds
+import ./model
 import ./scenes { collector, complete, merchant, retire, team, upload, upload_days }
 
 fn with_server(scene: fn()) { scenarios.run(main, settings: scenes.settings, scene) }
@@ -393,5 +395,58 @@ test "whatever fails, a day is never complete without the batch that came with i
     users = team().get("/retirements/{id}/merchants").int_at("items.size")
     expect users == 2 * team().get("/days").int_at("items.size")
     if replies.any(reply => reply.end is :status(200)) { expect users == 2 }
+  })
+}
+
+type Who = ann | bo
+type Field = source | amount
+type DayCount = Int where 1 <= it <= 40
+
+// `uses` and `retracts` are about the day that many days ago, so their uploads come late.
+type Step =
+  | quiet(DayCount)
+  | outage(DayCount)
+  | uses(Who, Field, DayCount)
+  | retracts(Who, DayCount)
+
+type Steps = List<Step> where it.size <= 12
+
+fn take_step(step: Step, edit today: Date, edit expected: model.Model) {
+  match step {
+    :quiet(days) => {
+      last = model.later(today, days - 1)
+      upload_days("{today}", "{last}")
+      expected.complete.extend(today.through(last))
+      today = model.later(today, days)
+    }
+    :outage(days) => today = model.later(today, days)
+    :uses(who, field, ago) => {
+      day = model.later(today, -ago)
+      _ = upload("{day}", [(who.name, "charges.{field.name}")])
+      expected.sent[(who.name, day)] = field.name
+    }
+    :retracts(who, ago) => {
+      day = model.later(today, -ago)
+      _ = upload("{day}", [(who.name, "charges")], count: 0)
+      _ = expected.sent.swap_remove((who.name, day))
+    }
+  }
+}
+
+test "feeds agree with a plain model" (steps: Steps) with scenarios {
+  set_time_limit(5m)
+  with_server(() => {
+    _ = retire("charges", "intents", on: "2027-06-01")
+    _ = retire("charges.source", "intents", on: "2027-07-01")
+    var today = Date { year: 2025, month: 1, day: 20 }, expected = model.Model {}
+    for step in steps + [:quiet(20), :quiet(20)] {
+      take_step(step, edit today, edit expected)
+      for who in Who.all {
+        feed = team().get("/merchants/{who.name}/feed")
+        shown = List.filled_by(feed.int_at("items.size"), i => feed.text_at("items.{i}.status"))
+        statuses = [expected.status(who.name, none), expected.status(who.name, "source")]
+        expect shown.join(" ") == statuses.filter_map(status => status).join(" ")
+      }
+    }
   })
 }

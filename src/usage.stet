@@ -1,11 +1,17 @@
 // Reads the uploaded usage. Nothing about an item is stored, so its status can't be out of date.
-import time { DayNumber }
+import time { Date, DayNumber }
 import ./access { Team, Viewer }
 import ./feature { Feature }
 import ./rhythm { Assessment, Days }
 import ./state { Count, DayUse, State }
 
 pub fn complete_days(state: State) -> Days {
+  claim every number in result {
+    any day: Date {
+      state.days.row(day) is some(:complete) and day.day_number() == number
+    }
+  }
+
   state.days.all()
     .to_list()
     .filter(((_, coverage)) => coverage is :complete)
