@@ -13,8 +13,12 @@ import ./state { database }
 import ./usage
 
 pub fn add_routes(edit router: http.Router<Text>) {
-  router.read("GET /merchants/:merchant/feed", show_feed)
-  router.read("GET /retirements/:id/merchants", show_progress)
+  // These read whole histories, which for years of traffic can take more than a request's usual
+  // share of a core.
+  router.with(http.Options { slow: :cut }, group => {
+    group.read("GET /merchants/:merchant/feed", show_feed)
+    group.read("GET /retirements/:id/merchants", show_progress)
+  })
 }
 
 data Wanted is http.Query { status: Status?, from: Text = "", limit: PageSize = 50 }

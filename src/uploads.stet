@@ -21,12 +21,15 @@ pub fn add_routes(edit router: http.Router<Text>) {
   router.read("GET /days", list)
 }
 
+// A row is saved whole, and a huge one would hold up every other write.
+type FieldCounts = Map<Name, Count> where it.size <= 1_000, "must have at most 1000 fields"
+
 // One merchant's total for one call on one day.
 data CallCount is Json {
   merchant: MerchantId,
   call: Name,
   count: Count,
-  fields: Map<Name, Count> = Map(),
+  fields: FieldCounts = Map(),
 }
 
 type CallCounts = List<CallCount> where 1 <= it.size <= 5_000, "must have 1 to 5000 rows"
