@@ -14,3 +14,17 @@
 5. My feed has the retirements that my own traffic runs into, and no others.
 6. No other merchant can see my feed or my threads, or write in them.
 7. Only the migration team changes retirements, and only the collector changes usage.
+
+## Other rules
+- Days are UTC. Counts for today are taken, and reopen an item at once. Those for a later day are refused.
+- An uploaded row is a merchant's whole total for that call and day. It replaces any earlier row, with all its fields, even on a complete day. A count of 0 takes the use back.
+- A batch is refused whole if it's empty, names a merchant's call twice, or has a used field on a call whose count is 0.
+- Usage is kept for every call, retired or not, and is never pruned. So a merchant who stopped long before a retirement was posted gets it as a finished item.
+- Passing a retirement's date changes nothing about its items.
+- A feature has one retirement at most, but a call and its fields may each have their own. Retiring a call retires its fields, and retiring a field leaves its call.
+- A replacement that's already being retired is refused. If it's retired later, notices recommend its replacement instead, and so on. Their `guidance` isn't rewritten.
+- Names of calls and fields have up to 200 bytes, and are compared exactly. A row has up to 1,000 fields.
+- Merchants aren't registered: any id of up to 64 letters, digits, `_` and `-` may be uploaded or given a key.
+- A thread can only start on an item in the merchant's feed. It stays usable if the item finishes or is withdrawn. Posting a withdrawn retirement again starts new threads.
+- A message, or `guidance`, has up to 4,000 characters. A merchant can't add to a thread that has 1,000 messages, but the team can.
+- A message shows which side wrote it, and not which member of the team.

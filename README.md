@@ -1,3 +1,72 @@
 # Retirement Notices by Usage
 
-An HTTP service that shows merchants only the interface retirements that their own traffic runs into.
+An HTTP service that shows merchants only the interface retirements that their own traffic runs into, and decides from later traffic when each has finished migrating. The migration team posts retirements, a collector uploads daily usage counts, and each merchant gets a feed with a private thread for each item.
+
+## Running it
+
+    stet build
+    export TEAM=$(openssl rand -hex 16) COLLECTOR=$(openssl rand -hex 16)
+    TEAM_TOKENS=tess:$TEAM COLLECTOR_TOKENS=nightly:$COLLECTOR tmp/main &
+
+Each of those settings is a list of `name:token`, separated by commas. `HOST` and `PORT` default to 127.0.0.1:8080, and `DATA`, the folder for its data, to data/. Once it's listening:
+
+    curl 127.0.0.1:8080/retirements -H "Authorization: Bearer $TEAM" --json '{
+      "feature": {"call": "POST /v1/charges", "field": "source"}, "retires_on": "2027-09-01",
+      "replacement": {"call": "POST /v1/charges", "field": "payment_method"}}'
+
+    curl 127.0.0.1:8080/days/2026-12-31/counts -H "Authorization: Bearer $COLLECTOR" --json '{"counts": [
+      {"merchant": "acme", "call": "POST /v1/charges", "count": 40, "fields": {"source": 12}}]}'
+    curl -X PUT 127.0.0.1:8080/days/2026-12-31/complete -H "Authorization: Bearer $COLLECTOR"
+
+    KEY=$(curl -s -X POST 127.0.0.1:8080/merchants/acme/keys -H "Authorization: Bearer $TEAM" |
+      sed 's/.*"key":"\([^"]*\)".*/\1/')
+    curl 127.0.0.1:8080/merchants/acme/feed -H "Authorization: Bearer $KEY"
+
+## Routes
+A *feature* is a whole call, `{"call": …}`, or one of its fields, `{"call": …, "field": …}`.
+
+| Route | Who | What it does |
+|-|-|-|
+| `POST /retirements` | team | Retires a `feature`, with `retires_on`, a `replacement` and optional `guidance` |
+| `GET /retirements`, `GET /retirements/:id` | team | Shows them, soonest first |
+| `PATCH /retirements/:id` | team | Corrects `retires_on`, `replacement` or `guidance` |
+| `DELETE /retirements/:id` | team | Withdraws one |
+| `GET /retirements/:id/merchants?status=` | team | Shows each affected merchant's progress |
+| `POST`, `GET /merchants/:merchant/keys`, `DELETE …/keys/:id` | team | Issues, lists and revokes a merchant's keys |
+| `GET /unanswered` | team | Lists the threads where the merchant wrote last, oldest first |
+| `POST /days/:day/counts` | collector | Uploads a batch of a day's `counts`: up to 5,000 rows and 2 MiB |
+| `PUT`, `DELETE /days/:day/complete` | collector | Says that all of the day's batches are in, or takes that back |
+| `GET /days` | team, collector | Lists the days that have data, as `partial` or `complete` |
+| `GET /merchants/:merchant/feed?status=` | that merchant, team | Shows the feed, soonest retirement first |
+| `GET /merchants/:merchant/threads` | that merchant, team | Lists the merchant's threads |
+| `GET`, `POST /merchants/:merchant/threads/:id` | that merchant, team | Reads the thread on retirement `:id`, or adds a `text` to it |
+| `GET /healthz` | anyone | Says that the server is up |
+
+A list is `{"items": […], "next": …}` and takes `limit`, up to 200. A page may be short or empty, so pass `next` as `from` until it's null. An error is `{"error": code, "message": …}`. Send an `idempotency-key` header to make a write safe to retry.
+
+## How an item is judged
+Its *silence* is the number of complete days since the merchant last used the feature. A *gap* is the calendar days between two of their uses of it. A *month's end* is a month's last four days and the next one's first three.
+
+- **finished**: the silence is at least a week longer than the longest gap. If the first and last uses are 30 days apart or less, that gap is taken as 30, since the call may be monthly. If the last use, or most days of use, came at a month's end, then every day of a later month's end has to be complete too.
+- **fading**: not finished, but the silence is longer than every gap that ended within 62 days of the last use. If most days of use came at a month's end, it has to be over 30 days too.
+- **open**: anything else.
+
+Each item shows the evidence: `last_used`, `last_count`, `days_used`, `longest_gap_days`, `silent_days`, `silent_days_needed`, `is_month_end_rhythm` and `awaits_month_end`.
+
+## What's proved, and what isn't
+**Proved,** given the days on which a merchant used a feature. Reading those days from the uploads is only tested, against a plain model.
+- An item finishes only after a silence at least a week longer than every earlier gap, and of at least 37 days if the first and last uses are 30 days apart or less.
+- If the last use, or most days of use, came at a month's end, it finishes only after a later month's end whose every day is complete. Which dates are a month's end is only tested.
+- It does finish once the silence is that long, is at least 37 days, and has had such a month's end.
+- A use that no complete day follows leaves the item open.
+- Only days that are marked complete count as silence.
+
+**Also proved,** trusting the store and sign-in:
+- No retirement covers the replacement that a notice shows, either by name or by retiring its whole call. That there's always one to show, since replacements never form a circle, is only tested.
+- Leave to open a merchant's usage and threads is given to just that merchant and the team. That each row opened is that merchant's is checked on every read.
+
+**Checked on every change:** only the team changes retirements and keys, and only the collector changes usage. A day is marked complete only once it has data and is over. Only a thread's merchant and the team add to it, and messages are never edited or removed.
+
+**Only tested:** which retirements are in a feed, when an item is fading, paging, and that replies leak nothing between merchants. So is what survives races, crashes and disk faults.
+
+With 2.2 million rows over three years, uploads took about 110,000 rows a second, a page of 50 items took 65 ms, and the server stayed under 150 MB. A feed that was filtered through 500 such histories took a second.
