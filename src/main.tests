@@ -1,5 +1,5 @@
 // These tests run the real server on a simulated network, disk and clock.
-import json
+import json { Json }
 import tasks
 import time { Date }
 import server/access_test { Customer }
@@ -233,6 +233,130 @@ test "a month-end merchant stays open through the month, and waits for a month's
 
     upload_days("2026-12-31", "2026-12-31")
     expect status_of("ann") == "finished"
+  })
+}
+
+data Standing is Json {
+  status: Text,
+  longest_gap_days: Int,
+  silent_days: Int,
+  silent_days_needed: Int,
+  is_month_end_rhythm: Bool,
+  awaits_month_end: Bool,
+}
+
+// Acme's only item, which has to be the same in their feed and in the team's view. Each has to
+// list it under its own status, and under no other.
+fn acme_item() -> Standing {
+  (acme, feed) = (merchant("acme"), "/merchants/acme/feed")
+  shown = acme.get(feed)
+  item = json.decode<Standing>(shown.json_at("items.0"))
+  progress = "/retirements/{shown.text_at("items.0.retirement.id")}/merchants"
+  expect json.decode<Standing>(team().get(progress).json_at("items.0")) == item
+
+  for status in ["open", "fading", "finished"] {
+    listed = if status == item.status { 1 } else { 0 }
+    expect acme.get("{feed}?status={status}").int_at("items.size") == listed
+    expect team().get("{progress}?status={status}").int_at("items.size") == listed
+  }
+
+  item
+}
+
+const charges = "POST /v1/charges"
+
+// Acme calls every day through 10 March, so a month-end job wouldn't show in their days of use.
+fn with_daily_calls_stopped(scene: fn()) {
+  with_server(() => {
+    _ = retire(charges, "POST /v1/intents")
+    upload_days("2026-01-01", "2026-03-10", [("acme", charges)])
+    scene()
+  })
+}
+
+test "daily calls that stop mid-month aren't finished until the next month's end is over"
+    with scenarios {
+  with_daily_calls_stopped(() => {
+    upload_days("2026-03-11", "2026-03-17")
+    expect acme_item() == Standing {
+      status: "fading",
+      longest_gap_days: 0,
+      silent_days: 7,
+      silent_days_needed: 7,
+      is_month_end_rhythm: false,
+      awaits_month_end: true,
+    }
+
+    upload_days("2026-03-18", "2026-04-02")
+    expect acme_item() is Standing { status: "fading", silent_days: 23, awaits_month_end: true, .. }
+    upload_days("2026-04-03", "2026-04-03")
+    expect acme_item()
+      is Standing { status: "finished", silent_days: 24, awaits_month_end: false, .. }
+  })
+}
+
+test "a month-end job that daily calls hid gets to run before its item finishes" with scenarios {
+  with_daily_calls_stopped(() => {
+    upload_days("2026-03-11", "2026-03-30")
+    expect acme_item().status == "fading"
+    upload_days("2026-03-31", "2026-03-31", [("acme", charges)])
+    expect acme_item()
+      is Standing { status: "open", longest_gap_days: 20, silent_days_needed: 27, .. }
+
+    upload_days("2026-04-01", "2026-05-02")
+    expect acme_item().status == "fading"
+    upload_days("2026-05-03", "2026-05-03")
+    expect acme_item() is Standing { status: "finished", silent_days: 33, .. }
+  })
+}
+
+test "a daily merchant waits for another month's end if one has a day missing" with scenarios {
+  with_daily_calls_stopped(() => {
+    upload_days("2026-03-11", "2026-03-30")
+    upload_days("2026-04-01", "2026-04-03")
+    expect acme_item() is Standing { status: "fading", awaits_month_end: true, .. }
+    upload_days("2026-04-04", "2026-05-02")
+    expect acme_item() is Standing { status: "fading", awaits_month_end: true, .. }
+    upload_days("2026-05-03", "2026-05-03")
+    expect acme_item() is Standing { status: "finished", silent_days: 53, .. }
+  })
+}
+
+// Acme makes the call on each day through 19 March, apart from 28 February, which has no data. They
+// send the retired field only in the middle of January and February.
+fn with_mid_month_field_stopped(scene: fn()) {
+  with_server(() => {
+    _ = retire("{charges}.source", "{charges}.payment_method")
+    upload_days("2026-01-01", "2026-02-27", [("acme", charges)])
+    upload_days("2026-03-01", "2026-03-19", [("acme", charges)])
+    upload_days("2026-01-10", "2026-01-20", [("acme", "{charges}.source")])
+    upload_days("2026-02-10", "2026-02-20", [("acme", "{charges}.source")])
+    scene()
+  })
+}
+
+test "a field doesn't wait for a month's end just because its call is made then" with scenarios {
+  with_mid_month_field_stopped(() => {
+    expect acme_item() is Standing {
+      status: "fading",
+      silent_days: 26,
+      silent_days_needed: 27,
+      awaits_month_end: false,
+      ..,
+    }
+
+    upload_days("2026-03-20", "2026-03-20", [("acme", charges)])
+    expect acme_item().status == "finished"
+  })
+}
+
+test "one old use of a field makes it wait, if that fell at a month's end" with scenarios {
+  (day, status, awaits) = each(("2026-01-03", "fading", true), ("2026-01-04", "finished", false))
+  with_mid_month_field_stopped(() => {
+    _ = upload(day, [("acme", "{charges}.source")])
+    upload_days("2026-03-20", "2026-03-20", [("acme", charges)])
+    item = acme_item()
+    expect item.status == status and item.silent_days == 27 and item.awaits_month_end == awaits
   })
 }
 
