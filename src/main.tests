@@ -567,9 +567,8 @@ test "feeds agree with a plain model" (steps: Steps) with scenarios {
       take_step(step, edit today, edit expected)
       for who in Who.all {
         feed = team().get("/merchants/{who.name}/feed")
-        shown = List.filled_by(feed.int_at("items.size"), i => feed.text_at("items.{i}.status"))
-        statuses = [expected.status(who.name, none), expected.status(who.name, "source")]
-        expect shown.join(" ") == statuses.filter_map(status => status).join(" ")
+        items = [expected.item(who.name, none), expected.item(who.name, "source")]
+        expect json.decode<List<model.Item>>(feed.json_at("items")) == items.filter_map(it => it)
       }
     }
   })

@@ -1,5 +1,6 @@
 // A slow, plain model of a merchant's feed, written from README.md. It shares no code with the
 // server.
+import json { Json }
 import time { Date }
 
 pub data Model {
@@ -12,8 +13,10 @@ pub fn later(day: Date, days: Int) -> Date { day.plus_days(days) else panic("tha
 
 fn is_near_turn_of_month(day: Date) -> Bool { later(day, -3).month != later(day, 4).month }
 
+pub data Item is Json { status: Text, awaits_month_end: Bool }
+
 // Returns none if the merchant should have no item. `field` is none for the whole call.
-pub fn Model.status(self, merchant: Str, field: Str?) -> Str? {
+pub fn Model.item(self, merchant: Str, field: Str?) -> Item? {
   var uses = List<Date>()
   for (who, day), sent in @sent {
     if who == merchant and (field is none or field == sent) { uses.push(day) }
@@ -37,7 +40,10 @@ pub fn Model.status(self, merchant: Str, field: Str?) -> Str? {
   had_month_end = silent.any(
     day => day.day == 1 and later(day, -4).through(later(day, 2)).all(near => silent.has(near))
   )
-  may_close = had_month_end or not (is_monthly or is_near_turn_of_month(last))
-  if silent.size >= longest + 7 and may_close { return "finished" }
-  if silent.size > recent { "fading" } else { "open" }
+  awaits_month_end = uses.any(day => is_near_turn_of_month(day)) and not had_month_end
+  if silent.size >= longest + 7 and not awaits_month_end {
+    return Item { status: "finished", awaits_month_end }
+  }
+
+  Item { status: if silent.size > recent { "fading" } else { "open" }, awaits_month_end }
 }

@@ -103,19 +103,19 @@ pub fn assess(uses: Days, complete: Days) -> Assessment {
   // A monthly call isn't taken for one that has stopped, just because it's only been seen once.
   claim if result.status is :finished and last_use - uses[0] <= 30 { silence >= 37 }
 
-  // Someone who calls at month's end isn't finished until a later one has been seen, all of it.
+  // Someone who has ever called at a month's end isn't finished until a later one has been seen,
+  // all of it. They're told when that's still to come.
+  spec has_used_at_month_end = any day in uses { is_at_month_end(day) }
   spec has_seen_month_end = any start in complete {
     start > last_use and is_whole_month_end(complete, start)
   }
 
-  claim if result.status is :finished and is_at_month_end(last_use) { has_seen_month_end }
-  claim if result.status is :finished and 2 * uses.count(day => is_at_month_end(day)) > uses.size {
-    has_seen_month_end
-  }
+  claim if result.status is :finished and has_used_at_month_end { has_seen_month_end }
+  claim result.awaits_month_end == (has_used_at_month_end and not has_seen_month_end)
 
-  // It does close.
-  claim if has_seen_month_end
-      and silence >= 37
+  // Nothing else keeps an item from closing.
+  claim if (has_seen_month_end or not has_used_at_month_end)
+      and silence >= (if last_use - uses[0] <= 30 { 37 } else { 7 })
       and every i in 1..uses.size { silence >= (uses[i] - uses[i - 1] - 1) + 7 } {
     result.status is :finished
   }

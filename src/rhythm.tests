@@ -111,18 +111,28 @@ test "a month-end job that's left when daily calls stop keeps the item from clos
 type DayOfMonthEnd = Int where 0 <= it < 7
 type DayOfYear = Int where 0 <= it < 365
 
-// The collector misses some days, and with them any call that was made then.
-test "a merchant who calls at every month's end is never finished, whatever data is lost" (
+// Each is its first day, counted from 1 January, and its length.
+type Spells = List<(DayOfYear, u8)>
+
+fn is_in(spells: Spells, day_of_year: Int) -> Bool {
+  spells.any(((start, length)) => 0 <= day_of_year - start < length)
+}
+
+// The merchant has spells of daily calls too. The collector misses some days, and with them any
+// call that was made then.
+test "a month-end job that's been seen is never finished, whatever else is called or lost" (
   calls: [DayOfMonthEnd; 12],
-  outages: List<(DayOfYear, u8)>,
+  daily_calls: Spells,
+  outages: Spells,
 ) {
   new_year = day("2026-01-01")
   made = List.filled_by(12, month => day("2026-{(month + 1).zero_pad(2)}-01") - 4 + calls[month])
-  var uses = List<DayNumber>(), complete = List<DayNumber>()
+  var uses = List<DayNumber>(), complete = List<DayNumber>(), has_seen_job = false
   for today in new_year - 4..=made[11] {
-    if outages.any(((start, length)) => 0 <= today - new_year - start < length) { continue }
+    if is_in(outages, today - new_year) { continue }
     complete.push(today)
-    if made.has(today) { uses.push(today) }
-    if not uses.is_empty() { expect assess(uses, complete).status != :finished }
+    if made.has(today) { has_seen_job = true }
+    if made.has(today) or is_in(daily_calls, today - new_year) { uses.push(today) }
+    if has_seen_job { expect assess(uses, complete).status != :finished }
   }
 }
