@@ -7,7 +7,7 @@
 - **Is a use that's reported late a "new use"?** Here it counts on the day that it happened, so the order of uploads never matters. It leaves an item finished if the silence since that day is already long enough.
 
 ## Rules that must always hold
-1. I'm never told that I've finished until I've been silent for longer than my longest earlier gap, and if I call at month's end, until a whole month's end has passed without a call.
+1. I'm never told that I've finished until I've been silent for longer than my longest earlier gap. If I've ever used the retired call or field at a month's end, I'm not told until a whole later month's end has been uploaded without a use. Once that has happened and my silence is long enough, I am told.
 2. If I use a retired call or field again, my item reopens.
 3. A day whose usage wasn't uploaded never counts as my silence.
 4. I'm never told to move to something that's itself being retired.

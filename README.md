@@ -47,17 +47,19 @@ A list is `{"items": […], "next": …}` and takes `limit`, up to 200. A page m
 ## How an item is judged
 Its *silence* is the number of complete days since the merchant last used the feature. A *gap* is the calendar days between two of their uses of it. A *month's end* is a month's last four days and the next one's first three.
 
-- **finished**: the silence is at least a week longer than the longest gap. If the first and last uses are 30 days apart or less, that gap is taken as 30, since the call may be monthly. If the last use, or most days of use, came at a month's end, then every day of a later month's end has to be complete too.
+- **finished**: the silence is at least a week longer than the longest gap. If the first and last uses are 30 days apart or less, that gap is taken as 30, since the call may be monthly. If any day of use, however old, fell at a month's end, then a whole month's end that began after the last use has to have passed too, with all seven days complete. Until then `awaits_month_end` is true. For a field, only that field's days of use count.
 - **fading**: not finished, but the silence is longer than every gap that ended within 62 days of the last use. If most days of use came at a month's end, it has to be over 30 days too.
 - **open**: anything else.
+
+Counts can't show for certain that a merchant has a month-end job, so any use at a month's end is taken as a sign of one. That only covers a job that runs every month. A rarer one, such as a quarterly job, can still hide among daily calls. Its item can then finish, and reopens when the job next runs.
 
 Each item shows the evidence: `last_used`, `last_count`, `days_used`, `longest_gap_days`, `silent_days`, `silent_days_needed`, `is_month_end_rhythm` and `awaits_month_end`.
 
 ## What's proved, and what isn't
 **Proved,** given the days on which a merchant used a feature. Reading those days from the uploads is only tested, against a plain model.
 - An item finishes only after a silence at least a week longer than every earlier gap, and of at least 37 days if the first and last uses are 30 days apart or less.
-- If the last use, or most days of use, came at a month's end, it finishes only after a later month's end whose every day is complete. Which dates are a month's end is only tested.
-- It does finish once the silence is that long, is at least 37 days, and has had such a month's end.
+- If any day of use fell at a month's end, it finishes only after a month's end that began after the last use, and whose every day is complete. `awaits_month_end` is true just while that's still to come. Which dates are a month's end is only tested.
+- It does finish once the silence is that long and it awaits no month's end.
 - A use that no complete day follows leaves the item open.
 - Only days that are marked complete count as silence.
 

@@ -187,11 +187,11 @@ test "a feed has only what the merchant's own traffic runs into, soonest first" 
 test "an item fades, finishes and is reopened by one more use" with scenarios {
   with_server(() => {
     _ = retire("charges", "intents")
-    upload_days("2027-01-01", "2027-02-10", [("ann", "charges")])
+    upload_days("2026-12-18", "2027-01-27", [("ann", "charges")])
     expect status_of("ann") == "open"
-    upload_days("2027-02-11", "2027-02-16")
+    upload_days("2027-01-28", "2027-02-02")
     expect status_of("ann") == "fading"
-    upload_days("2027-02-17", "2027-02-17")
+    upload_days("2027-02-03", "2027-02-03")
     expect status_of("ann") == "finished"
     expect team().get("/merchants/ann/feed?status=finished").int_at("items.size") == 1
     expect team().get("/merchants/ann/feed?status=open").int_at("items.size") == 0
@@ -207,14 +207,15 @@ test "an item fades, finishes and is reopened by one more use" with scenarios {
 test "neither time passing nor a partly uploaded day is silence" with scenarios {
   with_server(() => {
     _ = retire("charges", "intents")
-    upload_days("2027-01-01", "2027-02-10", [("ann", "charges")])
-    for day in 11..=28 { _ = upload("2027-02-{day}", [("bo", "charges")]) }
+    upload_days("2026-12-18", "2027-01-27", [("ann", "charges")])
+    partial = Date { year: 2027, month: 1, day: 28 }.through(Date { year: 2027, month: 2, day: 14 })
+    for day in partial { _ = upload("{day}", [("bo", "charges")]) }
     scenarios.move_clock(scenarios.day * 400)
     expect status_of("ann") == "open"
 
-    for day in 11..=17 { _ = complete("2027-02-{day}") }
+    for day in partial[..7] { _ = complete("{day}") }
     expect status_of("ann") == "finished"
-    _ = collector().delete("/days/2027-02-12/complete")
+    _ = collector().delete("/days/2027-01-29/complete")
     expect status_of("ann") == "fading"
   })
 }

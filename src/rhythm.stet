@@ -128,13 +128,12 @@ pub fn assess(uses: Days, complete: Days) -> Assessment {
   gap_to_beat = if last - first > monthly_gap { longest_gap } else { max(longest_gap, monthly_gap) }
   silent_days_needed = gap_to_beat + margin_days
 
-  // The data may be missing for just the days that matter. The last use counts by itself too, as
-  // it may be a month-end job that was hidden among daily calls until they stopped.
-  is_month_end_rhythm = 2 * uses.count(day => is_at_month_end(day)) > uses.size
-  awaits_month_end =
-    (is_month_end_rhythm or is_at_month_end(last)) and not has_month_end_after(last, complete)
+  // Counts can't show whether daily calls hide a month-end job, so any use then may have been one.
+  month_end_uses = uses.count(day => is_at_month_end(day))
+  awaits_month_end = month_end_uses > 0 and not has_month_end_after(last, complete)
 
   // An item mustn't fade in the middle of each month.
+  is_month_end_rhythm = 2 * month_end_uses > uses.size
   usual_gap = max(usual_gap_in(uses, last), if is_month_end_rhythm { monthly_gap } else { 0 })
 
   status: Status = if silent_days >= silent_days_needed and not awaits_month_end {

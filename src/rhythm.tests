@@ -13,20 +13,36 @@ fn status_on(last: Str, uses: Days, missing: [DayNumber] = []) -> Status {
   assess(uses, span("2025-01-01", last).filter(number => not missing.has(number))).status
 }
 
-test "a daily merchant fades after a day, and finishes after a week" {
-  uses = span("2026-01-01", "2026-03-10")
-  expect status_on("2026-03-10", uses) == :open
-  expect status_on("2026-03-11", uses) == :fading
-  expect status_on("2026-03-16", uses) == :fading
-  expect status_on("2026-03-17", uses) == :finished
+test "a daily merchant fades after a day, and finishes after a week that's a month's end" {
+  uses = span("2026-01-01", "2026-03-27")
+  expect status_on("2026-03-27", uses) == :open
+  expect status_on("2026-03-28", uses) == :fading
+  expect status_on("2026-04-02", uses) == :fading
+  expect status_on("2026-04-03", uses) == :finished
+}
+
+test "a month's end that began on the day of the last use doesn't count" {
+  uses = span("2026-01-01", "2026-03-28")
+  expect status_on("2026-05-02", uses) == :fading
+  expect status_on("2026-05-03", uses) == :finished
+}
+
+test "a use at a month's end counts however old it is" {
+  mid_month = List.filled_by(16, i => day("{2025 + i / 12}-{(i % 12 + 1).zero_pad(2)}-15"))
+  missing = on(["2026-04-30"])
+  expect status_on("2026-05-23", mid_month, missing) == :finished
+
+  uses = on(["2025-01-03"]) + mid_month
+  expect status_on("2026-06-02", uses, missing) == :fading
+  expect status_on("2026-06-03", uses, missing) == :finished
 }
 
 test "a weekly merchant is open until they miss a week" {
-  uses = span("2026-01-06", "2026-03-10", step: 7)
-  expect status_on("2026-03-16", uses) == :open
-  expect status_on("2026-03-17", uses) == :fading
-  expect status_on("2026-03-22", uses) == :fading
-  expect status_on("2026-03-23", uses) == :finished
+  uses = span("2026-01-06", "2026-03-24", step: 7)
+  expect status_on("2026-03-30", uses) == :open
+  expect status_on("2026-03-31", uses) == :fading
+  expect status_on("2026-04-05", uses) == :fading
+  expect status_on("2026-04-06", uses) == :finished
 }
 
 test "an old gap delays finishing, but not fading" {
@@ -49,10 +65,10 @@ test "one use takes a month and a week to finish" {
 
 test "days with no data aren't silence" {
   uses = span("2026-01-01", "2026-03-10")
-  outage = span("2026-03-11", "2026-05-31")
-  expect status_on("2026-05-31", uses, outage) == :open
-  expect status_on("2026-06-06", uses, outage) == :fading
-  expect status_on("2026-06-07", uses, outage) == :finished
+  outage = span("2026-03-11", "2026-05-27")
+  expect status_on("2026-05-27", uses, outage) == :open
+  expect status_on("2026-06-02", uses, outage) == :fading
+  expect status_on("2026-06-03", uses, outage) == :finished
 }
 
 test "a new use reopens an item, and its gap has to be beaten next time" {

@@ -51,11 +51,13 @@ fn upload_largest_batches(collector: web.Client) {
   upload_day(collector, Date { year: 2022, month: 12, day: 31 }, most_fields)
 }
 
-// Ann makes every call each day, but drops the first half of them for the last three weeks.
+// Ann makes every call each day, but drops 50 of them for the last five weeks, which take in
+// November's end, and 50 more for the last three, which have no whole month's end.
 fn upload_history(collector: web.Client) {
   days = Date { year: 2023, month: 1, day: 1 }.through(Date { year: 2025, month: 12, day: 31 })
   for at, day in days {
-    calls = if at < days.size - 21 { call_count } else { call_count / 2 }
+    days_left = days.size - at
+    calls = call_count - (if days_left <= 21 { 100 } else if days_left <= 35 { 50 } else { 0 })
     upload_day(collector, day, List.filled_by(calls, i => Row {
       merchant: "ann",
       call: "call{call_count - i}",
@@ -84,7 +86,8 @@ fn main() {
   server = start()
   items = ann.get_json<Feed>("/merchants/ann/feed?limit=200").items
   if items.count(item => item == Item { status: "open", days_used: 1_096 }) != 100
-      or items.count(item => item == Item { status: "finished", days_used: 1_075 }) != 100 {
+      or items.count(item => item == Item { status: "fading", days_used: 1_075 }) != 50
+      or items.count(item => item == Item { status: "finished", days_used: 1_061 }) != 50 {
     panic("the feed is wrong")
   }
 
