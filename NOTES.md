@@ -1,10 +1,7 @@
 # Notes
 
 ## Open questions about the spec
-- **Does a day with no uploaded data lengthen an earlier gap?** It does here: a gap is every calendar day between two uses. Leaving those days out would shorten a monthly merchant's gap after an outage, and close their item too soon. The cost is that a long outage makes items close later.
-- **How much longer than the longest gap is enough?** Here it's a week longer, because months, quarters and working days drift by a few days. The spec only says "longer".
-- **Is a day silent for a merchant who has no rows in it?** It is here, once the collector has marked the day complete. A merchant who only calls at month's end has no rows on most days.
-- **Is a use that's reported late a "new use"?** Here it counts on the day that it happened, so the order of uploads never matters. It leaves an item finished if the silence since that day is already long enough.
+There are none.
 
 ## Rules that must always hold
 1. I'm never told that I've finished until I've been silent for longer than my longest earlier gap. If I've ever used the retired call or field at a month's end, I'm not told until a whole later month's end has been uploaded without a use. Once that has happened and my silence is long enough, I am told.
@@ -16,6 +13,10 @@
 7. Only the migration team changes retirements, and only the collector changes usage.
 
 ## Other rules
+- A gap is every calendar day between two uses, even one with no uploaded data. So a long outage makes items close later.
+- A silence has to beat the longest gap by a week, because months, quarters and working days drift by a few days.
+- A day that the collector has marked complete is silence for every merchant with no rows in it.
+- A use that's reported late counts on the day that it happened, so the order of uploads never matters. It leaves an item finished if the item would have finished had the report come on time.
 - Days are UTC. Counts for today are taken, and reopen an item at once. Those for a later day are refused.
 - An uploaded row is a merchant's whole total for that call and day. It replaces any earlier row, with all its fields, even on a complete day. A count of 0 takes the use back.
 - A batch is refused whole if it's empty, names a merchant's call twice, or has a used field on a call whose count is 0.
