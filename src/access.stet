@@ -6,6 +6,7 @@ import server/auth
 import server/config
 import server/http { SignedIn }
 import server/private_rows { Private, Reader }
+import server/saved_state { Tx }
 import server/verbs
 import ./state { database, Side }
 
@@ -77,6 +78,14 @@ pub Collector is verbs.Caller<Text> {
   }
 }
 
+// `State.rules` judges a change by its `tx`, and a proof doesn't know that this is the caller whom
+// the route admitted. So each change begins with this, or with `permit_writing_to`.
+pub fn permit(tx: Tx, role: Role) {
+  claim succeeds == (tx.role == role.rank)
+
+  if tx.role != role.rank { fail error.forbidden() }
+}
+
 // The team or the collector.
 pub type Staff = verbs.HasRole<Text, 1>
 
@@ -94,6 +103,11 @@ pub fn viewer_for(caller: SignedIn<Text>, merchant: Str) -> Viewer {
   }
 
   Viewer { reader: private_rows.read_as(merchant), side: if is_own { :merchant } else { :team } }
+}
+
+// Only a merchant and the team may write in that merchant's threads.
+pub fn permit_writing_to(tx: Tx, merchant: Str) {
+  if tx.user_id != Role.merchant.caller_id(merchant) { permit(tx, :team) }
 }
 
 pub fn Viewer.merchant(self) -> Str { @reader.owner }

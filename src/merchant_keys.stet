@@ -21,6 +21,7 @@ data KeyReply is Json { id: Text, issued_at: Moment }
 // The key itself is shown just this once.
 fn issue(team: Team, request: Request, merchant: MerchantId) -> Response {
   database.write(request, team.caller, (state, tx) => {
+    access.permit(tx, :team)
     (id, token) = (tx.new_id(), auth.new_token())
     state.keys.insert((merchant, id), MerchantKey {
       hash: codec.hex(token.hash),
@@ -42,7 +43,8 @@ fn list(_: Team, request: Request, merchant: MerchantId, paging: Paging) -> Page
 }
 
 fn revoke(team: Team, request: Request, merchant: MerchantId, id: Str) -> Response {
-  database.write(request, team.caller, (state, _) => {
+  database.write(request, team.caller, (state, tx) => {
+    access.permit(tx, :team)
     if not state.keys.has((merchant, id)) { fail error.not_found() }
     state.keys.remove((merchant, id))
     http.empty(204)

@@ -53,6 +53,7 @@ fn create(team: Team, request: Request, new: NewRetirement) -> Response {
   NewRetirement { feature, retires_on, replacement, guidance } = new
   retirement = Retirement { feature, retires_on, replacement, guidance }
   database.write(request, team.caller, (state, tx) => {
+    access.permit(tx, :team)
     id = tx.new_id()
     if state.retirements.has_conflict(id, retirement) {
       fail error.conflict("that feature already has a retirement", code: "already_retired")
@@ -83,7 +84,8 @@ data Correction { retires_on: Date?, replacement: Feature?, guidance: Guidance? 
 Correction is Json { null_is_none = false }
 
 fn correct(team: Team, request: Request, id: Str, correction: Correction) -> Response {
-  database.write(request, team.caller, (state, _) => {
+  database.write(request, team.caller, (state, tx) => {
+    access.permit(tx, :team)
     var retirement = error.found(state.retirements.get(id))
     if correction.retires_on is some(date) { retirement.retires_on = date }
     if correction.guidance is some(guidance) { retirement.guidance = guidance }
@@ -98,7 +100,8 @@ fn correct(team: Team, request: Request, id: Str, correction: Correction) -> Res
 }
 
 fn withdraw(team: Team, request: Request, id: Str) -> Response {
-  database.write(request, team.caller, (state, _) => {
+  database.write(request, team.caller, (state, tx) => {
+    access.permit(tx, :team)
     if not state.retirements.has(id) { fail error.not_found() }
     state.retirements.remove(id)
     http.empty(204)

@@ -89,24 +89,28 @@ pub State is saved_state.Stored {
     }
   }
 
+  // These guard every change, and are proved for every route, including any that's added later.
   fn rules(before: State, after: State, edit tx: Tx) {
     // A new table won't compile until it's listed here.
     State { retirements, usage, days, keys, threads, messages } = after
 
     is_team = tx.role == Role.team.rank
-    tx.guard_rule(
-      "only the team changes retirements",
-      retirements.all_changes(before.retirements, (_, _, _) => is_team),
-    )
+    team_retires = retirements.all_changes(before.retirements, (_, _, _) => is_team)
+    kept_team_retires = tx.keeps_rule("only the team changes retirements", team_retires)
+    proved require kept_team_retires
 
-    tx.guard_rule("only the team changes keys", keys.all_changes(before.keys, (_, _, _) => is_team))
+    team_issues_keys = keys.all_changes(before.keys, (_, _, _) => is_team)
+    kept_team_issues_keys = tx.keeps_rule("only the team changes keys", team_issues_keys)
+    proved require kept_team_issues_keys
 
     replacements_stay = retirements.all_new_values(
       before.retirements,
       retirement => retirement.replacement,
       replacement => replacements.retirement_of(retirements, replacement) is none,
     )
-    tx.guard_rule("a replacement is staying when it's set", replacements_stay)
+    kept_replacements_stay =
+      tx.keeps_rule("a replacement is staying when it's set", replacements_stay)
+    proved require kept_replacements_stay
 
     is_collector = tx.role == Role.collector.rank
     today = time.date(tx.now)
@@ -114,22 +118,27 @@ pub State is saved_state.Stored {
       is_collector and day <= today and (row is none or row?.owner == merchant)
     })
 
-    tx.guard_rule("only the collector changes usage, of days that have begun", usage_is_sound)
+    kept_usage_is_sound =
+      tx.keeps_rule("only the collector changes usage, of days that have begun", usage_is_sound)
+    proved require kept_usage_is_sound
 
     days_are_sound = days.all_changes(before.days, (day, was, coverage) => {
       is_collector and (coverage != :complete or (was is not none and day < today))
     })
 
-    tx.guard_rule(
+    kept_days_are_sound = tx.keeps_rule(
       "only the collector completes a day, once it has data and is over",
       days_are_sound,
     )
+    proved require kept_days_are_sound
 
     threads_are_private = threads.all_changes(before.threads, ((merchant, _), _, row) => {
       (is_team or tx.user_id == Role.merchant.caller_id(merchant)) and row?.owner == merchant
     })
 
-    tx.guard_rule("only its merchant and the team add to a thread", threads_are_private)
+    kept_threads_are_private =
+      tx.keeps_rule("only its merchant and the team add to a thread", threads_are_private)
+    proved require kept_threads_are_private
 
     messages_are_private = messages.all_changes(before.messages, ((merchant, _, _), was, row) => {
       (is_team or tx.user_id == Role.merchant.caller_id(merchant))
@@ -137,9 +146,10 @@ pub State is saved_state.Stored {
         and was is none
     })
 
-    tx.guard_rule(
+    kept_messages_are_private = tx.keeps_rule(
       "only its merchant and the team add a message, which then stays",
       messages_are_private,
     )
+    proved require kept_messages_are_private
   }
 }

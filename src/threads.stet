@@ -49,6 +49,7 @@ fn add_message(
 ) -> Response {
   database.write(request, caller, (state, tx) => {
     viewer = access.viewer_for(caller, merchant)
+    access.permit_writing_to(tx, merchant)
     feature = subject_of(state, viewer, id)
     earlier =
       state.threads.get((merchant, id)).map(stored => viewer.open(stored).message_count) else 0

@@ -9,7 +9,7 @@ import server/verbs { Verbs }
 import ./access { Collector, MerchantId, Staff }
 import ./feature { Name }
 import ./paging { Paged, Paging }
-import ./state { Count, Coverage, database, DayUse }
+import ./state { Count, Coverage, database, DayUse, State }
 
 pub fn add_routes(edit router: http.Router<Text>) {
   router.with(http.Options { max_body: 2 << 20, cpu: 5s }, group => {
@@ -57,22 +57,32 @@ data DayReply is Json { day: Date, coverage: Coverage }
 
 // A row replaces any earlier one for its merchant, call and day, so a batch can be sent twice, and
 // a count of 0 takes back a mistake.
+fn save_counts(edit state: State, day: Date, counts: [CallCount]) {
+  claim state.usage.has_same_origin(old state.usage)
+  claim every key: (Text, Text, Date) {
+    identical(state.usage.row(key), (old state.usage).row(key))
+      or (key.2 == day and if state.usage.row(key) is some(stored) { stored.owner == key.1 })
+  }
+
+  for row in counts {
+    key = (row.call, row.merchant, day)
+    if row.count == 0 {
+      state.usage.remove(key)
+    } else {
+      state.usage.put(key, Private(row.merchant, DayUse { count: row.count, fields: row.fields }))
+    }
+  }
+}
+
 fn upload(collector: Collector, request: Request, day: Date, batch: Batch) -> Response {
   check_batch(batch)
   database.write(request, collector.caller, (state, tx) => {
+    access.permit(tx, :collector)
     if day > time.date(tx.now) {
       fail error.conflict("that day hasn't begun", code: "future_day")
     }
 
-    for row in batch.counts {
-      key = (row.call, row.merchant, day)
-      if row.count == 0 {
-        state.usage.remove(key)
-      } else {
-        state.usage.put(key, Private(row.merchant, DayUse { count: row.count, fields: row.fields }))
-      }
-    }
-
+    save_counts(edit state, day, batch.counts)
     coverage = state.days.get(day) else :partial
     state.days.put(day, coverage)
     http.json_of(200, DayReply { day, coverage })
@@ -81,6 +91,7 @@ fn upload(collector: Collector, request: Request, day: Date, batch: Batch) -> Re
 
 fn mark_complete(collector: Collector, request: Request, day: Date) -> Response {
   database.write(request, collector.caller, (state, tx) => {
+    access.permit(tx, :collector)
     if day >= time.date(tx.now) {
       fail error.conflict("that day isn't over", code: "day_not_over")
     }
@@ -96,7 +107,8 @@ fn mark_complete(collector: Collector, request: Request, day: Date) -> Response 
 
 // For a day that turns out to have lost some of its traffic.
 fn mark_partial(collector: Collector, request: Request, day: Date) -> Response {
-  database.write(request, collector.caller, (state, _) => {
+  database.write(request, collector.caller, (state, tx) => {
+    access.permit(tx, :collector)
     if not state.days.has(day) { fail error.not_found() }
     state.days.put(day, :partial)
     http.json_of(200, DayReply { day, coverage: :partial })
