@@ -1,6 +1,7 @@
 // Decides from a merchant's past use of a feature whether that use has really stopped.
 import json { Json }
 import time { Date, DayNumber }
+import ./month_end
 
 pub type Days = List<DayNumber> where every i in 1..it.size { it[i - 1] < it[i] }
 
@@ -36,20 +37,8 @@ fn usual_gap_in(uses: Days, last: DayNumber) -> Int {
   longest_gap_in(uses[start..])
 }
 
-// A month's end is its last four days and the next month's first three, since a job may move to
-// the nearest working day.
-fn is_at_month_end(day: DayNumber) -> Bool {
-  date = Date.from_day_number(day)
-  date.day <= 3 or date.day >= time.days_in_month(date.year, date.month) - 3
-}
-
-fn starts_month_end(day: DayNumber) -> Bool {
-  date = Date.from_day_number(day)
-  date.day == time.days_in_month(date.year, date.month) - 3
-}
-
 spec fn is_whole_month_end(complete: [DayNumber], start: DayNumber) -> Bool {
-  starts_month_end(start) and every day in start..start + 7 {
+  month_end.is_start(start) and every day in start..start + 7 {
     any seen in complete { seen == day }
   }
 }
@@ -57,7 +46,9 @@ spec fn is_whole_month_end(complete: [DayNumber], start: DayNumber) -> Bool {
 fn has_month_end_after(last: DayNumber, complete: Days) -> Bool {
   claim result == any start in complete { start > last and is_whole_month_end(complete, start) }
 
-  complete.any(start => start > last and starts_month_end(start) and has_week_from(start, complete))
+  complete.any(
+    start => start > last and month_end.starts_on(start) and has_week_from(start, complete)
+  )
 }
 
 fn has_week_from(start: DayNumber, complete: Days) -> Bool {
@@ -105,7 +96,7 @@ pub fn assess(uses: Days, complete: Days) -> Assessment {
 
   // Someone who has ever called at a month's end isn't finished until a later one has been seen,
   // all of it. They're told when that's still to come.
-  spec has_used_at_month_end = any day in uses { is_at_month_end(day) }
+  spec has_used_at_month_end = any day in uses { month_end.is_within(day) }
   spec has_seen_month_end = any start in complete {
     start > last_use and is_whole_month_end(complete, start)
   }
@@ -129,7 +120,7 @@ pub fn assess(uses: Days, complete: Days) -> Assessment {
   silent_days_needed = gap_to_beat + margin_days
 
   // Counts can't show whether daily calls hide a month-end job, so any use then may have been one.
-  month_end_uses = uses.count(day => is_at_month_end(day))
+  month_end_uses = uses.count(day => month_end.includes(day))
   awaits_month_end = month_end_uses > 0 and not has_month_end_after(last, complete)
 
   // An item mustn't fade in the middle of each month.

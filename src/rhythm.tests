@@ -92,8 +92,8 @@ test "a month's end is its last four days and the next three" {
     ("2026-12-28", "2027-01-03"),
   ] {
     around = span("2024-01-01", "2027-02-01").filter(number => (number - day(first)).abs() <= 15)
-    expect around.filter(number => is_at_month_end(number)) == span(first, last)
-    expect around.filter(number => starts_month_end(number)) == [day(first)]
+    expect around.filter(number => month_end.includes(number)) == span(first, last)
+    expect around.filter(number => month_end.starts_on(number)) == [day(first)]
   }
 }
 
