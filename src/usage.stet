@@ -1,9 +1,17 @@
 // Reads the uploaded usage. Nothing about an item is stored, so its status can't be out of date.
 import time { Date, DayNumber }
+import server/private_rows
 import ./access { Team, Viewer }
 import ./feature { Feature }
 import ./rhythm { Assessment, Days }
 import ./state { Count, DayUse, State }
+
+// `days` has every day that's marked complete, and no other.
+pub spec fn are_complete_days(days: [DayNumber], state: State) -> Bool {
+  every day: Date {
+    days.has(day.day_number()) == (state.days.row(day) is some(:complete))
+  }
+}
 
 pub fn complete_days(state: State) -> Days {
   claim every number in result {
@@ -12,10 +20,35 @@ pub fn complete_days(state: State) -> Days {
     }
   }
 
+  claim are_complete_days(result, state)
+
   state.days.all()
     .to_list()
     .filter(((_, coverage)) => coverage is :complete)
     .map(((day, _)) => day.day_number())
+}
+
+// How often the merchant used the feature on that day, by what has been uploaded.
+pub spec fn uses_on(state: State, merchant: Str, feature: Feature, day: Date) -> Int {
+  stored = state.usage.row((feature.call, merchant, day)) else return 0
+  day_use = stored.read(private_rows.read_as(merchant)) else return 0
+  if feature.field is some(field) { day_use.fields.get(field) else 0 } else { day_use.count }
+}
+
+pub spec fn has_used(state: State, merchant: Str, feature: Feature) -> Bool {
+  any day: Date { uses_on(state, merchant, feature, day) > 0 }
+}
+
+// `days` has every day on which the merchant used the feature, and no other.
+pub spec fn are_days_of_use(
+  days: [DayNumber],
+  state: State,
+  merchant: Str,
+  feature: Feature,
+) -> Bool {
+  every day: Date {
+    days.has(day.day_number()) == (uses_on(state, merchant, feature, day) > 0)
+  }
 }
 
 fn count_of(feature: Feature, day_use: DayUse) -> Count {
@@ -28,8 +61,26 @@ pub data History { days: Days, last_count: Count }
 
 // Returns none if the viewer's merchant has never used the feature.
 pub fn history(state: State, viewer: Viewer, feature: Feature) -> History? {
+  spec merchant = viewer.merchant()
+  claim (result is not none) == has_used(state, merchant, feature)
+  claim if result is some(found) { are_days_of_use(found.days, state, merchant, feature) }
+  claim if result is some(found) {
+    found.days.last() is some(last)
+      and found.last_count == uses_on(state, merchant, feature, Date.from_day_number(last))
+  }
+
   var days = List<DayNumber>(), last_count: Count = 0
   for row in state.usage.all().under((feature.call, viewer.merchant())) {
+    invariant every day: Date {
+      days.has(day.day_number())
+        == (uses_on(state, merchant, feature, day) > 0
+          and not _rest.rows_left().has((feature.call, merchant, day)))
+    }
+
+    invariant if days.last() is some(last) {
+      last_count == uses_on(state, merchant, feature, Date.from_day_number(last))
+    }
+
     count = count_of(feature, viewer.open(row.value()))
     if count == 0 { continue }
     days.push(row.key().2.day_number())
