@@ -5,12 +5,14 @@ import format
 import json { Json }
 import server/http { Request, SignedIn }
 import server/verbs { Verbs }
-import ./access { MerchantId, Team }
+import ./access { MerchantId, Team, Viewer }
+import ./feature { Feature }
 import ./paging { Paged, PageSize }
+import ./replacements
 import ./retirements { Notice }
 import ./rhythm { Assessment, Status }
-import ./state { database }
-import ./usage
+import ./state { database, Retirement, State }
+import ./usage { Judge, Standing }
 
 pub fn add_routes(edit router: http.Router<Text>) {
   // These read whole histories, which for years of traffic can take more than a request's usual
@@ -27,8 +29,30 @@ fn Wanted.includes(self, assessment: Assessment) -> Bool {
   @status is none or @status == assessment.status
 }
 
+// An item is judged by its merchant's own traffic, and has any status that the caller asked for.
+spec fn is_listed(
+  assessment: Assessment,
+  wanted: Wanted,
+  state: State,
+  merchant: Str,
+  feature: Feature,
+) -> Bool {
+  usage.is_judged(assessment, state, merchant, feature)
+    and if wanted.status is some(status) { assessment.status == status }
+}
+
+// The only reasons to show no item: the merchant has never used the feature, or the caller asked
+// for another status.
+spec fn is_left_out(wanted: Wanted, state: State, merchant: Str, feature: Feature) -> Bool {
+  not usage.has_used(state, merchant, feature)
+    or (wanted.status is some(status) and any assessment: Assessment {
+      usage.is_judged(assessment, state, merchant, feature) and assessment.status != status
+    })
+}
+
 data Item is Json { retirement: Notice, assessment: format.Flat<Assessment>, last_count: Int }
 
+// A proof doesn't know which rows a page visits, so only tests show that it skips none.
 fn show_feed(
   caller: SignedIn<Text>,
   request: Request,
@@ -37,20 +61,37 @@ fn show_feed(
 ) -> Paged<Item> {
   database.read(request, state => {
     viewer = access.viewer_for(caller, merchant)
-    complete = usage.complete_days(state)
+    judge = Judge(state)
     soonest_first = state.retirements.all_by(it => it.date)
     Paged(soonest_first.page<Item>(wanted.from, wanted.limit, (id, retirement) => {
-      history = try usage.history(state, viewer, retirement.feature)
-      assessment = rhythm.assess(history.days, complete)
-      if not wanted.includes(assessment) { return none }
-      notice = retirements.notice_of(state.retirements, id, retirement)
-      Item {
-        retirement: notice,
-        assessment: format.Flat(assessment),
-        last_count: history.last_count,
-      }
+      item_for(judge, viewer, wanted, id, retirement)
     }))
   })
+}
+
+// Returns none if this retirement doesn't belong in the feed.
+fn item_for(
+  judge: Judge,
+  viewer: Viewer,
+  wanted: Wanted,
+  id: Str,
+  retirement: Retirement,
+) -> Item? {
+  spec state = judge.state
+  spec merchant = viewer.merchant()
+  claim if result is some(item) {
+    item.retirement.id == id
+      and item.retirement.feature == retirement.feature
+      and replacements.is_staying(state.retirements, item.retirement.replacement)
+      and is_listed(item.assessment.value, wanted, state, merchant, retirement.feature)
+  } else {
+    is_left_out(wanted, state, merchant, retirement.feature)
+  }
+
+  Standing { assessment, last_count } = try judge.standing(viewer, retirement.feature)
+  if not wanted.includes(assessment) { return none }
+  notice = retirements.notice_of(judge.state.retirements, id, retirement)
+  Item { retirement: notice, assessment: format.Flat(assessment), last_count }
 }
 
 data Progress is Json { merchant: Text, assessment: format.Flat<Assessment>, last_count: Int }
@@ -60,21 +101,27 @@ data Progress is Json { merchant: Text, assessment: format.Flat<Assessment>, las
 fn show_progress(team: Team, request: Request, id: Str, wanted: Wanted) -> Paged<Progress> {
   database.read(request, state => {
     feature = error.found(state.retirements.get(id)).feature
-    complete = usage.complete_days(state)
+    judge = Judge(state)
     merchants = usage.callers_of(state, team, feature.call, wanted.from, wanted.limit)
-    var items = List<Progress>()
-    for merchant in merchants {
-      history =
-        usage.history(state, access.viewer_for(team.caller, merchant), feature) else continue
-      assessment = rhythm.assess(history.days, complete)
-      if not wanted.includes(assessment) { continue }
-      items.push(Progress {
-        merchant,
-        assessment: format.Flat(assessment),
-        last_count: history.last_count,
-      })
-    }
+    items = merchants.filter_map(merchant => {
+      progress_of(judge, access.viewer_for(team.caller, merchant), wanted, feature)
+    })
 
     Paged { items, next: if merchants.size == wanted.limit { merchants.last() } else { none } }
   })
+}
+
+// Returns none if this merchant doesn't belong in the team's view.
+fn progress_of(judge: Judge, viewer: Viewer, wanted: Wanted, feature: Feature) -> Progress? {
+  spec merchant = viewer.merchant()
+  claim if result is some(progress) {
+    progress.merchant == merchant
+      and is_listed(progress.assessment.value, wanted, judge.state, merchant, feature)
+  } else {
+    is_left_out(wanted, judge.state, merchant, feature)
+  }
+
+  Standing { assessment, last_count } = try judge.standing(viewer, feature)
+  if not wanted.includes(assessment) { return none }
+  Progress { merchant: viewer.merchant(), assessment: format.Flat(assessment), last_count }
 }

@@ -13,13 +13,18 @@ import ./access
 import ./feed
 import ./merchant_keys
 import ./retirements
+import ./rhythm
 import ./state { database }
 import ./threads
 import ./uploads
+import ./usage
 
 // A merchant's rows can only be opened for a caller whom `viewer_for` lets in. That trusts sign-in,
 // and doesn't hide the rows' keys.
 claim never uses private_rows.read_as except [access.viewer_for]
+
+// Every status that's shown comes from `standing`, whose claims say which days it's judged by.
+claim never uses rhythm.assess except [usage.Judge.standing]
 
 fn add_routes(edit router: http.Router<Text>) {
   retirements.add_routes(edit router)

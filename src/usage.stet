@@ -13,7 +13,7 @@ pub spec fn are_complete_days(days: [DayNumber], state: State) -> Bool {
   }
 }
 
-pub fn complete_days(state: State) -> Days {
+fn complete_days(state: State) -> Days {
   claim every number in result {
     any day: Date {
       state.days.row(day) is some(:complete) and day.day_number() == number
@@ -88,6 +88,70 @@ pub fn history(state: State, viewer: Viewer, feature: Feature) -> History? {
   }
 
   if days.is_empty() { none } else { History { days, last_count } }
+}
+
+// The merchant has used the feature, and this is what `assess` says of all their days of use and
+// all the complete days.
+pub spec fn is_judged(
+  assessment: Assessment,
+  state: State,
+  merchant: Str,
+  feature: Feature,
+) -> Bool {
+  has_used(state, merchant, feature) and any uses: Days {
+    any complete: Days {
+      are_days_of_use(uses, state, merchant, feature)
+        and are_complete_days(complete, state)
+        and not uses.is_empty()
+        and assessment == rhythm.assess(uses, complete)
+    }
+  }
+}
+
+// A state with its complete days, so that a page only has to read those once.
+pub type Judge { pub readonly state: read State, complete: Days }
+  claim are_complete_days(@complete, @state)
+
+pub fn Judge.new(state: State) -> Judge {
+  claim identical(result.state, state)
+
+  Judge { state, complete: complete_days(state) }
+}
+
+spec fn has_complete_day_after(state: State, day: Date) -> Bool {
+  any later: Date { day < later and state.days.row(later) is some(:complete) }
+}
+
+pub data Standing { assessment: Assessment, last_count: Count }
+
+// Returns none if the viewer's merchant has never used the feature.
+pub fn Judge.standing(self, viewer: Viewer, feature: Feature) -> Standing? {
+  spec merchant = viewer.merchant()
+  claim (result is not none) == has_used(@state, merchant, feature)
+  claim if result is some(found) { is_judged(found.assessment, @state, merchant, feature) }
+
+  // Whatever came before it, a use leaves the item open until a later day is complete.
+  claim every used: Date {
+    if uses_on(@state, merchant, feature, used) > 0 and not has_complete_day_after(@state, used) {
+      result is some(found) and found.assessment.status is :open
+    }
+  }
+
+  History { days, last_count } = try history(@state, viewer, feature)
+  prove every used: Date {
+    if uses_on(@state, merchant, feature, used) > 0 and not has_complete_day_after(@state, used) {
+      every number in @complete { number <= days[days.size - 1] }
+    }
+  } by {
+    prove every day in days { day <= days[days.size - 1] }
+    prove used.day_number() <= days[days.size - 1]
+    prove every number in @complete { number <= used.day_number() } by {
+      time.date_round_trip_from_day(number)
+      time.epoch_day_is_monotonic(used, Date.from_day_number(number))
+    }
+  }
+
+  Standing { assessment: rhythm.assess(days, @complete), last_count }
 }
 
 // Returns up to `limit` of the merchants who have made this call, in order of id from `after` on.
