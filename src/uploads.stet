@@ -7,9 +7,10 @@ import server/http { Request, Response }
 import server/private_rows { Private }
 import server/verbs { Verbs }
 import ./access { Collector, MerchantId, Staff }
-import ./feature { Name }
+import ./feature { Feature, Name }
 import ./paging { Paged, Paging }
 import ./state { Count, Coverage, database, DayUse, State }
+import ./usage
 
 pub fn add_routes(edit router: http.Router<Text>) {
   router.with(http.Options { max_body: 2 << 20, cpu: 5s }, group => {
@@ -35,9 +36,31 @@ data CallCount is Json {
 type CallCounts = List<CallCount> where 1 <= it.size <= 5_000, "must have 1 to 5000 rows"
 data Batch is Json { counts: CallCounts }
 
+spec fn has_no_repeats(counts: [CallCount]) -> Bool {
+  every j in 0..counts.size {
+    every i in 0..j {
+      counts[i].merchant != counts[j].merchant or counts[i].call != counts[j].call
+    }
+  }
+}
+
+spec fn is_coherent(row: CallCount) -> Bool {
+  row.count > 0 or every _, count in row.fields { count == 0 }
+}
+
 fn check_batch(batch: Batch) {
+  claim succeeds
+    == (has_no_repeats(batch.counts) and every row in batch.counts { is_coherent(row) })
+
   var seen = Set<(Text, Text)>()
   for at, row in batch.counts {
+    invariant every key: (Text, Text) {
+      seen.has(key) == any i in 0..at { key == (batch.counts[i].merchant, batch.counts[i].call) }
+    }
+
+    invariant has_no_repeats(batch.counts[..at])
+      and every i in 0..at { is_coherent(batch.counts[i]) }
+
     if seen.has((row.merchant, row.call)) {
       fail error.bad_request("counts[{at}] repeats a merchant and call", code: "repeated_row")
     }
@@ -55,16 +78,42 @@ fn check_batch(batch: Batch) {
 
 data DayReply is Json { day: Date, coverage: Coverage }
 
+// The row's counts, for the call and for each field, are the ones that feeds are judged by.
+spec fn is_counted(row: CallCount, state: State, day: Date) -> Bool {
+  usage.uses_on(state, row.merchant, Feature { call: row.call }, day) == row.count
+    and every field: Name {
+      usage.uses_on(state, row.merchant, Feature { call: row.call, field }, day)
+        == (row.fields.get(field) else 0)
+    }
+}
+
+spec fn is_stored(row: CallCount, state: State, day: Date) -> Bool {
+  stored = state.usage.row((row.call, row.merchant, day)) else return row.count == 0
+  identical(stored, Private(row.merchant, DayUse { count: row.count, fields: row.fields }))
+}
+
 // A row replaces any earlier one for its merchant, call and day, so a batch can be sent twice, and
 // a count of 0 takes back a mistake.
 fn save_counts(edit state: State, day: Date, counts: [CallCount]) {
+  claim if has_no_repeats(counts) {
+    every row in counts {
+      if is_coherent(row) { is_counted(row, state, day) }
+    }
+  }
+
+  // No other usage changes, and each row that's saved belongs to the merchant in its key.
   claim state.usage.has_same_origin(old state.usage)
   claim every key: (Text, Text, Date) {
     identical(state.usage.row(key), (old state.usage).row(key))
-      or (key.2 == day and if state.usage.row(key) is some(stored) { stored.owner == key.1 })
+      or (counts.any(row => key == (row.call, row.merchant, day))
+        and if state.usage.row(key) is some(stored) { stored.owner == key.1 })
   }
 
-  for row in counts {
+  for at, row in counts {
+    invariant if has_no_repeats(counts) {
+      every i in 0..at { is_stored(counts[i], state, day) }
+    }
+
     key = (row.call, row.merchant, day)
     if row.count == 0 {
       state.usage.remove(key)
