@@ -103,10 +103,11 @@ pub State is saved_state.Stored {
     kept_team_issues_keys = tx.keeps_rule("only the team changes keys", team_issues_keys)
     proved require kept_team_issues_keys
 
+    // Giving a retirement another feature counts as setting its replacement.
     replacements_stay = retirements.all_new_values(
       before.retirements,
-      retirement => retirement.replacement,
-      replacement => replacements.retirement_of(retirements, replacement) is none,
+      retirement => (retirement.feature, retirement.replacement),
+      ((_, replacement)) => replacements.retirement_of(retirements, replacement) is none,
     )
     kept_replacements_stay =
       tx.keeps_rule("a replacement is staying when it's set", replacements_stay)

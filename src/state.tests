@@ -45,6 +45,14 @@ test "a replacement is staying when it's set" {
   })
 }
 
+test "a retirement can't be moved to its own replacement, which would make a circle" {
+  rank = Role.team.rank
+  expect is_allowed(rank, state => state.retirements.put("r1", retirement_of("tokens", "intents")))
+  expect not is_allowed(rank, state => {
+    state.retirements.put("r1", retirement_of("intents", "intents"))
+  })
+}
+
 fn add_use(edit state: State, day: Date, owner: Str = "ann") {
   state.usage.put(("charges", "ann", day), Private(owner, DayUse { count: 1, fields: Map() }))
 }
