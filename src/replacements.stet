@@ -14,14 +14,87 @@ pub spec fn is_staying(retirements: Retirements, feature: Feature) -> Bool {
   }
 }
 
-// Returns the retirement that takes this feature away. A field's own comes before its call's.
-pub fn retirement_of(retirements: Retirements, feature: Feature) -> Retirement? {
+// Returns the retirement that takes this feature away, and its id. A field's own comes before its
+// call's.
+pub fn retirement_of(retirements: Retirements, feature: Feature) -> (Text, Retirement)? {
   claim if result is none { is_staying(retirements, feature) }
-  claim if result is some(found) { retires(found, feature) }
+  claim if result is some((id, found)) { retires(found, feature) and retirements.row(id) == found }
 
-  (_, found) = try (retirements.find(it => it.feature, feature.key())
-    else retirements.find(it => it.feature, Feature { call: feature.call }.key()))
-  found
+  retirements.find(it => it.feature, feature.key())
+    else retirements.find(it => it.feature, Feature { call: feature.call }.key())
+}
+
+spec fn is_retired_by_one_of(
+  ids: SpecSet<Text>,
+  retirements: Retirements,
+  feature: Feature,
+) -> Bool {
+  any id: Text {
+    ids.has(id) and retirements.row(id) is some(retirement) and retires(retirement, feature)
+  }
+}
+
+// Each of these retirements names a replacement that one of them retires, so a chain could go
+// round them forever.
+spec fn is_circle(ids: SpecSet<Text>, retirements: Retirements) -> Bool {
+  (any id: Text { ids.has(id) }) and every id: Text {
+    if ids.has(id) {
+      retirements.row(id) is some(retirement)
+        and is_retired_by_one_of(ids, retirements, retirement.replacement)
+    }
+  }
+}
+
+// `State.rules` proves that every change keeps this true.
+pub spec fn has_no_circle(retirements: Retirements) -> Bool {
+  every ids: SpecSet<Text> { not is_circle(ids, retirements) }
+}
+
+// A change can't close a circle if each link that it sets leads to a feature that's staying, since
+// every link of the circle would then be an old one.
+pub proof fn no_circle_forms(before: Retirements, after: Retirements) {
+  claim if has_no_circle(before) and every id: Text { is_old_or_last_link(id, before, after) } {
+    has_no_circle(after)
+  }
+}
+
+spec fn is_old_or_last_link(id: Str, before: Retirements, after: Retirements) -> Bool {
+  now = after.row(id) else return true
+  is_staying(after, now.replacement)
+    or (before.row(id) is some(was)
+      and was.feature == now.feature
+      and was.replacement == now.replacement)
+}
+
+// Follows replacements from this feature to one that's staying.
+fn end_of_chain(retirements: Retirements, start: Feature) -> Feature? {
+  claim if has_no_circle(retirements) { result is not none }
+  claim if result is some(end) { is_staying(retirements, end) }
+  claim if is_staying(retirements, start) { result == start }
+
+  var candidate = start
+  spec var passed = SpecSet<Text>()
+  for step in 0..retirements.size() + 1 {
+    invariant if is_staying(retirements, start) { candidate == start and step == 0 }
+    invariant if has_no_circle(retirements) { passed.size() == step }
+    invariant every id: Text {
+      if passed.has(id) {
+        retirements.row(id) is some(retirement)
+          and (retirement.replacement == candidate
+            or is_retired_by_one_of(passed, retirements, retirement.replacement))
+      }
+    }
+
+    (id, next) = retirement_of(retirements, candidate) else return candidate
+
+    // Without a circle no retirement is passed twice, so the loop can't outlast the table.
+    prove if passed.has(id) { is_circle(passed, retirements) }
+    spec passed = passed.with_key(id)
+    candidate = next.replacement
+  }
+
+  proof pigeonhole(passed.keys(), id => id, retirements.contents().keys())
+  none
 }
 
 // The replacement that was posted may since have been retired too, so this follows the chain to
@@ -30,13 +103,5 @@ pub fn recommendation(retirements: Retirements, retirement: Retirement) -> Featu
   claim is_staying(retirements, result)
   claim if is_staying(retirements, retirement.replacement) { result == retirement.replacement }
 
-  var candidate = retirement.replacement
-  for _ in 0..=retirements.size() {
-    next = retirement_of(retirements, candidate) else return candidate
-    candidate = next.replacement
-  }
-
-  // `State.rules` only lets a replacement be set while it's staying, so each link of a chain was
-  // set later than the one before it.
-  panic("replacements form a circle")
+  end_of_chain(retirements, retirement.replacement) else panic("replacements form a circle")
 }

@@ -79,6 +79,8 @@ pub type State {
 
 pub State is store.Tables
 
+pub proof fn starts_with_no_circle() { claim replacements.has_no_circle(State {}.retirements) }
+
 pub const database = saved_state.Database<State>.new()
 
 pub State is saved_state.Stored {
@@ -112,6 +114,14 @@ pub State is saved_state.Stored {
     kept_replacements_stay =
       tx.keeps_rule("a replacement is staying when it's set", replacements_stay)
     proved require kept_replacements_stay
+
+    // So every chain of replacements ends. Only the tests that break a rule on purpose skip this.
+    if not tx.skips_proof {
+      proof replacements.no_circle_forms(before.retirements, retirements)
+      proved require if replacements.has_no_circle(before.retirements) {
+        replacements.has_no_circle(retirements)
+      }
+    }
 
     is_collector = tx.role == Role.collector.rank
     today = time.date(tx.now)
