@@ -523,54 +523,190 @@ test "whatever fails, a day is never complete without the batch that came with i
   })
 }
 
-type Who = ann | bo
-type Field = source | amount
-type DayCount = Int where 1 <= it <= 40
+// Some names begin with others, so that a walk which runs past its own rows is noticed.
+type Who = an | ann | bo
+type Call = charges | charges2
 
-// `uses` and `retracts` are about the day that many days ago, so their uploads come late.
+// Each field has a count of its own, which differs from the call's.
+table Sent    | source_count: Int? | amount_count: Int? {
+  source      | 2                  | none
+  amount      | none               | 3
+  both        | 4                  | 5
+  zero_source | 0                  | none
+}
+
+type DayCount = Int where 1 <= it <= 40
+type DaysAgo = Int where 0 <= it <= 40
+
+// `quiet`, `daily` and `outage` let days pass. The steps that have a DaysAgo come late.
 type Step =
   | quiet(DayCount)
+  | daily(Who, Call, Sent, DayCount)
   | outage(DayCount)
-  | uses(Who, Field, DayCount)
-  | retracts(Who, DayCount)
+  | uses(Who, Call, Sent, DaysAgo)
+  | retracts(Who, Call, DaysAgo)
+  | completes(DaysAgo)
+  | takes_back(DaysAgo)
+  | crash
 
 type Steps = List<Step> where it.size <= 12
+
+fn row_of(who: Who, call: Call, sent: Sent) -> model.Row {
+  var fields = Map<Text, Int>()
+  if sent.source_count is some(count) { fields["source"] = count }
+  if sent.amount_count is some(count) { fields["amount"] = count }
+  model.Row { merchant: who.name, call: call.name, count: 9, fields }
+}
+
+fn send_row(day: Date, row: model.Row, edit expected: model.Model) {
+  body = json.object().put("counts", [row]).finish()
+  expect collector().post("/days/{day}/counts", body).status() == 200
+  expected.add(day, row)
+}
+
+fn send_complete(day: Date, edit expected: model.Model) {
+  has_data = expected.with_data.has(day)
+  expect complete("{day}").status() == if has_data { 200 } else { 409 }
+  if has_data { expected.complete.add(day) }
+}
+
+fn send_daily(row: model.Row, days: DayCount, edit today: Date, edit expected: model.Model) {
+  for _ in 0..days {
+    send_row(today, row, edit expected)
+    send_complete(today, edit expected)
+    today = model.later(today, 1)
+  }
+}
 
 fn take_step(step: Step, edit today: Date, edit expected: model.Model) {
   match step {
     :quiet(days) => {
-      last = model.later(today, days - 1)
-      upload_days("{today}", "{last}")
-      expected.complete.extend(today.through(last))
-      today = model.later(today, days)
+      ping = model.Row { merchant: "someone_else", call: "ping", count: 1 }
+      send_daily(ping, days, edit today, edit expected)
     }
+    :daily(who, call, sent, days) =>
+      send_daily(row_of(who, call, sent), days, edit today, edit expected)
     :outage(days) => today = model.later(today, days)
-    :uses(who, field, ago) => {
-      day = model.later(today, -ago)
-      _ = upload("{day}", [(who.name, "charges.{field.name}")])
-      expected.sent[(who.name, day)] = field.name
+    :uses(who, call, sent, ago) =>
+      send_row(model.later(today, -ago), row_of(who, call, sent), edit expected)
+    :retracts(who, call, ago) => {
+      row = model.Row { merchant: who.name, call: call.name, count: 0 }
+      send_row(model.later(today, -ago), row, edit expected)
     }
-    :retracts(who, ago) => {
+    :completes(ago) => send_complete(model.later(today, -ago), edit expected)
+    :takes_back(ago) => {
       day = model.later(today, -ago)
-      _ = upload("{day}", [(who.name, "charges")], count: 0)
-      _ = expected.sent.swap_remove((who.name, day))
+      status = collector().delete("/days/{day}/complete").status()
+      expect status == if expected.with_data.has(day) { 200 } else { 404 }
+      _ = expected.complete.swap_remove(day)
+    }
+    :crash => {
+      kill()
+      start([])
     }
   }
 }
 
-test "feeds agree with a plain model" (steps: Steps) with scenarios {
+// Follows a list to its end. Each item comes with the text at `label`, which says whose it is.
+fn every_page(reader: TestClient, path: Str, label: Str) -> List<(Text, model.Item)> {
+  var items = List<(Text, model.Item)>(), from = ""
+  loop {
+    page = reader.get("{path}&from={from.percent_encode()}")
+    for at, item in json.decode<List<model.Item>>(page.json_at("items")) {
+      items.push((page.text_at("items.{at}.{label}"), item))
+    }
+
+    if page.json_at("next") == "null" { return items }
+    from = page.text_at("next")
+  }
+}
+
+// Soonest first, which isn't the order that they're posted in.
+const retired_names: List<Str> = ["charges.source", "charges2.source", "charges"]
+
+// Compares each merchant's feed, and the team's view of each retirement, with the model. An empty
+// `status` asks for them all.
+fn expect_views(
+  expected: model.Model,
+  merchants: [TestClient],
+  ids: [Text],
+  status: Str,
+  limit: Int,
+) {
+  query = "?status={status}&limit={limit}"
+  var listed = List<(Who, Text, model.Item)>()
+  for who in Who.all {
+    for at, name in retired_names {
+      item = expected.item(who.name, name) else continue
+      if status.is_empty() or item.status == status { listed.push((who, ids[at], item)) }
+    }
+  }
+
+  for who in Who.all {
+    feed = every_page(merchants[Int(who)], "/merchants/{who.name}/feed{query}", "retirement.id")
+    expect feed == listed.filter(row => row.0 == who).map(row => (row.1, row.2))
+  }
+
+  for id in ids {
+    view = every_page(team(), "/retirements/{id}/merchants{query}", "merchant")
+    expect view == listed.filter(row => row.1 == id).map(row => (Text(row.0.name), row.2))
+  }
+}
+
+type SmallPage = Int where 1 <= it <= 4
+
+// Returns the statuses that Ann's item for charges.source went through.
+fn play_against_model(steps: [Step], limit: SmallPage) -> List<Text> {
+  merchants = Who.all.map(who => merchant(who.name))
+  var ids = List<Text>()
+  for at, name in reverse retired_names {
+    ids.insert(0, retire(name, "intents", on: "2027-06-0{at + 1}").text_at("id"))
+  }
+
+  var today = Date { year: 2025, month: 1, day: 20 }, expected = model.Model {}
+  var statuses = List<Text>()
+  for at, step in steps {
+    take_step(step, edit today, edit expected)
+    for status in ["", ["open", "fading", "finished"][at % 3]] {
+      expect_views(expected, merchants, ids, status, limit)
+    }
+
+    statuses.push(expected.item("ann", "charges.source")?.status else "unused")
+  }
+
+  statuses
+}
+
+test "feeds and the team's view agree with a plain model" (steps: Steps, limit: SmallPage)
+    with scenarios {
   set_time_limit(5m)
   with_server(() => {
-    _ = retire("charges", "intents", on: "2027-06-01")
-    _ = retire("charges.source", "intents", on: "2027-07-01")
-    var today = Date { year: 2025, month: 1, day: 20 }, expected = model.Model {}
-    for step in steps + [:quiet(20), :quiet(20)] {
-      take_step(step, edit today, edit expected)
-      for who in Who.all {
-        feed = team().get("/merchants/{who.name}/feed")
-        items = [expected.item(who.name, none), expected.item(who.name, "source")]
-        expect json.decode<List<model.Item>>(feed.json_at("items")) == items.filter_map(it => it)
-      }
-    }
+    _ = play_against_model(steps + [:quiet(20), :quiet(20)], limit)
+  })
+}
+
+// Drawn steps seldom land on the day that decides an item, so these are aimed.
+test "each kind of late change moves an item just as the model says" with scenarios {
+  story: List<(Step, Str)> = [
+    (:uses(:an, :charges, :both, 3), "unused"),
+    (:uses(:bo, :charges, :source, 0), "unused"),
+    (:uses(:ann, :charges2, :source, 5), "unused"),
+    (:uses(:ann, :charges, :zero_source, 1), "unused"),
+    (:daily(:ann, :charges, :source, 40), "open"),
+    (:quiet(33), "fading"),
+    (:quiet(1), "finished"),
+    (:takes_back(3), "fading"),
+    (:crash, "fading"),
+    (:completes(3), "finished"),
+    (:uses(:ann, :charges, :amount, 0), "finished"),
+    (:uses(:ann, :charges, :both, 0), "open"),
+    (:outage(40), "open"),
+    (:completes(1), "open"),
+    (:retracts(:ann, :charges, 40), "finished"),
+  ]
+
+  limit = each(1, 2)
+  with_server(() => {
+    expect play_against_model(story.map(line => line.0), limit) == story.map(line => Text(line.1))
   })
 }

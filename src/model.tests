@@ -3,26 +3,47 @@
 import json { Json }
 import time { Date }
 
+// One row of an upload.
+pub data Row is Json { merchant: Text, call: Text, count: Int, fields: Map<Text, Int> = Map() }
+
 pub data Model {
-  // The field that was sent, or "" for none, by merchant and day. There's only one call.
-  sent: Map<(Text, Date), Text> = Map(),
+  // The latest row that was sent, by merchant, call and day.
+  sent: Map<(Text, Text, Date), Row> = Map(),
+  with_data: Set<Date> = Set(),
   complete: Set<Date> = Set(),
+}
+
+pub fn Model.add(edit self, day: Date, row: Row) {
+  @sent[(row.merchant, row.call, day)] = row
+  @with_data.add(day)
 }
 
 pub fn later(day: Date, days: Int) -> Date { day.plus_days(days) else panic("that's too far") }
 
 fn is_near_turn_of_month(day: Date) -> Bool { later(day, -3).month != later(day, 4).month }
 
-pub data Item is Json { status: Text, awaits_month_end: Bool }
+pub data Item is Json {
+  status: Text,
+  last_used: Date,
+  last_count: Int,
+  days_used: Int,
+  longest_gap_days: Int,
+  silent_days: Int,
+  silent_days_needed: Int,
+  is_month_end_rhythm: Bool,
+  awaits_month_end: Bool,
+}
 
-// Returns none if the merchant should have no item. `field` is none for the whole call.
-pub fn Model.item(self, merchant: Str, field: Str?) -> Item? {
-  var uses = List<Date>()
-  for (who, day), sent in @sent {
-    if who == merchant and (field is none or field == sent) { uses.push(day) }
+// Returns none if the merchant should have no item. `name` is "call" or "call.field".
+pub fn Model.item(self, merchant: Str, name: Str) -> Item? {
+  (call, field) = name.cut('.')
+  var counts = Map<Date, Int>()
+  for (_, _, day), row in @sent {
+    count = if field is some(used) { row.fields.get(used) else 0 } else { row.count }
+    if row.merchant == merchant and row.call == call and count > 0 { counts[day] = count }
   }
 
-  uses.sort()
+  uses = counts.keys().sorted()
   last = try uses.last()
   var longest = 0, recent = 0
   for i in 1..uses.size {
@@ -31,7 +52,7 @@ pub fn Model.item(self, merchant: Str, field: Str?) -> Item? {
     if later(uses[i], 62) >= last { recent = max(recent, gap) }
   }
 
-  if later(uses[0], 30) >= last { longest = max(longest, 30) }
+  needed = 7 + if later(uses[0], 30) >= last { max(longest, 30) } else { longest }
   is_monthly = uses.count(day => is_near_turn_of_month(day))
     > uses.count(day => not is_near_turn_of_month(day))
   if is_monthly { recent = max(recent, 30) }
@@ -41,9 +62,16 @@ pub fn Model.item(self, merchant: Str, field: Str?) -> Item? {
     day => day.day == 1 and later(day, -4).through(later(day, 2)).all(near => silent.has(near))
   )
   awaits_month_end = uses.any(day => is_near_turn_of_month(day)) and not had_month_end
-  if silent.size >= longest + 7 and not awaits_month_end {
-    return Item { status: "finished", awaits_month_end }
+  is_finished = silent.size >= needed and not awaits_month_end
+  Item {
+    status: if is_finished { "finished" } else if silent.size > recent { "fading" } else { "open" },
+    last_used: last,
+    last_count: counts[last],
+    days_used: uses.size,
+    longest_gap_days: longest,
+    silent_days: silent.size,
+    silent_days_needed: needed,
+    is_month_end_rhythm: is_monthly,
+    awaits_month_end,
   }
-
-  Item { status: if silent.size > recent { "fading" } else { "open" }, awaits_month_end }
 }
