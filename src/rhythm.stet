@@ -32,6 +32,12 @@ fn longest_gap_in(uses: [DayNumber]) -> Int {
 // The longest gap that the merchant has had lately. A silence that outlasts it is unusual.
 fn usual_gap_in(uses: Days, last: DayNumber) -> Int {
   claim result >= 0
+  claim every i in 1..uses.size {
+    if uses[i] >= last - 62 { uses[i] - uses[i - 1] - 1 <= result }
+  }
+
+  claim result == 0
+    or any i in 1..uses.size { uses[i] >= last - 62 and uses[i] - uses[i - 1] - 1 == result }
 
   start = uses.find_last_where(day => day < last - habit_days) else 0
   longest_gap_in(uses[start..])
@@ -110,6 +116,18 @@ pub fn assess(uses: Days, complete: Days) -> Assessment {
       and every i in 1..uses.size { silence >= (uses[i] - uses[i - 1] - 1) + 7 } {
     result.status is :finished
   }
+
+  // Short of that, it fades once the silence outlasts each recent gap, and a month if most of the
+  // uses came at a month's end.
+  spec is_mostly_at_month_end = 2 * uses.count(day => month_end.is_within(day)) > uses.size
+  claim if result.status is not :finished {
+    (result.status is :fading)
+      == (silence > (if is_mostly_at_month_end { 30 } else { 0 }) and every i in 1..uses.size {
+        if uses[i] >= last_use - 62 { silence > uses[i] - uses[i - 1] - 1 }
+      })
+  }
+
+  claim result.last_used == time.date_of_epoch_day(last_use)
 
   (first, last) = (uses[0], uses[uses.size - 1])
   silent_days = complete.count(day => day > last)
