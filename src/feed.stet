@@ -3,15 +3,17 @@
 import error
 import format
 import json { Json }
+import time { Date }
 import server/http { Request, SignedIn }
+import server/private_rows { Private }
 import server/verbs { Verbs }
 import ./access { MerchantId, Team, Viewer }
 import ./feature { Feature }
 import ./paging { Paged, PageSize }
 import ./replacements
 import ./retirements { Notice }
-import ./rhythm { Assessment, Status }
-import ./state { database, Retirement, State }
+import ./rhythm { Status }
+import ./state { database, DayUse, Retirement, State }
 import ./usage { Judge, Standing }
 
 pub fn add_routes(edit router: http.Router<Text>) {
@@ -23,34 +25,34 @@ pub fn add_routes(edit router: http.Router<Text>) {
   })
 }
 
-data Wanted is http.Query { status: Status?, from: Text = "", limit: PageSize = 50 }
+pub data Wanted is http.Query { status: Status?, from: Text = "", limit: PageSize = 50 }
 
-fn Wanted.includes(self, assessment: Assessment) -> Bool {
-  @status is none or @status == assessment.status
+fn Wanted.includes(self, standing: Standing) -> Bool {
+  @status is none or @status == standing.status()
 }
 
 // An item is judged by its merchant's own traffic, and has any status that the caller asked for.
 spec fn is_listed(
-  assessment: Assessment,
+  standing: Standing,
   wanted: Wanted,
   state: State,
   merchant: Str,
   feature: Feature,
 ) -> Bool {
-  usage.is_judged(assessment, state, merchant, feature)
-    and if wanted.status is some(status) { assessment.status == status }
+  usage.is_judged(standing, state, merchant, feature)
+    and if wanted.status is some(status) { standing.status() == status }
 }
 
 // The only reasons to show no item: the merchant has never used the feature, or the caller asked
 // for another status.
 spec fn is_left_out(wanted: Wanted, state: State, merchant: Str, feature: Feature) -> Bool {
   not usage.has_used(state, merchant, feature)
-    or (wanted.status is some(status) and any assessment: Assessment {
-      usage.is_judged(assessment, state, merchant, feature) and assessment.status != status
+    or (wanted.status is some(status) and any standing: Standing {
+      usage.is_judged(standing, state, merchant, feature) and standing.status() != status
     })
 }
 
-data Item is Json { retirement: Notice, assessment: format.Flat<Assessment>, last_count: Int }
+data Item is Json { retirement: Notice, standing: format.Flat<Standing> }
 
 // A proof doesn't know which rows a page visits, so only tests show that it skips none.
 fn show_feed(
@@ -80,21 +82,22 @@ fn item_for(
   spec state = judge.state
   spec merchant = viewer.merchant()
   claim if result is some(item) {
-    item.retirement.id == id
+    item.retirement == retirements.notice_of(state.retirements, id, retirement)
+      and item.retirement.id == id
       and item.retirement.feature == retirement.feature
       and replacements.is_staying(state.retirements, item.retirement.replacement)
-      and is_listed(item.assessment.value, wanted, state, merchant, retirement.feature)
+      and is_listed(item.standing.value, wanted, state, merchant, retirement.feature)
   } else {
     is_left_out(wanted, state, merchant, retirement.feature)
   }
 
-  Standing { assessment, last_count } = try judge.standing(viewer, retirement.feature)
-  if not wanted.includes(assessment) { return none }
+  standing = try judge.standing(viewer, retirement.feature)
+  if not wanted.includes(standing) { return none }
   notice = retirements.notice_of(judge.state.retirements, id, retirement)
-  Item { retirement: notice, assessment: format.Flat(assessment), last_count }
+  Item { retirement: notice, standing: format.Flat(standing) }
 }
 
-data Progress is Json { merchant: Text, assessment: format.Flat<Assessment>, last_count: Int }
+data Progress is Json { merchant: Text, standing: format.Flat<Standing> }
 
 // Each page looks at `limit` of the call's merchants, so that its cost is bounded. It's short if
 // some of them don't use the field, or have another status.
@@ -116,12 +119,35 @@ fn progress_of(judge: Judge, viewer: Viewer, wanted: Wanted, feature: Feature) -
   spec merchant = viewer.merchant()
   claim if result is some(progress) {
     progress.merchant == merchant
-      and is_listed(progress.assessment.value, wanted, judge.state, merchant, feature)
+      and is_listed(progress.standing.value, wanted, judge.state, merchant, feature)
   } else {
     is_left_out(wanted, judge.state, merchant, feature)
   }
 
-  Standing { assessment, last_count } = try judge.standing(viewer, feature)
-  if not wanted.includes(assessment) { return none }
-  Progress { merchant: viewer.merchant(), assessment: format.Flat(assessment), last_count }
+  standing = try judge.standing(viewer, feature)
+  if not wanted.includes(standing) { return none }
+  Progress { merchant: viewer.merchant(), standing: format.Flat(standing) }
+}
+
+// Adding, changing or removing another merchant's usage makes no difference to what a feed shows
+// for any retirement. Nothing calls this. `fails nothing` rules out a refusal that could give it
+// away.
+pub fn hides_other_merchants(
+  edit state: State,
+  viewer: Viewer,
+  wanted: Wanted,
+  id: Str,
+  retirement: Retirement,
+  key: (Text, Text, Date),
+  row: Private<DayUse>?,
+) -> ProofOnly<Bool> fails nothing {
+  claim result
+
+  if key.1 == viewer.merchant() { return proof_only(true) }
+  before = item_for(Judge(state), viewer, wanted, id, retirement)
+  spec was = state
+  if row is some(stored) { state.usage.put(key, stored) } else { state.usage.remove(key) }
+  after = item_for(Judge(state), viewer, wanted, id, retirement)
+  proof usage.is_judged_by_own_rows(was, state, viewer.merchant(), retirement.feature)
+  proof_only(identical(before, after))
 }

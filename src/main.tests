@@ -484,6 +484,32 @@ test "no other merchant can tell that Ann has asked a question" with scenarios {
   })
 }
 
+// Ann's call is one that Bo makes too, or one that only she makes.
+// "an" sorts just before "ann", and has no usage.
+test "no other merchant can tell what Ann has used" with scenarios {
+  set_time_limit(5m)
+  name = each("charges.source", "tokens")
+  two_worlds.run(with_server, worlds => {
+    (ann, bo, an) = (merchant("ann"), merchant("bo"), merchant("an"))
+    upload_days("2027-02-10", "2027-02-12", [("bo", "charges")])
+    ids = ["charges", "charges.source", "tokens"].map(
+      retired => retire(retired, "intents").text_at("id")
+    )
+    _ = worlds.secretly(
+      owner: ann,
+      outsiders: [bo, an, anonymous()],
+      () => upload("2027-02-11", [("ann", name)], count: 12),
+    )
+
+    for id in ids {
+      _ = an.post("/merchants/an/threads/{id}", `{"text":"Who uses this?"}`)
+      _ = bo.post("/merchants/ann/threads/{id}", `{"text":"Do you use this?"}`)
+    }
+
+    worlds.also_get(["/merchants/bo/feed?limit=1", "/merchants/bo/feed?status=fading"])
+  })
+}
+
 fn send_message(sender: TestClient, thread: Str, i: Int) -> Reply {
   body = json.object().put("text", "message {i}").finish()
   sender.with_header("idempotency-key", "key-{i}").post(thread, body)

@@ -1,9 +1,11 @@
 // Reads the uploaded usage. Nothing about an item is stored, so its status can't be out of date.
+import format
+import json { Json }
 import time { Date, DayNumber }
 import server/private_rows
 import ./access { Team, Viewer }
 import ./feature { Feature }
-import ./rhythm { Assessment, Days }
+import ./rhythm { Assessment, Days, Status }
 import ./state { Count, DayUse, State }
 
 // `days` has every day that's marked complete, and no other.
@@ -90,20 +92,22 @@ pub fn history(state: State, viewer: Viewer, feature: Feature) -> History? {
   if days.is_empty() { none } else { History { days, last_count } }
 }
 
+// An item's status and its evidence, as they're shown.
+pub data Standing is Json { assessment: format.Flat<Assessment>, last_count: Count }
+
+pub fn Standing.status(self) -> Status { @assessment.value.status }
+
 // The merchant has used the feature, and this is what `assess` says of all their days of use and
 // all the complete days.
-pub spec fn is_judged(
-  assessment: Assessment,
-  state: State,
-  merchant: Str,
-  feature: Feature,
-) -> Bool {
+pub spec fn is_judged(standing: Standing, state: State, merchant: Str, feature: Feature) -> Bool {
   has_used(state, merchant, feature) and any uses: Days {
     any complete: Days {
       are_days_of_use(uses, state, merchant, feature)
         and are_complete_days(complete, state)
         and not uses.is_empty()
-        and assessment == rhythm.assess(uses, complete)
+        and standing.assessment.value == rhythm.assess(uses, complete)
+        and standing.last_count
+          == uses_on(state, merchant, feature, standing.assessment.value.last_used)
     }
   }
 }
@@ -122,18 +126,16 @@ spec fn has_complete_day_after(state: State, day: Date) -> Bool {
   any later: Date { day < later and state.days.row(later) is some(:complete) }
 }
 
-pub data Standing { assessment: Assessment, last_count: Count }
-
 // Returns none if the viewer's merchant has never used the feature.
 pub fn Judge.standing(self, viewer: Viewer, feature: Feature) -> Standing? {
   spec merchant = viewer.merchant()
   claim (result is not none) == has_used(@state, merchant, feature)
-  claim if result is some(found) { is_judged(found.assessment, @state, merchant, feature) }
+  claim if result is some(found) { is_judged(found, @state, merchant, feature) }
 
   // Whatever came before it, a use leaves the item open until a later day is complete.
   claim every used: Date {
     if uses_on(@state, merchant, feature, used) > 0 and not has_complete_day_after(@state, used) {
-      result is some(found) and found.assessment.status is :open
+      result is some(found) and found.status() is :open
     }
   }
 
@@ -151,7 +153,7 @@ pub fn Judge.standing(self, viewer: Viewer, feature: Feature) -> Standing? {
     }
   }
 
-  Standing { assessment: rhythm.assess(days, @complete), last_count }
+  Standing { assessment: format.Flat(rhythm.assess(days, @complete)), last_count }
 }
 
 // Returns up to `limit` of the merchants who have made this call, in order of id from `after` on.
@@ -165,4 +167,44 @@ pub fn callers_of(state: State, _team: Team, call: Str, after: Str, limit: Size)
   }
 
   merchants
+}
+
+// A merchant's own uses and the complete days leave only one way to judge their item.
+pub proof fn is_judged_by_own_rows(one: State, other: State, merchant: Str, feature: Feature) {
+  require identical(one.days, other.days)
+  require every day: Date {
+    uses_on(one, merchant, feature, day) == uses_on(other, merchant, feature, day)
+  }
+
+  claim every a: Standing {
+    every b: Standing {
+      if is_judged(a, one, merchant, feature) and is_judged(b, other, merchant, feature) {
+        identical(a, b)
+      }
+    }
+  }
+
+  prove every a: Days {
+    every b: Days {
+      if (are_days_of_use(a, one, merchant, feature)
+            and are_days_of_use(b, other, merchant, feature))
+          or (are_complete_days(a, one) and are_complete_days(b, other)) {
+        a == b
+      }
+    }
+  } by {
+    same_days(a, b)
+  }
+}
+
+proof fn same_days(a: Days, b: Days) {
+  claim if every day: Date { a.has(day.day_number()) == b.has(day.day_number()) } { a == b }
+
+  if every day: Date { a.has(day.day_number()) == b.has(day.day_number()) } {
+    prove every number: DayNumber { a.has(number) == b.has(number) } by {
+      time.date_round_trip_from_day(number)
+    }
+
+    same_members_sorted(a, b, (day, next) => day < next)
+  }
 }
