@@ -107,10 +107,16 @@ pub fn viewer_for(caller: SignedIn<Text>, merchant: Str) -> Viewer {
 
 // Only a merchant and the team may write in that merchant's threads.
 pub fn permit_writing_to(tx: Tx, merchant: Str) {
+  claim succeeds == (tx.role == 2 or tx.user_id == "merchant:{merchant}")
+
   if tx.user_id != Role.merchant.caller_id(merchant) { permit(tx, :team) }
 }
 
-pub fn Viewer.merchant(self) -> Str { @reader.owner }
+pub fn Viewer.merchant(self) -> Str {
+  claim result == @reader.owner
+
+  @reader.owner
+}
 
 // Rows are found under their merchant's id, so only a bug could pass another's.
 pub fn Viewer.open<T: Copy>(self, stored: Private<T>) -> read T {

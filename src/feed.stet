@@ -28,7 +28,7 @@ pub fn add_routes(edit router: http.Router<Text>) {
 pub data Wanted is http.Query { status: Status?, from: Text = "", limit: PageSize = 50 }
 
 fn Wanted.includes(self, standing: Standing) -> Bool {
-  @status is none or @status == standing.status()
+  @status is none or @status == standing.assessment.value.status
 }
 
 // An item is judged by its merchant's own traffic, and has any status that the caller asked for.
@@ -40,7 +40,7 @@ spec fn is_listed(
   feature: Feature,
 ) -> Bool {
   usage.is_judged(standing, state, merchant, feature)
-    and if wanted.status is some(status) { standing.status() == status }
+    and if wanted.status is some(status) { standing.assessment.value.status == status }
 }
 
 // The only reasons to show no item: the merchant has never used the feature, or the caller asked
@@ -48,7 +48,8 @@ spec fn is_listed(
 spec fn is_left_out(wanted: Wanted, state: State, merchant: Str, feature: Feature) -> Bool {
   not usage.has_used(state, merchant, feature)
     or (wanted.status is some(status) and any standing: Standing {
-      usage.is_judged(standing, state, merchant, feature) and standing.status() != status
+      usage.is_judged(standing, state, merchant, feature)
+        and standing.assessment.value.status != status
     })
 }
 

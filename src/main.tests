@@ -437,6 +437,23 @@ test "a merchant can't add to a thread of 1,000 messages, but the team can" with
   })
 }
 
+// Until the revocation reaches the disk, the key still signs in.
+test "a key can't write once its revocation is being saved" with scenarios {
+  with_server(() => {
+    (ann, thread) = (merchant("ann"), "/merchants/ann/threads/{shared_item()}")
+    key = "/merchants/ann/keys/{team().get("/merchants/ann/keys").text_at("items.0.id")}"
+    scenarios.set_disk_fault(:slow(2s))
+    replies = tasks.map_index(2, i => {
+      if i == 0 { return team().delete(key) }
+      scenarios.wait(1s)
+      ann.post(thread, `{"text":"Still here"}`)
+    })
+
+    expect replies[0].status() == 204 and replies[1].text_at("error") == "key_revoked"
+    expect team().get(thread).int_at("items.size") == 0
+  })
+}
+
 fn with_charges_retired(scene: fn()) {
   with_server(() => {
     _ = retire("charges", "intents")

@@ -5,7 +5,7 @@ import time { Date, DayNumber }
 import server/private_rows
 import ./access { Team, Viewer }
 import ./feature { Feature }
-import ./rhythm { Assessment, Days, Status }
+import ./rhythm { Assessment, Days }
 import ./state { Count, DayUse, State }
 
 // `days` has every day that's marked complete, and no other.
@@ -95,8 +95,6 @@ pub fn history(state: State, viewer: Viewer, feature: Feature) -> History? {
 // An item's status and its evidence, as they're shown.
 pub data Standing is Json { assessment: format.Flat<Assessment>, last_count: Count }
 
-pub fn Standing.status(self) -> Status { @assessment.value.status }
-
 // The merchant has used the feature, and this is what `assess` says of all their days of use and
 // all the complete days.
 pub spec fn is_judged(standing: Standing, state: State, merchant: Str, feature: Feature) -> Bool {
@@ -135,7 +133,7 @@ pub fn Judge.standing(self, viewer: Viewer, feature: Feature) -> Standing? {
   // Whatever came before it, a use leaves the item open until a later day is complete.
   claim every used: Date {
     if uses_on(@state, merchant, feature, used) > 0 and not has_complete_day_after(@state, used) {
-      result is some(found) and found.status() is :open
+      result is some(found) and found.assessment.value.status is :open
     }
   }
 
