@@ -56,19 +56,33 @@ Counts can't show for certain that a merchant has a month-end job, so any use at
 Each item shows the evidence: `last_used`, `last_count`, `days_used`, `longest_gap_days`, `silent_days`, `silent_days_needed`, `is_month_end_rhythm` and `awaits_month_end`.
 
 ## What's proved, and what isn't
-**Proved,** given the days on which a merchant used a feature. Reading those days from the uploads is only tested, against a plain model.
-- An item finishes only after a silence at least a week longer than every earlier gap, and of at least 37 days if the first and last uses are 30 days apart or less.
-- If any day of use fell at a month's end, it finishes only after a month's end that began after the last use, and whose every day is complete. `awaits_month_end` is true just while that's still to come. Which dates are a month's end is only tested.
-- It does finish once the silence is that long and it awaits no month's end.
-- A use that no complete day follows leaves the item open.
-- Only days that are marked complete count as silence.
+The proofs trust the store, the calendar in the standard library, and sign-in to say who is calling.
 
-**Also proved,** trusting the store and sign-in:
-- No retirement covers the replacement that a notice shows, either by name or by retiring its whole call. That there's always one to show, since replacements never form a circle, is only tested.
+**Proved of how an item is judged:**
+- It's judged by all the days on which that merchant used the feature and all the days that are marked complete, and by no others. That's so in the feed and in the team's view.
+- It finishes only after a silence at least a week longer than every earlier gap, and of at least 37 days if the first and last uses are 30 days apart or less. Only complete days are silence.
+- If any day of use fell at a month's end, it finishes only after a month's end that began after the last use, and whose every day is complete. `awaits_month_end` is true just while that's still to come. A month's end is the four days before a 1st and the three from it on.
+- It does finish once the silence is that long and it awaits no month's end. Until then it's fading or open just as described above.
+- A use that no complete day follows leaves it open, whatever came before.
+
+**Proved of what's shown,** for each retirement or merchant that a page visits. That the pages visit them all, once each and in order, is only tested.
+- There's an item just if the merchant has used the feature, and it has any `status` that was asked for.
+- Another merchant's usage makes no difference to a feed's item, or to whether there is one.
+- No retirement covers the replacement that a notice shows, either by name or by retiring its whole call. There's always one to show, as long as replacements form no circle.
 - Leave to open a merchant's usage and threads is given to just that merchant and the team. That each row opened is that merchant's is checked on every read.
 
-**Checked on every change:** only the team changes retirements and keys, and only the collector changes usage. A day is marked complete only once it has data and is over. Only a thread's merchant and the team add to it, and messages are never edited or removed.
+**Proved of every route's changes.** Each change tests its caller's role, and all but the circle are checked again before it's saved.
+- Only the team changes retirements and keys, and only the collector changes usage and days.
+- No usage is saved for a day that hasn't begun. A day is marked complete only once a batch has been uploaded for it and it's over.
+- A replacement isn't being retired when it's set. A new store has no circle of replacements, and no change makes one. Nothing searches the saved retirements for one.
+- Only a thread's merchant and the team add to it, and messages are never edited or removed.
 
-**Only tested:** which retirements are in a feed, when an item is fading, paging, and that replies leak nothing between merchants. So is what survives races, crashes and disk faults.
+**Proved of a batch:** it passes its checks just when it repeats no merchant's call and uses no field without its call. Saving such a batch makes its counts the ones that items are judged by, and changes no other usage. That the route checks and saves the batch that it was sent is only tested.
+
+**Only tested:**
+- That the handlers pass on the right caller, merchant and retirement, and send what was worked out. A plain model is compared with every field of every item's evidence, in the feed and the team's view, through paging, late and retracted uploads, days that are taken back, and crashes. Of that evidence, `days_used`, `longest_gap_days`, `silent_days_needed` and `is_month_end_rhythm` have no proof.
+- That no route's reply or refusal tells a merchant about another's usage or messages. How long a reply takes isn't tested.
+- Which of a field's and its call's replacements a chain follows, when a thread may start, keys and sign-in, and that valid requests are accepted.
+- What survives races, crashes and disk faults.
 
 With 2.2 million rows over three years, uploads took about 110,000 rows a second, a page of 50 items took 65 ms, and the server stayed under 150 MB. A feed that was filtered through 500 such histories took a second.
