@@ -31,9 +31,10 @@ pub fn start() -> exec.Child {
   server
 }
 
+// It waits for longer than the server lets a request run.
 fn client(token: Str) -> web.Client {
   url = settings.url("URL") else panic("URL isn't set")
-  web.Client { site: web.site(url), auth: web.bearer_from_secret(copy token, url) }
+  web.Client { site: web.site(url), auth: web.bearer_from_secret(copy token, url), timeout: 1m }
 }
 
 pub fn team() -> web.Client { client(team_token) }
