@@ -64,9 +64,10 @@ fn show_feed(
 ) -> Paged<Item> {
   database.read(request, state => {
     viewer = access.viewer_for(caller, merchant)
-    judge = Judge(state)
+    var judge = Judge(state)
     soonest_first = state.retirements.all_by(it => it.date)
     Paged(soonest_first.page<Item>(wanted.from, wanted.limit, (id, retirement) => {
+      judge.read_ahead(viewer, retirement.feature)
       item_for(judge, viewer, wanted, id, retirement)
     }))
   })

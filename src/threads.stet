@@ -28,7 +28,7 @@ fn subject_of(state: State, viewer: Viewer, id: Str) -> Feature {
   }
 
   feature = error.found(state.retirements.get(id)).feature
-  if usage.history(state, viewer, feature) is none { fail error.not_found() }
+  if not usage.uses(state, viewer, feature) { fail error.not_found() }
   feature
 }
 

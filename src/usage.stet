@@ -4,7 +4,7 @@ import json { Json }
 import time { Date, DayNumber }
 import server/private_rows
 import ./access { Team, Viewer }
-import ./feature { Feature }
+import ./feature { Feature, Name }
 import ./rhythm { Assessment, Days }
 import ./state { Count, DayUse, State }
 
@@ -53,43 +53,85 @@ pub spec fn are_days_of_use(
   }
 }
 
-fn count_of(feature: Feature, day_use: DayUse) -> Count {
-  field = feature.field else return day_use.count
-  day_use.fields.get(field) else 0
+fn count_of(field: Name?, day_use: DayUse) -> Count {
+  name = field else return day_use.count
+  day_use.fields.get(name) else 0
 }
 
-// `last_count` is the number of uses on the last of the days.
-pub data History { days: Days, last_count: Count }
+// `last_count` is the number of uses on the last of the days. A feature that was never used has no
+// days.
+data History { days: List<DayNumber> = [], last_count: Count = 0 }
 
-// Returns none if the viewer's merchant has never used the feature.
-pub fn history(state: State, viewer: Viewer, feature: Feature) -> History? {
+spec fn has_last_count(history: History, state: State, merchant: Str, feature: Feature) -> Bool {
+  last = history.days.last() else return true
+  history.last_count == uses_on(state, merchant, feature, Date.from_day_number(last))
+}
+
+spec fn is_history(history: History, state: State, merchant: Str, feature: Feature) -> Bool {
+  are_days_of_use(history.days, state, merchant, feature)
+    and has_last_count(history, state, merchant, feature)
+}
+
+// Returns a history for each of the call's `fields`, where none stands for the whole call. A row is
+// decoded with all of its fields, so this takes about as long for many as for one.
+fn histories(state: State, viewer: Viewer, call: Name, fields: [Name?]) -> List<History> {
   spec merchant = viewer.merchant()
-  claim (result is not none) == has_used(state, merchant, feature)
-  claim if result is some(found) { are_days_of_use(found.days, state, merchant, feature) }
-  claim if result is some(found) {
-    found.days.last() is some(last)
-      and found.last_count == uses_on(state, merchant, feature, Date.from_day_number(last))
+  claim result.size == fields.size
+  claim every i in 0..fields.size {
+    is_history(result[i], state, merchant, Feature { call, field: fields[i] })
   }
 
-  var days = List<DayNumber>(), last_count: Count = 0
-  for row in state.usage.all().under((feature.call, viewer.merchant())) {
-    invariant every day: Date {
-      days.has(day.day_number())
-        == (uses_on(state, merchant, feature, day) > 0
-          and not _rest.rows_left().has((feature.call, merchant, day)))
+  var found = List.filled(fields.size, History {})
+  for row in state.usage.all().under((call, viewer.merchant())) {
+    invariant found.size == fields.size
+    invariant every i in 0..fields.size {
+      every day: Date {
+        found[i].days.has(day.day_number())
+          == (uses_on(state, merchant, Feature { call, field: fields[i] }, day) > 0
+            and not _rest.rows_left().has((call, merchant, day)))
+      }
     }
 
-    invariant if days.last() is some(last) {
-      last_count == uses_on(state, merchant, feature, Date.from_day_number(last))
+    invariant every i in 0..fields.size {
+      has_last_count(found[i], state, merchant, Feature { call, field: fields[i] })
     }
 
-    count = count_of(feature, viewer.open(row.value()))
+    add_day(edit found, fields, row.key().2.day_number(), viewer.open(row.value()))
+  }
+
+  found
+}
+
+fn add_day(edit found: List<History>, fields: [Name?], day: DayNumber, day_use: DayUse) {
+  require found.size == fields.size
+  claim found.size == fields.size
+  claim every i in 0..fields.size {
+    is_extended(found[i], (old found)[i], day, count_of(fields[i], day_use))
+  }
+
+  for at, field in fields {
+    invariant found.size == fields.size
+    invariant every i in 0..at {
+      is_extended(found[i], (old found)[i], day, count_of(fields[i], day_use))
+    }
+
+    invariant every i in at..fields.size { found[i] == (old found)[i] }
+
+    count = count_of(field, day_use)
     if count == 0 { continue }
-    days.push(row.key().2.day_number())
-    last_count = count
+    found[at].days.push(day)
+    found[at].last_count = count
   }
+}
 
-  if days.is_empty() { none } else { History { days, last_count } }
+spec fn is_extended(now: History, was: History, day: DayNumber, count: Int) -> Bool {
+  if count == 0 { now == was } else { now.days == was.days + [day] and now.last_count == count }
+}
+
+pub fn uses(state: State, viewer: Viewer, feature: Feature) -> Bool {
+  claim result == has_used(state, viewer.merchant(), feature)
+
+  not histories(state, viewer, feature.call, [feature.field])[0].days.is_empty()
 }
 
 // An item's status and its evidence, as they're shown.
@@ -110,14 +152,42 @@ pub spec fn is_judged(standing: Standing, state: State, merchant: Str, feature: 
   }
 }
 
-// A state with its complete days, so that a page only has to read those once.
-pub type Judge { pub readonly state: read State, complete: Days }
+// A state with what a page has read of it, so that the page doesn't read that again for each item.
+pub type Judge {
+  pub readonly state: read State,
+  complete: Days,
+
+  // By merchant and feature.
+  known: Map<(Text, Feature), History> = Map(),
+}
   claim are_complete_days(@complete, @state)
+  claim every key, history in @known { is_history(history, @state, key.0, key.1) }
 
 pub fn Judge.new(state: State) -> Judge {
   claim identical(result.state, state)
 
   Judge { state, complete: complete_days(state) }
+}
+
+// Reads the merchant's history of this feature, if it isn't known yet, and in the same pass those
+// of its call's other retired features.
+pub fn Judge.read_ahead(edit self, viewer: Viewer, feature: Feature) {
+  claim identical(@state, old @state)
+
+  if @known.has((viewer.merchant(), feature)) { return }
+  call = feature.call
+  retired = @state.retirements.all_by(it => it.feature).under(call).values()
+  fields = retired.map(retirement => retirement.feature.field)
+  for at, history in take histories(@state, viewer, call, fields) {
+    @known[(viewer.merchant(), Feature { call, field: fields[at] })] = history
+  }
+}
+
+fn Judge.history(self, viewer: Viewer, feature: Feature) -> History {
+  claim is_history(result, @state, viewer.merchant(), feature)
+
+  @known.get((viewer.merchant(), feature))
+    else histories(@state, viewer, feature.call, [feature.field])[0]
 }
 
 spec fn has_complete_day_after(state: State, day: Date) -> Bool {
@@ -137,7 +207,10 @@ pub fn Judge.standing(self, viewer: Viewer, feature: Feature) -> Standing? {
     }
   }
 
-  History { days, last_count } = try history(@state, viewer, feature)
+  history = @history(viewer, feature)
+  if history.days.is_empty() { return none }
+  days: Days = history.days
+  last_count = history.last_count
   prove every used: Date {
     if uses_on(@state, merchant, feature, used) > 0 and not has_complete_day_after(@state, used) {
       every number in @complete { number <= days[days.size - 1] }
