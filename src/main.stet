@@ -4,17 +4,19 @@
 import cores
 import settings
 import system
+import time
 import server/config
 import server/http
 import server/private_rows
 import server/saved_state
 import server/saved_state_disk
+import server/store
 import ./access
 import ./feed
 import ./merchant_keys
 import ./retirements
 import ./rhythm
-import ./state { database }
+import ./state { database, DayUse }
 import ./threads
 import ./uploads
 import ./usage
@@ -25,6 +27,10 @@ claim never uses private_rows.read_as except [access.viewer_for]
 
 // Every status that's shown comes from `standing`, whose claims say which days it's judged by.
 claim never uses rhythm.assess except [usage.Judge.standing]
+
+// Usage is never pruned, and every other writer waits for a change, so no change walks through it.
+type UsageTable = store.Table<(Text, Text, time.Date), private_rows.Private<DayUse>, store.OnDisk>
+claim before UsageTable.all(_) inside saved_state.Database.read { true }
 
 fn add_routes(edit router: http.Router<Text>) {
   retirements.add_routes(edit router)
