@@ -454,6 +454,22 @@ test "a key can't write once its revocation is being saved" with scenarios {
   })
 }
 
+// Until the withdrawal reaches the disk, the item is still found.
+test "a thread can't start once its retirement's withdrawal is being saved" with scenarios {
+  with_server(() => {
+    (ann, id) = (merchant("ann"), shared_item())
+    scenarios.set_disk_fault(:slow(2s))
+    statuses = tasks.map_index(2, i => {
+      if i == 0 { return team().delete("/retirements/{id}").status() }
+      scenarios.wait(1s)
+      ann.post("/merchants/ann/threads/{id}", `{"text":"When?"}`).status()
+    })
+
+    expect statuses == [204, 404]
+    expect ann.get("/merchants/ann/threads").int_at("items.size") == 0
+  })
+}
+
 fn with_charges_retired(scene: fn()) {
   with_server(() => {
     _ = retire("charges", "intents")

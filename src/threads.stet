@@ -47,12 +47,14 @@ fn add_message(
   id: Str,
   new: NewMessage,
 ) -> Response {
+  // This may go through the merchant's whole history, so other writers mustn't wait for it.
+  viewer = access.viewer_for(caller, merchant)
+  feature = database.read(request, state => subject_of(state, viewer, id))
   database.write(request, caller, (state, tx) => {
-    viewer = access.viewer_for(caller, merchant)
     access.permit_writing_to(tx, merchant)
-    feature = subject_of(state, viewer, id)
     earlier =
       state.threads.get((merchant, id)).map(stored => viewer.open(stored).message_count) else 0
+    if earlier == 0 and not state.retirements.has(id) { fail error.not_found() }
     if viewer.side is :merchant and earlier >= max_messages {
       fail error.conflict("this thread is full", code: "thread_full")
     }

@@ -128,10 +128,21 @@ spec fn is_extended(now: History, was: History, day: DayNumber, count: Int) -> B
   if count == 0 { now == was } else { now.days == was.days + [day] and now.last_count == count }
 }
 
+// This stops at the latest use, so it's quick for a feature that's still in use.
 pub fn uses(state: State, viewer: Viewer, feature: Feature) -> Bool {
-  claim result == has_used(state, viewer.merchant(), feature)
+  spec merchant = viewer.merchant()
+  claim result == has_used(state, merchant, feature)
 
-  not histories(state, viewer, feature.call, [feature.field])[0].days.is_empty()
+  for row in state.usage.all().under((feature.call, viewer.merchant())).reversed() {
+    invariant every day: Date {
+      uses_on(state, merchant, feature, day) == 0
+        or _rest.rows_left().has((feature.call, merchant, day))
+    }
+
+    if count_of(feature.field, viewer.open(row.value())) > 0 { return true }
+  }
+
+  false
 }
 
 // An item's status and its evidence, as they're shown.
