@@ -36,6 +36,22 @@ test "a retirement needs the team's token, a real date and tidy names" with scen
   })
 }
 
+// A name that's copied from a web page often brings a no-break space with it.
+test "a name with a hidden character is refused, in a retirement and in a correction"
+    with scenarios {
+  with_server(() => {
+    id = retire("charges", "intents").text_at("id")
+    expect retire("tokens\u{a0}", "methods").status() == 400
+    expect retire("POST\u{a0}/v1/tokens", "methods").status() == 400
+    expect retire("tokens.\u{200b}card", "methods").status() == 400
+    expect retire("plans", "charges\u{a0}").status() == 400
+
+    correction = json.object().put("replacement", scenes.feature_named("charges\u{a0}")).finish()
+    expect team().patch("/retirements/{id}", correction).status() == 400
+    expect retire("POST /v1/reçus.金額", "methods").status() == 201
+  })
+}
+
 test "a replacement that's being retired is refused" with scenarios {
   with_server(() => {
     expect retire("charges", "intents").status() == 201
