@@ -5,7 +5,7 @@ import time { Date }
 import server/http { Created, Reply, Request, Response }
 import server/verbs { Verbs }
 import ./access { Team }
-import ./feature { Feature }
+import ./feature { Feature, VisibleFeature }
 import ./paging { Paged, Paging }
 import ./replacements
 import ./state { database, Guidance, Retirement, Retirements }
@@ -43,9 +43,9 @@ fn check_replacement(retirements: Retirements, replacement: Feature) {
 }
 
 data NewRetirement is Json {
-  feature: Feature,
+  feature: VisibleFeature,
   retires_on: Date,
-  replacement: Feature,
+  replacement: VisibleFeature,
   guidance: Guidance = "",
 }
 
@@ -80,7 +80,7 @@ fn show(_: Team, request: Request, id: Str) -> Notice {
   })
 }
 
-data Correction { retires_on: Date?, replacement: Feature?, guidance: Guidance? }
+data Correction { retires_on: Date?, replacement: VisibleFeature?, guidance: Guidance? }
 Correction is Json { null_is_none = false }
 
 fn correct(team: Team, request: Request, id: Str, correction: Correction) -> Response {
