@@ -96,6 +96,7 @@ pub check Viewer { reader: Reader, pub readonly side: Side }
 pub fn viewer_for(caller: SignedIn<Text>, merchant: Str) -> Viewer {
   claim succeeds == (caller.role == 2 or (caller.role == 0 and caller.id == "merchant:{merchant}"))
   claim if succeeds { result.reader.owner == merchant }
+  claim if succeeds { (result.side is :team) == (caller.role == 2) }
 
   is_own = caller.role == Role.merchant.rank and caller.id == Role.merchant.caller_id(merchant)
   if not is_own and caller.role != Role.team.rank {

@@ -29,6 +29,11 @@ pub data Notice is Json {
 
 pub fn notice_of(retirements: Retirements, id: Str, retirement: Retirement) -> Notice {
   claim replacements.is_staying(retirements, result.replacement)
+  claim if replacements.is_staying(retirements, retirement.replacement) {
+    result.replacement == retirement.replacement
+  }
+
+  claim result.retires_on == retirement.retires_on and result.guidance == retirement.guidance
 
   Retirement { feature, retires_on, guidance, .. } = retirement
   replacement = replacements.recommendation(retirements, retirement)

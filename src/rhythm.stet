@@ -127,7 +127,16 @@ pub fn assess(uses: Days, complete: Days) -> Assessment {
       })
   }
 
-  claim result.last_used == time.date_of_epoch_day(last_use)
+  // The evidence that's shown is true, and the silence that it asks for is the one that's needed.
+  claim result.last_used == time.date_of_epoch_day(last_use) and result.days_used == uses.size
+  claim result.is_month_end_rhythm == is_mostly_at_month_end
+  claim every i in 1..uses.size { uses[i] - uses[i - 1] - 1 <= result.longest_gap_days }
+  claim result.longest_gap_days == 0
+    or any i in 1..uses.size { uses[i] - uses[i - 1] - 1 == result.longest_gap_days }
+  claim (result.status is :finished)
+    == (silence >= result.silent_days_needed and not result.awaits_month_end)
+  claim result.silent_days_needed
+    == 7 + max(result.longest_gap_days, if last_use - uses[0] <= 30 { 30 } else { 0 })
 
   (first, last) = (uses[0], uses[uses.size - 1])
   silent_days = complete.count(day => day > last)

@@ -95,11 +95,8 @@ spec fn is_stored(row: CallCount, state: State, day: Date) -> Bool {
 // A row replaces any earlier one for its merchant, call and day, so a batch can be sent twice, and
 // a count of 0 takes back a mistake.
 fn save_counts(edit state: State, day: Date, counts: [CallCount]) {
-  claim if has_no_repeats(counts) {
-    every row in counts {
-      if is_coherent(row) { is_counted(row, state, day) }
-    }
-  }
+  proved require has_no_repeats(counts) and every row in counts { is_coherent(row) }
+  claim every row in counts { is_counted(row, state, day) }
 
   // No other usage changes, and each row that's saved belongs to the merchant in its key.
   claim state.usage.has_same_origin(old state.usage)
@@ -110,9 +107,7 @@ fn save_counts(edit state: State, day: Date, counts: [CallCount]) {
   }
 
   for at, row in counts {
-    invariant if has_no_repeats(counts) {
-      every i in 0..at { is_stored(counts[i], state, day) }
-    }
+    invariant every i in 0..at { is_stored(counts[i], state, day) }
 
     key = (row.call, row.merchant, day)
     if row.count == 0 {
