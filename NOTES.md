@@ -1,7 +1,11 @@
 # Notes
 
 ## Open questions about the spec
-There are none.
+- **Should an item finish if the day of its job has no data?** It does. A merchant who calls on each 15th, with only 15 April missing, is finished on 22 April and reopens on 15 May. The alternative is to need the silent days in one unbroken run, so that any outage restarts the count.
+- **Should a monthly job outside a month's end be waited for?** It isn't, if daily calls hid it. Daily calls that stop on 25 March finish on 3 April, before a job on the 15th. Those that stop on 20 December 2026 finish on 3 January, before a job on the first working day, the 4th. The alternative is 37 silent days for everyone.
+- **Should `guidance` still be shown once the replacement that it was written for is retired?** It is, so a notice can recommend `orders` beside "Move to intents", which goes against the spirit of rule 4. The alternative is to hide it until the team corrects it.
+- **Should a merchant who writes again keep their place in `/unanswered`?** They go to the back, since it's ordered by the latest message. The alternative is to order it by the first unanswered one.
+- **Should one odd row refuse a whole batch?** It does, even if the merchant caused it, by sending a field with an empty name or over 1,000 fields. So the collector has to filter those out. The alternative is to save the rest and list what was left out.
 
 ## Rules that must always hold
 1. I'm never told that I've finished until I've been silent for longer than my longest earlier gap. If I've ever used the retired call or field at a month's end, I'm not told until a whole later month's end has been uploaded without a use. Once that has happened and my silence is long enough, I am told.
@@ -25,7 +29,9 @@ There are none.
 - A feature has one retirement at most, but a call and its fields may each have their own. Retiring a call retires its fields, and retiring a field leaves its call.
 - A replacement that's already being retired is refused. If it's retired later, notices recommend its replacement instead, and so on. Their `guidance` isn't rewritten.
 - Names of calls and fields have up to 200 bytes, and are compared exactly. A row has up to 1,000 fields.
+- No name may have an ASCII control character below the space, or a space at either end. One that the team gives may have no other hidden character either, such as a no-break or zero-width space.
+- Feeds and the list of retirements are paged by date, so a retirement whose date is corrected between two pages may be on both or on neither.
 - Merchants aren't registered: any id of up to 64 letters, digits, `_` and `-` may be uploaded or given a key.
-- A thread can only start on an item in the merchant's feed. It stays usable if the item finishes or is withdrawn. Posting a withdrawn retirement again starts new threads.
+- A thread can only start on an item that's in the merchant's feed when the message arrives. It stays usable if the item finishes or is withdrawn. Posting a withdrawn retirement again starts new threads.
 - A message, or `guidance`, has up to 4,000 characters. A merchant can't add to a thread that has 1,000 messages, but the team can.
 - A message shows which side wrote it, and not which member of the team.

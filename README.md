@@ -42,7 +42,7 @@ A *feature* is a whole call, `{"call": …}`, or one of its fields, `{"call": �
 | `GET`, `POST /merchants/:merchant/threads/:id` | that merchant, team | Reads the thread on retirement `:id`, or adds a `text` to it |
 | `GET /healthz` | anyone | Says that the server is up |
 
-A list is `{"items": […], "next": …}` and takes `limit`, up to 200. A page may be short or empty, so pass `next` as `from` until it's null. An error is `{"error": code, "message": …}`. Send an `idempotency-key` header to make a write safe to retry.
+A list is `{"items": […], "next": …}` and takes `limit`, up to 200. A page may be short or empty, so pass `next` as `from` until it's null. An error is `{"error": code, "message": …}`. Send an `idempotency-key` header to make a write safe to retry. A new key is shown just once, so a repeat of that write gets 409.
 
 ## How an item is judged
 Its *silence* is the number of complete days since the merchant last used the feature. A *gap* is the calendar days between two of their uses of it. A *month's end* is a month's last four days and the next one's first three.
@@ -51,7 +51,7 @@ Its *silence* is the number of complete days since the merchant last used the fe
 - **fading**: not finished, but the silence is longer than every gap that ended within 62 days of the last use. If most days of use came at a month's end, it has to be over 30 days too.
 - **open**: anything else.
 
-Counts can't show for certain that a merchant has a month-end job, so any use at a month's end is taken as a sign of one. That only covers a job that runs every month. A rarer one, such as a quarterly job, can still hide among daily calls. Its item can then finish, and reopens when the job next runs.
+Counts can't show for certain that a merchant has a month-end job, so any use at a month's end is taken as a sign of one. That only covers a job that runs at every month's end. Any other, such as a quarterly job or one on the 15th, can still hide among daily calls. Its item can then finish, and reopens when the job next runs.
 
 Each item shows the evidence: `last_used`, `last_count`, `days_used`, `longest_gap_days`, `silent_days`, `silent_days_needed`, `is_month_end_rhythm` and `awaits_month_end`.
 
@@ -64,25 +64,30 @@ The proofs trust the store, the calendar in the standard library, and sign-in to
 - If any day of use fell at a month's end, it finishes only after a month's end that began after the last use, and whose every day is complete. `awaits_month_end` is true just while that's still to come. A month's end is the four days before a 1st and the three from it on.
 - It does finish once the silence is that long and it awaits no month's end. Until then it's fading or open just as described above.
 - A use that no complete day follows leaves it open, whatever came before.
+- The evidence that it shows is true of those days.
 
 **Proved of what's shown,** for each retirement or merchant that a page visits. That the pages visit them all, once each and in order, is only tested.
 - There's an item just if the merchant has used the feature, and it has any `status` that was asked for.
 - Another merchant's usage makes no difference to a feed's item, or to whether there is one.
-- No retirement covers the replacement that a notice shows, either by name or by retiring its whole call. There's always one to show, as long as replacements form no circle.
+- No retirement covers the replacement that a notice shows, either by name or by retiring its whole call. It's the one that was posted, unless that's now being retired. There's always one to show, as long as replacements form no circle.
 - Leave to open a merchant's usage and threads is given to just that merchant and the team. That each row opened is that merchant's is checked on every read.
 
 **Proved of every route's changes.** Each change tests its caller's role, and all but the circle are checked again before it's saved.
 - Only the team changes retirements and keys, and only the collector changes usage and days.
-- No usage is saved for a day that hasn't begun. A day is marked complete only once a batch has been uploaded for it and it's over.
+- No usage is saved for a day that hasn't begun. A day is marked complete only once it's over and already listed. That only an upload puts a day on the list is only tested.
 - A replacement isn't being retired when it's set. A new store has no circle of replacements, and no change makes one. Nothing searches the saved retirements for one.
 - Only a thread's merchant and the team add to it, and messages are never edited or removed.
 
-**Proved of a batch:** it passes its checks just when it repeats no merchant's call and uses no field without its call. Saving such a batch makes its counts the ones that items are judged by, and changes no other usage. That the route checks and saves the batch that it was sent is only tested.
+**Proved of a batch:** it passes its checks just when it repeats no merchant's call and uses no field without its call, and no other batch is saved. Saving it makes its counts the ones that items are judged by, and changes no other usage. That the route saves the batch that it was sent, on the day that it names, is only tested.
+
+**Proved of waiting:** no change walks through stored usage, so a long history doesn't hold up other writers.
 
 **Only tested:**
-- That the handlers pass on the right caller, merchant and retirement, and send what was worked out. A plain model is compared with every field of every item's evidence, in the feed and the team's view, through paging, late and retracted uploads, days that are taken back, and crashes. Of that evidence, `days_used`, `longest_gap_days`, `silent_days_needed` and `is_month_end_rhythm` have no proof.
+- That the handlers pass on the right caller, merchant and retirement, and send what was worked out. A plain model is compared with every field of every item's evidence, in the feed and the team's view, through paging, late and retracted uploads, days that are taken back, and crashes.
 - That no route's reply or refusal tells a merchant about another's usage or messages. How long a reply takes isn't tested.
-- Which of a field's and its call's replacements a chain follows, when a thread may start, keys and sign-in, and that valid requests are accepted.
+- That a retired replacement gives way to the one at the end of its own chain, and not just to any that's staying.
+- When a thread may start, which names are refused, keys and sign-in, and that valid requests are accepted.
+- That retiring more of a call's fields hardly slows a read.
 - What survives races, crashes and disk faults.
 
-With 2.2 million rows over three years, uploads took about 110,000 rows a second, a page of 50 items took 65 ms, and the server stayed under 150 MB. A feed that was filtered through 500 such histories took a second.
+With 2.2 million rows over three years, uploads took about 110,000 rows a second, a page of 50 items took 65 ms, and the server stayed under 150 MB. A feed that was filtered through 500 such histories took a second. Time also grows with the fields in each row: three years of one merchant's call took 0.03 s with 100 fields a day, 0.4 s with 1,000, and 2 s if their names were the longest allowed. A read is stopped after 30 s, so with rows that wide, give the team's view a small `limit`.
