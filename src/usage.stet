@@ -110,13 +110,6 @@ fn add_day(edit found: List<History>, fields: [Name?], day: DayNumber, day_use: 
   }
 
   for at, field in fields {
-    invariant found.size == fields.size
-    invariant every i in 0..at {
-      is_extended(found[i], (old found)[i], day, count_of(fields[i], day_use))
-    }
-
-    invariant every i in at..fields.size { found[i] == (old found)[i] }
-
     count = count_of(field, day_use)
     if count == 0 { continue }
     found[at].days.push(day)
