@@ -377,6 +377,23 @@ test "one old use of a field makes it wait, if that fell at a month's end" with 
   })
 }
 
+// Acme calls on each 15th. The days through 22 April are complete, but 15 April has no data.
+fn with_day_of_call_lost(scene: fn()) {
+  with_server(() => {
+    _ = retire(charges, "POST /v1/intents")
+    upload_days("2026-01-01", "2026-04-14")
+    upload_days("2026-04-16", "2026-04-22")
+    for day in ["2026-01-15", "2026-02-15", "2026-03-15"] { _ = upload(day, [("acme", charges)]) }
+    scene()
+  })
+}
+
+test "a monthly caller isn't finished because the day of their call was lost" with scenarios {
+  with_day_of_call_lost(() => {
+    expect acme_item() is Standing { status: "fading", silent_days: 37, silent_days_needed: 37, .. }
+  })
+}
+
 test "the team sees who still has to move, a page at a time" with scenarios {
   with_server(() => {
     id = retire("charges.source", "charges.method").text_at("id")
