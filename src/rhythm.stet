@@ -43,6 +43,17 @@ fn usual_gap_in(uses: Days, last: DayNumber) -> Int {
   longest_gap_in(uses[start..])
 }
 
+// Since the last use, there have been this many complete days in a row.
+spec fn has_run_after(last: Int, complete: [DayNumber], length: Int) -> Bool {
+  any start in complete { start > last and is_run(complete, start, length) }
+}
+
+spec fn is_run(complete: [DayNumber], start: Int, length: Int) -> Bool {
+  every day in start..start + length {
+    any seen in complete { seen == day }
+  }
+}
+
 spec fn is_whole_month_end(complete: [DayNumber], start: DayNumber) -> Bool {
   month_end.is_start(start) and every day in start..start + 7 {
     any seen in complete { seen == day }
@@ -99,6 +110,15 @@ pub fn assess(uses: Days, complete: Days) -> Assessment {
 
   // A monthly call isn't taken for one that has stopped, just because it's only been seen once.
   claim if result.status is :finished and last_use - uses[0] <= 30 { silence >= 37 }
+
+  // Silences on both sides of a lost day don't add up, since the call may have come on that day.
+  // One unbroken silence has to outlast each earlier gap, and a month if the history is short.
+  spec has_outlasted_gaps = has_run_after(
+    last_use,
+    complete,
+    if last_use - uses[0] <= 30 { 31 } else { 1 },
+  ) and every i in 1..uses.size { has_run_after(last_use, complete, uses[i] - uses[i - 1]) }
+  claim if result.status is :finished { has_outlasted_gaps }
 
   // Someone who has ever called at a month's end isn't finished until a later one has been seen,
   // all of it. They're told when that's still to come.

@@ -152,3 +152,31 @@ test "a month-end job that's been seen is never finished, whatever else is calle
     if has_seen_job { expect assess(uses, complete).status != :finished }
   }
 }
+
+type Rhythm = days_apart(DaysApart) | day_of_month(DayOfMonth)
+type DaysApart = Int where 1 <= it <= 31
+type DayOfMonth = Int where 1 <= it <= 28
+
+fn Rhythm.calls_on(self, today: DayNumber) -> Bool {
+  match self {
+    :days_apart(step) => today % step == 0
+    :day_of_month(number) => Date.from_day_number(today).day == number
+  }
+}
+
+// Besides any outage, the collector misses just the day of some of the calls.
+test "a merchant who keeps a rhythm of up to a month is never finished, whatever is lost" (
+  rhythm: Rhythm,
+  lost_calls: [Bool; 12],
+  outages: Spells,
+) {
+  var uses = List<DayNumber>(), complete = List<DayNumber>(), calls = 0
+  for day_of_year, today in span("2026-01-01", "2026-12-31") {
+    is_call = rhythm.calls_on(today)
+    if is_call { calls += 1 }
+    if is_in(outages, day_of_year) or (is_call and lost_calls[calls % 12]) { continue }
+    complete.push(today)
+    if is_call { uses.push(today) }
+    if not uses.is_empty() { expect assess(uses, complete).status != :finished }
+  }
+}
