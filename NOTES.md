@@ -1,14 +1,13 @@
 # Notes
 
 ## Open questions about the spec
-- **Should an item finish if the day of its job has no data?** It does. A merchant who calls on each 15th, with only 15 April missing, is finished on 22 April and reopens on 15 May. The alternative is to need the silent days in one unbroken run, so that any outage restarts the count.
 - **Should a monthly job outside a month's end be waited for?** It isn't, if daily calls hid it. Daily calls that stop on 25 March finish on 3 April, before a job on the 15th. Those that stop on 20 December 2026 finish on 3 January, before a job on the first working day, the 4th. The alternative is 37 silent days for everyone.
 - **Should `guidance` still be shown once the replacement that it was written for is retired?** It is, so a notice can recommend `orders` beside "Move to intents", which goes against the spirit of rule 4. The alternative is to hide it until the team corrects it.
 - **Should a merchant who writes again keep their place in `/unanswered`?** They go to the back, since it's ordered by the latest message. The alternative is to order it by the first unanswered one.
 - **Should one odd row refuse a whole batch?** It does, even if the merchant caused it, by sending a field with an empty name or over 1,000 fields. So the collector has to filter those out. The alternative is to save the rest and list what was left out.
 
 ## Rules that must always hold
-1. I'm never told that I've finished until I've been silent for longer than my longest earlier gap. If I've ever used the retired call or field at a month's end, I'm not told until a whole later month's end has been uploaded without a use. Once that has happened and my silence is long enough, I am told.
+1. I'm never told that I've finished until I've been seen silent for more days in a row than my longest earlier gap. If I've ever used the retired call or field at a month's end, I'm not told until a whole later month's end has been uploaded without a use. Once those have happened and my silence is long enough, I am told.
 2. If I use a retired call or field again, my item reopens.
 3. A day whose usage wasn't uploaded never counts as my silence.
 4. I'm never told to move to something that's itself being retired.

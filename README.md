@@ -45,15 +45,17 @@ A *feature* is a whole call, `{"call": …}`, or one of its fields, `{"call": �
 A list is `{"items": […], "next": …}` and takes `limit`, up to 200. A page may be short or empty, so pass `next` as `from` until it's null. An error is `{"error": code, "message": …}`. Send an `idempotency-key` header to make a write safe to retry. A new key is shown just once, so a repeat of that write gets 409.
 
 ## How an item is judged
-Its *silence* is the number of complete days since the merchant last used the feature. A *gap* is the calendar days between two of their uses of it. A *month's end* is a month's last four days and the next one's first three.
+Its *silence* is the number of complete days since the merchant last used the feature. A *run* is complete days in a row since then, so a missing or partial day ends one. A *gap* is the calendar days between two of their uses of it. A *month's end* is a month's last four days and the next one's first three.
 
-- **finished**: the silence is at least a week longer than the longest gap. If the first and last uses are 30 days apart or less, that gap is taken as 30, since the call may be monthly. If any day of use, however old, fell at a month's end, then a whole month's end that began after the last use has to have passed too, with all seven days complete. Until then `awaits_month_end` is true. For a field, only that field's days of use count.
+- **finished**: the silence is at least a week longer than the longest gap, and some run is longer than that gap too. If the first and last uses are 30 days apart or less, that gap is taken as 30, since the call may be monthly. If any day of use, however old, fell at a month's end, then a whole month's end that began after the last use has to have passed too, with all seven days complete. Until then `awaits_month_end` is true. For a field, only that field's days of use count.
 - **fading**: not finished, but the silence is longer than every gap that ended within 62 days of the last use. If most days of use came at a month's end, it has to be over 30 days too.
 - **open**: anything else.
 
+A run is needed because a lost day may have held the call. Any run since the last use will do, so a later outage doesn't undo a finish. The price is that a day that's never filled in can hold up a merchant with long gaps for a long time: with a gap of 91 days, a lost day can put off their finish by nearly three months, and they never finish while a day is lost every three months. So upload and complete lost days, however late.
+
 Counts can't show for certain that a merchant has a month-end job, so any use at a month's end is taken as a sign of one. That only covers a job that runs at every month's end. Any other, such as a quarterly job or one on the 15th, can still hide among daily calls. Its item can then finish, and reopens when the job next runs.
 
-Each item shows the evidence: `last_used`, `last_count`, `days_used`, `longest_gap_days`, `silent_days`, `silent_days_needed`, `is_month_end_rhythm` and `awaits_month_end`.
+Each item shows the evidence: `last_used`, `last_count`, `days_used`, `longest_gap_days`, `silent_days`, `silent_days_needed`, `unbroken_days`, `unbroken_days_needed`, `is_month_end_rhythm` and `awaits_month_end`. `unbroken_days` is the longest run, or 0, and `unbroken_days_needed` is the gap that it has to beat, plus one.
 
 ## What's proved, and what isn't
 The proofs trust the store, the calendar in the standard library, and sign-in to say who is calling.
@@ -61,8 +63,9 @@ The proofs trust the store, the calendar in the standard library, and sign-in to
 **Proved of how an item is judged:**
 - It's judged by all the days on which that merchant used the feature and all the days that are marked complete, and by no others. That's so in the feed and in the team's view.
 - It finishes only after a silence at least a week longer than every earlier gap, and of at least 37 days if the first and last uses are 30 days apart or less. Only complete days are silence.
+- It finishes only after a run that's longer than every earlier gap, and of at least 31 days if the first and last uses are 30 days apart or less.
 - If any day of use fell at a month's end, it finishes only after a month's end that began after the last use, and whose every day is complete. `awaits_month_end` is true just while that's still to come. A month's end is the four days before a 1st and the three from it on.
-- It does finish once the silence is that long and it awaits no month's end. Until then it's fading or open just as described above.
+- It does finish once the silence and a run are that long and it awaits no month's end. Until then it's fading or open just as described above.
 - A use that no complete day follows leaves it open, whatever came before.
 - The evidence that it shows is true of those days.
 

@@ -258,6 +258,8 @@ data Standing is Json {
   longest_gap_days: Int,
   silent_days: Int,
   silent_days_needed: Int,
+  unbroken_days: Int,
+  unbroken_days_needed: Int,
   is_month_end_rhythm: Bool,
   awaits_month_end: Bool,
 }
@@ -300,6 +302,8 @@ test "daily calls that stop mid-month aren't finished until the next month's end
       longest_gap_days: 0,
       silent_days: 7,
       silent_days_needed: 7,
+      unbroken_days: 7,
+      unbroken_days_needed: 1,
       is_month_end_rhythm: false,
       awaits_month_end: true,
     }
@@ -363,6 +367,15 @@ test "a field doesn't wait for a month's end just because its call is made then"
     }
 
     upload_days("2026-03-20", "2026-03-20", [("acme", charges)])
+    expect acme_item() is Standing {
+      status: "fading",
+      silent_days: 27,
+      unbroken_days: 20,
+      unbroken_days_needed: 21,
+      ..,
+    }
+
+    upload_days("2026-03-21", "2026-03-21", [("acme", charges)])
     expect acme_item().status == "finished"
   })
 }
@@ -372,8 +385,17 @@ test "one old use of a field makes it wait, if that fell at a month's end" with 
   with_mid_month_field_stopped(() => {
     _ = upload(day, [("acme", "{charges}.source")])
     upload_days("2026-03-20", "2026-03-20", [("acme", charges)])
+    expect acme_item() is Standing {
+      status: "fading",
+      silent_days: 27,
+      unbroken_days: 20,
+      unbroken_days_needed: 21,
+      ..,
+    }
+
+    upload_days("2026-03-21", "2026-03-21", [("acme", charges)])
     item = acme_item()
-    expect item.status == status and item.silent_days == 27 and item.awaits_month_end == awaits
+    expect item.status == status and item.silent_days == 28 and item.awaits_month_end == awaits
   })
 }
 
@@ -390,7 +412,79 @@ fn with_day_of_call_lost(scene: fn()) {
 
 test "a monthly caller isn't finished because the day of their call was lost" with scenarios {
   with_day_of_call_lost(() => {
-    expect acme_item() is Standing { status: "fading", silent_days: 37, silent_days_needed: 37, .. }
+    expect acme_item() is Standing {
+      status: "fading",
+      silent_days: 37,
+      silent_days_needed: 37,
+      unbroken_days: 30,
+      unbroken_days_needed: 31,
+      ..,
+    }
+  })
+}
+
+test "an unbroken silence after a lost day finishes an item, and a later outage doesn't undo that"
+    with scenarios {
+  with_day_of_call_lost(() => {
+    upload_days("2026-04-23", "2026-05-15")
+    expect acme_item() is Standing { status: "fading", unbroken_days: 30, .. }
+    upload_days("2026-05-16", "2026-05-16")
+    expect acme_item() is Standing { status: "finished", silent_days: 61, unbroken_days: 31, .. }
+
+    upload_days("2026-05-17", "2026-05-19")
+    upload_days("2026-05-21", "2026-05-25")
+    expect acme_item() is Standing { status: "finished", silent_days: 69, unbroken_days: 34, .. }
+  })
+}
+
+test "a lost day that's filled in joins two silences, once it's complete" with scenarios {
+  with_day_of_call_lost(() => {
+    while_lost = acme_item()
+    _ = upload("2026-04-15", [("someone_else", "ping")])
+    expect acme_item() == while_lost
+    _ = complete("2026-04-15")
+    expect acme_item() is Standing { status: "finished", silent_days: 38, unbroken_days: 38, .. }
+  })
+}
+
+test "a lost day that turns out to hold a call leaves the item open" with scenarios {
+  with_day_of_call_lost(() => {
+    upload_days("2026-04-15", "2026-04-15", [("acme", charges)])
+    expect acme_item() is Standing { status: "open", silent_days: 7, unbroken_days: 7, .. }
+  })
+}
+
+// Acme calls only on 10 March, and the days through 9 April are complete.
+fn with_one_call(scene: fn()) {
+  with_server(() => {
+    _ = retire(charges, "POST /v1/intents")
+    upload_days("2026-01-01", "2026-04-09")
+    _ = upload("2026-03-10", [("acme", charges)])
+    scene()
+  })
+}
+
+test "30 silent days in a row don't finish a call that was seen once" with scenarios {
+  with_one_call(() => {
+    upload_days("2026-04-11", "2026-04-17")
+    expect acme_item() is Standing {
+      status: "fading",
+      longest_gap_days: 0,
+      silent_days: 37,
+      unbroken_days: 30,
+      unbroken_days_needed: 31,
+      ..,
+    }
+  })
+}
+
+test "31 silent days in a row do, once there are 37 in all" with scenarios {
+  with_one_call(() => {
+    upload_days("2026-04-10", "2026-04-10")
+    upload_days("2026-04-12", "2026-04-16")
+    expect acme_item().status == "fading"
+    upload_days("2026-04-17", "2026-04-17")
+    expect acme_item() is Standing { status: "finished", unbroken_days: 31, .. }
   })
 }
 

@@ -30,6 +30,8 @@ pub data Item is Json {
   longest_gap_days: Int,
   silent_days: Int,
   silent_days_needed: Int,
+  unbroken_days: Int,
+  unbroken_days_needed: Int,
   is_month_end_rhythm: Bool,
   awaits_month_end: Bool,
 }
@@ -52,17 +54,24 @@ pub fn Model.item(self, merchant: Str, name: Str) -> Item? {
     if later(uses[i], 62) >= last { recent = max(recent, gap) }
   }
 
-  needed = 7 + if later(uses[0], 30) >= last { max(longest, 30) } else { longest }
+  taken_gap = if later(uses[0], 30) >= last { max(longest, 30) } else { longest }
   is_monthly = uses.count(day => is_near_turn_of_month(day))
     > uses.count(day => not is_near_turn_of_month(day))
   if is_monthly { recent = max(recent, 30) }
 
   silent = @complete.filter(day => day > last)
+  var unbroken = 0
+  for start in silent {
+    var length = 0
+    while @complete.has(later(start, length)) { length += 1 }
+    unbroken = max(unbroken, length)
+  }
+
   had_month_end = silent.any(
     day => day.day == 1 and later(day, -4).through(later(day, 2)).all(near => silent.has(near))
   )
   awaits_month_end = uses.any(day => is_near_turn_of_month(day)) and not had_month_end
-  is_finished = silent.size >= needed and not awaits_month_end
+  is_finished = silent.size >= taken_gap + 7 and unbroken > taken_gap and not awaits_month_end
   Item {
     status: if is_finished { "finished" } else if silent.size > recent { "fading" } else { "open" },
     last_used: last,
@@ -70,7 +79,9 @@ pub fn Model.item(self, merchant: Str, name: Str) -> Item? {
     days_used: uses.size,
     longest_gap_days: longest,
     silent_days: silent.size,
-    silent_days_needed: needed,
+    silent_days_needed: taken_gap + 7,
+    unbroken_days: unbroken,
+    unbroken_days_needed: taken_gap + 1,
     is_month_end_rhythm: is_monthly,
     awaits_month_end,
   }

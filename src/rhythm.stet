@@ -54,6 +54,37 @@ spec fn is_run(complete: [DayNumber], start: Int, length: Int) -> Bool {
   }
 }
 
+// The most complete days in a row since the last use.
+fn longest_run_after(last: DayNumber, complete: Days) -> Int {
+  claim result == 0 or (result > 0 and has_run_after(last, complete, result))
+  claim every length: Int {
+    if length > result { not has_run_after(last, complete, length) }
+  }
+
+  // The latest run is `start..end`.
+  var longest = 0, start = last + 1, end = last + 1
+  for at, day in complete {
+    invariant last < start <= end and end - start <= longest
+    invariant is_run(complete, start, end - start)
+    invariant start == last + 1 or every seen in complete { seen != start - 1 }
+    invariant every i in 0..complete.size {
+      if complete[i] > last { (complete[i] < end) == (i < at) }
+    }
+
+    invariant longest == 0 or has_run_after(last, complete, longest)
+    invariant every first in complete {
+      if first > last and first + longest < end { not is_run(complete, first, longest + 1) }
+    }
+
+    if day <= last { continue }
+    if day > end { start = day }
+    end = day + 1
+    longest = max(longest, end - start)
+  }
+
+  longest
+}
+
 spec fn is_whole_month_end(complete: [DayNumber], start: DayNumber) -> Bool {
   month_end.is_start(start) and every day in start..start + 7 {
     any seen in complete { seen == day }
@@ -87,6 +118,8 @@ pub data Assessment is Json {
   longest_gap_days: Int,
   silent_days: Int,
   silent_days_needed: Int,
+  unbroken_days: Int,
+  unbroken_days_needed: Int,
   is_month_end_rhythm: Bool,
   awaits_month_end: Bool,
 }
@@ -132,6 +165,7 @@ pub fn assess(uses: Days, complete: Days) -> Assessment {
 
   // Nothing else keeps an item from closing.
   claim if (has_seen_month_end or not has_used_at_month_end)
+      and has_outlasted_gaps
       and silence >= (if last_use - uses[0] <= 30 { 37 } else { 7 })
       and every i in 1..uses.size { silence >= (uses[i] - uses[i - 1] - 1) + 7 } {
     result.status is :finished
@@ -154,17 +188,27 @@ pub fn assess(uses: Days, complete: Days) -> Assessment {
   claim result.longest_gap_days == 0
     or any i in 1..uses.size { uses[i] - uses[i - 1] - 1 == result.longest_gap_days }
   claim (result.status is :finished)
-    == (silence >= result.silent_days_needed and not result.awaits_month_end)
+    == (silence >= result.silent_days_needed
+      and result.unbroken_days >= result.unbroken_days_needed
+      and not result.awaits_month_end)
   claim result.silent_days_needed
     == 7 + max(result.longest_gap_days, if last_use - uses[0] <= 30 { 30 } else { 0 })
+  claim result.unbroken_days == 0 or has_run_after(last_use, complete, result.unbroken_days)
+  claim result.unbroken_days >= 0
+    and not has_run_after(last_use, complete, result.unbroken_days + 1)
+  claim result.unbroken_days_needed
+    == 1 + max(result.longest_gap_days, if last_use - uses[0] <= 30 { 30 } else { 0 })
 
   (first, last) = (uses[0], uses[uses.size - 1])
   silent_days = complete.count(day => day > last)
+  unbroken_days = longest_run_after(last, complete)
   longest_gap = longest_gap_in(uses)
 
   // Less than a month of history can't show that the merchant isn't monthly.
   gap_to_beat = if last - first > monthly_gap { longest_gap } else { max(longest_gap, monthly_gap) }
   silent_days_needed = gap_to_beat + margin_days
+  unbroken_days_needed = gap_to_beat + 1
+  has_long_silence = silent_days >= silent_days_needed and unbroken_days >= unbroken_days_needed
 
   // Counts can't show whether daily calls hide a month-end job, so any use then may have been one.
   month_end_uses = uses.count(day => month_end.includes(day))
@@ -174,7 +218,7 @@ pub fn assess(uses: Days, complete: Days) -> Assessment {
   is_month_end_rhythm = 2 * month_end_uses > uses.size
   usual_gap = max(usual_gap_in(uses, last), if is_month_end_rhythm { monthly_gap } else { 0 })
 
-  status: Status = if silent_days >= silent_days_needed and not awaits_month_end {
+  status: Status = if has_long_silence and not awaits_month_end {
     :finished
   } else if silent_days > usual_gap {
     :fading
@@ -189,6 +233,8 @@ pub fn assess(uses: Days, complete: Days) -> Assessment {
     longest_gap_days: longest_gap,
     silent_days,
     silent_days_needed,
+    unbroken_days,
+    unbroken_days_needed,
     is_month_end_rhythm,
     awaits_month_end,
   }

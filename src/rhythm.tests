@@ -30,7 +30,8 @@ test "a month's end that began on the day of the last use doesn't count" {
 test "a use at a month's end counts however old it is" {
   mid_month = List.filled_by(16, i => day("{2025 + i / 12}-{(i % 12 + 1).zero_pad(2)}-15"))
   missing = on(["2026-04-30"])
-  expect status_on("2026-05-23", mid_month, missing) == :finished
+  expect status_on("2026-05-30", mid_month, missing) == :fading
+  expect status_on("2026-05-31", mid_month, missing) == :finished
 
   uses = on(["2025-01-03"]) + mid_month
   expect status_on("2026-06-02", uses, missing) == :fading
