@@ -515,6 +515,27 @@ fn shared_item() -> Text {
   retire("charges", "intents").text_at("id")
 }
 
+const orders = "POST /v1/orders"
+
+// Ann uses charges, which was retired in favor of intents with the guidance "Move to intents".
+// Then intents was retired too. The scene is given the paths of those two retirements.
+fn with_replacement_retired(scene: fn(Str, Str)) {
+  with_server(() => {
+    _ = upload("2026-02-10", [("ann", charges)])
+    first = retire(charges, "POST /v1/intents", guidance: "Move to intents").text_at("id")
+    second = retire("POST /v1/intents", orders).text_at("id")
+    scene("/retirements/{first}", "/retirements/{second}")
+  })
+}
+
+test "a feed doesn't send a merchant to a replacement that has since been retired" with scenarios {
+  with_replacement_retired((_, _) => {
+    feed = merchant("ann").get("/merchants/ann/feed")
+    expect feed.text_at("items.0.retirement.replacement.call") == orders
+    expect feed.text_at("items.0.retirement.guidance") == ""
+  })
+}
+
 test "a question waits for the team's answer, and only its merchant sees either" with scenarios {
   with_server(() => {
     (ann, bo, id) = (merchant("ann"), merchant("bo"), shared_item())

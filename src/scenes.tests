@@ -23,12 +23,13 @@ pub fn feature_named(name: Str) -> Feature {
   Feature { call, field }
 }
 
-pub fn retire(name: Str, replacement: Str, on: Str = "2027-09-01") -> Reply {
-  body = json.object()
+pub fn retire(name: Str, replacement: Str, on: Str = "2027-09-01", guidance: Str? = none) -> Reply {
+  var body = json.object()
     .put("feature", feature_named(name))
     .put("replacement", feature_named(replacement))
     .put("retires_on", on)
 
+  if guidance is some(text) { body = body.put("guidance", text) }
   team().post("/retirements", body.finish())
 }
 
