@@ -93,6 +93,12 @@ fn item_for(
     is_left_out(wanted, state, merchant, retirement.feature)
   }
 
+  // Guidance is shown just while the replacement that it goes with is staying.
+  spec is_current = replacements.is_staying(state.retirements, retirement.replacement)
+  claim if result is some(item) {
+    item.retirement.guidance == if is_current { retirement.guidance } else { "" }
+  }
+
   standing = try judge.standing(viewer, retirement.feature)
   if not wanted.includes(standing) { return none }
   notice = retirements.notice_of(judge.state.retirements, id, retirement)

@@ -115,6 +115,19 @@ pub State is saved_state.Stored {
       tx.keeps_rule("a replacement is staying when it's set", replacements_stay)
     proved require kept_replacements_stay
 
+    // Otherwise new words would be shown beside the old replacement, if that came to stay after
+    // all.
+    guidance_is_current = retirements.all_new_values(
+      before.retirements,
+      retirement => (retirement.guidance, retirement.replacement),
+      ((_, replacement)) => replacements.retirement_of(retirements, replacement) is none,
+    )
+    kept_guidance_is_current = tx.keeps_rule(
+      "guidance is only written for a replacement that's staying",
+      guidance_is_current,
+    )
+    proved require kept_guidance_is_current
+
     // So every chain of replacements ends. Only the tests that break a rule on purpose skip this.
     if not tx.skips_proof {
       proof replacements.no_circle_forms(before.retirements, retirements)

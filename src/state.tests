@@ -18,6 +18,8 @@ fn retirement_of(name: Str, replacement: Str) -> Retirement {
 fn sample_state() -> State {
   var state = State {}
   state.retirements.put("r1", retirement_of("charges", "intents"))
+  state.retirements.put("r8", retirement_of("plans", "prices"))
+  state.retirements.put("r9", retirement_of("prices", "rates"))
   for day in [yesterday, today] { state.days.put(day, :partial) }
   add_message(edit state, 0)
   state
@@ -51,6 +53,15 @@ test "a retirement can't be moved to its own replacement, which would make a cir
   expect not is_allowed(rank, state => {
     state.retirements.put("r1", retirement_of("intents", "intents"))
   })
+}
+
+fn rewrite(edit state: State, id: Str) {
+  _ = state.retirements.update(id, retirement => { retirement.guidance = "Move soon" })
+}
+
+test "guidance is only written for a replacement that's staying" {
+  expect is_allowed(Role.team.rank, state => rewrite(edit state, "r9"))
+  expect not is_allowed(Role.team.rank, state => rewrite(edit state, "r8"))
 }
 
 fn add_use(edit state: State, day: Date, owner: Str = "ann") {
