@@ -2,7 +2,6 @@
 
 ## Open questions about the spec
 - **Should a monthly job outside a month's end be waited for?** It isn't, if daily calls hid it. Daily calls that stop on 25 March finish on 3 April, before a job on the 15th. Those that stop on 20 December 2026 finish on 3 January, before a job on the first working day, the 4th. The alternative is 37 silent days for everyone.
-- **Should `guidance` still be shown once the replacement that it was written for is retired?** It is, so a notice can recommend `orders` beside "Move to intents", which goes against the spirit of rule 4. The alternative is to hide it until the team corrects it.
 - **Should a merchant who writes again keep their place in `/unanswered`?** They go to the back, since it's ordered by the latest message. The alternative is to order it by the first unanswered one.
 - **Should one odd row refuse a whole batch?** It does, even if the merchant caused it, by sending a field with an empty name or over 1,000 fields. So the collector has to filter those out. The alternative is to save the rest and list what was left out.
 
@@ -10,7 +9,7 @@
 1. I'm never told that I've finished until I've been seen silent for more days in a row than my longest earlier gap. If I've ever used the retired call or field at a month's end, I'm not told until a whole later month's end has been uploaded without a use. Once those have happened and my silence is long enough, I am told.
 2. If I use a retired call or field again, my item reopens.
 3. A day whose usage wasn't uploaded never counts as my silence.
-4. I'm never told to move to something that's itself being retired.
+4. I'm never told to move to something that's itself being retired. My feed never shows guidance while the replacement that it goes with is being retired.
 5. My feed has the retirements that my own traffic runs into, and no others.
 6. No other merchant can see my feed or my threads, or write in them.
 7. Only the migration team changes retirements, and only the collector changes usage.
@@ -26,7 +25,8 @@
 - Usage is kept for every call, retired or not, and is never pruned. So a merchant who stopped long before a retirement was posted gets it as a finished item.
 - Passing a retirement's date changes nothing about its items.
 - A feature has one retirement at most, but a call and its fields may each have their own. Retiring a call retires its fields, and retiring a field leaves its call.
-- A replacement that's already being retired is refused. If it's retired later, notices recommend its replacement instead, and so on. Their `guidance` isn't rewritten.
+- A replacement that's already being retired is refused. If it's retired later, notices recommend its replacement instead, and so on.
+- While a replacement is being retired, a correction with `guidance` alone is refused even if the saved text or the new one is empty. While it's staying, correcting it keeps the guidance, which then goes with the new one.
 - Names of calls and fields have up to 200 bytes, and are compared exactly. A row has up to 1,000 fields.
 - No name may have an ASCII control character below the space, or a space at either end. One that the team gives may have no other hidden character either, such as a no-break or zero-width space.
 - Feeds and the list of retirements are paged by date, so a retirement whose date is corrected between two pages may be on both or on neither.

@@ -44,6 +44,13 @@ A *feature* is a whole call, `{"call": …}`, or one of its fields, `{"call": �
 
 A list is `{"items": […], "next": …}` and takes `limit`, up to 200. A page may be short or empty, so pass `next` as `from` until it's null. An error is `{"error": code, "message": …}`. Send an `idempotency-key` header to make a write safe to retry. A new key is shown just once, so a repeat of that write gets 409.
 
+## Guidance
+A notice's `guidance` goes with the replacement that was posted, or last corrected. While that replacement is itself being retired:
+- A feed shows `guidance` as `""`, whoever reads it. The routes under `/retirements` still show the text, so that the team can rewrite it. Both have `is_guidance_withheld` true, unless there's no text.
+- A correction with `guidance` but no `replacement` gets 409 `replacement_retired`, so send both. One with `replacement` but no `guidance` empties the guidance.
+
+If the later retirement is withdrawn, the text shows again. The service doesn't read the words of guidance, so it can't tell if they name something else that's being retired.
+
 ## How an item is judged
 Its *silence* is the number of complete days since the merchant last used the feature. A *run* is complete days in a row since then, so a missing or partial day ends one. A *gap* is the calendar days between two of their uses of it. A *month's end* is a month's last four days and the next one's first three.
 
@@ -73,13 +80,16 @@ The proofs trust the store, the calendar in the standard library, and sign-in to
 - There's an item just if the merchant has used the feature, and it has any `status` that was asked for.
 - Another merchant's usage makes no difference to a feed's item, or to whether there is one.
 - No retirement covers the replacement that a notice shows, either by name or by retiring its whole call. It's the one that was posted, unless that's now being retired. There's always one to show, as long as replacements form no circle.
+- A feed shows the saved guidance just while the replacement that it goes with is staying, and otherwise none. `is_guidance_withheld` is true just when that hides some text.
 - Leave to open a merchant's usage and threads is given to just that merchant and the team. That each row opened is that merchant's is checked on every read.
 
 **Proved of every route's changes.** Each change tests its caller's role, and all but the circle are checked again before it's saved.
 - Only the team changes retirements and keys, and only the collector changes usage and days.
 - No usage is saved for a day that hasn't begun. A day is marked complete only once it's over and already listed. That only an upload puts a day on the list is only tested.
-- A replacement isn't being retired when it's set. A new store has no circle of replacements, and no change makes one. Nothing searches the saved retirements for one.
+- A replacement isn't being retired when it's set, or when its guidance is changed. A new store has no circle of replacements, and no change makes one. Nothing searches the saved retirements for one.
 - Only a thread's merchant and the team add to it, and messages are never edited or removed.
+
+**Proved of a correction** that has no `guidance`: it empties the text if it replaces a replacement that's being retired, and otherwise keeps it. That the route saves what was worked out is only tested.
 
 **Proved of a batch:** it passes its checks just when it repeats no merchant's call and uses no field without its call, and no other batch is saved. Saving it makes its counts the ones that items are judged by, and changes no other usage. That the route saves the batch that it was sent, on the day that it names, is only tested.
 

@@ -84,7 +84,8 @@ fn item_for(
   spec state = judge.state
   spec merchant = viewer.merchant()
   claim if result is some(item) {
-    item.retirement == retirements.notice_of(state.retirements, id, retirement)
+    Notice { ..item.retirement, guidance: retirement.guidance }
+        == retirements.notice_of(state.retirements, id, retirement)
       and item.retirement.id == id
       and item.retirement.feature == retirement.feature
       and replacements.is_staying(state.retirements, item.retirement.replacement)
@@ -101,7 +102,8 @@ fn item_for(
 
   standing = try judge.standing(viewer, retirement.feature)
   if not wanted.includes(standing) { return none }
-  notice = retirements.notice_of(judge.state.retirements, id, retirement)
+  var notice = retirements.notice_of(judge.state.retirements, id, retirement)
+  if notice.is_guidance_withheld { notice.guidance = "" }
   Item { retirement: notice, standing: format.Flat(standing) }
 }
 

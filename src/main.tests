@@ -515,6 +515,7 @@ fn shared_item() -> Text {
   retire("charges", "intents").text_at("id")
 }
 
+const intents = "POST /v1/intents"
 const orders = "POST /v1/orders"
 
 // Ann uses charges, which was retired in favor of intents with the guidance "Move to intents".
@@ -522,17 +523,123 @@ const orders = "POST /v1/orders"
 fn with_replacement_retired(scene: fn(Str, Str)) {
   with_server(() => {
     _ = upload("2026-02-10", [("ann", charges)])
-    first = retire(charges, "POST /v1/intents", guidance: "Move to intents").text_at("id")
-    second = retire("POST /v1/intents", orders).text_at("id")
+    first = retire(charges, intents, guidance: "Move to intents").text_at("id")
+    second = retire(intents, orders).text_at("id")
     scene("/retirements/{first}", "/retirements/{second}")
   })
 }
 
+// The call that a notice recommends, its guidance, and whether that's withheld.
+type Advice = (Text, Text, Bool)
+
+fn advice_in(notice_json: Str) -> Advice {
+  notice = json.decode<retirements.Notice>(notice_json)
+  (notice.replacement.call, notice.guidance, notice.is_guidance_withheld)
+}
+
+// Ann's feed has to be the same whoever reads it.
+fn advice_in_feed() -> Advice {
+  feed = merchant("ann").get("/merchants/ann/feed")
+  expect team().get("/merchants/ann/feed").body == feed.body
+  advice_in(feed.json_at("items.0.retirement"))
+}
+
+// The team's list has to have the same notice.
+fn advice_at(path: Str) -> Advice {
+  notice = team().get(path).body
+  expect team().get("/retirements").body.contains(notice)
+  advice_in(notice)
+}
+
+const to_orders = `{"replacement":{"call":"POST /v1/orders"}}`
+
 test "a feed doesn't send a merchant to a replacement that has since been retired" with scenarios {
-  with_replacement_retired((_, _) => {
-    feed = merchant("ann").get("/merchants/ann/feed")
-    expect feed.text_at("items.0.retirement.replacement.call") == orders
-    expect feed.text_at("items.0.retirement.guidance") == ""
+  with_replacement_retired((first, second) => {
+    expect advice_in_feed() == (orders, "", true)
+    expect advice_at(first) == (orders, "Move to intents", true)
+
+    expect team().delete(second).status() == 204
+    expect advice_in_feed() == (intents, "Move to intents", false)
+    expect advice_at(first) == advice_in_feed()
+  })
+}
+
+test "guidance is withheld if its replacement goes with its call, but not if it just loses a field"
+    with scenarios {
+  (replacement, retired, advice): (Str, Str, Advice) = each(
+    ("intents.method", "intents", ("orders", "", true)),
+    ("intents", "intents.method", ("intents", "Move on", false)),
+  )
+
+  with_server(() => {
+    _ = upload("2026-02-10", [("ann", "charges")])
+    _ = retire("charges", replacement, guidance: "Move on")
+    expect retire(retired, "orders").status() == 201
+    expect advice_in_feed() == advice
+  })
+}
+
+test "withheld guidance can't be rewritten alone, and a new replacement empties it" with scenarios {
+  with_replacement_retired((first, _) => {
+    refused = team().patch(first, `{"guidance":"Move to orders"}`)
+    expect refused.status() == 409 and refused.text_at("error") == "replacement_retired"
+    expect refused.text_at("message").contains("send both")
+    expect advice_at(first) == (orders, "Move to intents", true)
+
+    postponed = team().patch(first, `{"retires_on":"2028-01-01"}`)
+    expect postponed.status() == 200 and postponed.text_at("retires_on") == "2028-01-01"
+    expect advice_in(postponed.body) == (orders, "Move to intents", true)
+    expect advice_in_feed() == (orders, "", true)
+
+    expect team().patch(first, to_orders).status() == 200
+    expect advice_in_feed() == (orders, "", false) and advice_at(first) == (orders, "", false)
+
+    expect team().patch(first, `{"guidance":"Move to orders"}`).status() == 200
+    expect advice_in_feed() == (orders, "Move to orders", false)
+  })
+}
+
+test "a refused correction of withheld guidance changes nothing" with scenarios {
+  correction = each(
+    `{"guidance":""}`,
+    `{"guidance":"Move to intents"}`,
+    `{"guidance":"Move to orders","retires_on":"2028-01-01"}`,
+    `{"replacement":{"call":"POST /v1/intents"}}`,
+    `{"replacement":{"call":"POST /v1/intents"},"guidance":"Move now"}`,
+  )
+
+  with_replacement_retired((first, _) => {
+    earlier = team().get(first).body
+    expect team().patch(first, correction).text_at("error") == "replacement_retired"
+    expect team().get(first).body == earlier
+  })
+}
+
+test "a replacement and guidance are saved together, and outlast the later retirement"
+    with scenarios {
+  with_replacement_retired((first, second) => {
+    both = `{"replacement":{"call":"POST /v1/orders"},"guidance":"Move to orders"}`
+    expect team().patch(first, both).status() == 200
+    expect advice_in_feed() == (orders, "Move to orders", false)
+    expect team().delete(second).status() == 204
+    expect advice_in_feed() == (orders, "Move to orders", false)
+  })
+}
+
+test "correcting a replacement that's staying keeps its guidance" with scenarios {
+  with_replacement_retired((first, second) => {
+    _ = team().delete(second)
+    expect team().patch(first, to_orders).status() == 200
+    expect advice_in_feed() == (orders, "Move to intents", false)
+  })
+}
+
+test "empty guidance isn't withheld, but still can't be written alone" with scenarios {
+  with_replacement_retired((first, _) => {
+    _ = team().patch(first, to_orders)
+    _ = retire(orders, "carts")
+    expect advice_in_feed() == ("carts", "", false) and advice_at(first) == ("carts", "", false)
+    expect team().patch(first, `{"guidance":"Move to carts"}`).status() == 409
   })
 }
 

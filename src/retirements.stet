@@ -18,13 +18,15 @@ pub fn add_routes(edit router: http.Router<Text>) {
   router.write("DELETE /retirements/:id", withdraw)
 }
 
-// A retirement as it's shown. Its replacement is the one that's recommended today.
+// A retirement as it's shown. Its replacement is the one that's recommended today. Guidance that
+// goes with another is withheld from feeds, and only shown here so that the team can rewrite it.
 pub data Notice is Json {
   id: Text,
   feature: Feature,
   retires_on: Date,
   replacement: Feature,
   guidance: Text,
+  is_guidance_withheld: Bool,
 }
 
 pub fn notice_of(retirements: Retirements, id: Str, retirement: Retirement) -> Notice {
@@ -34,10 +36,14 @@ pub fn notice_of(retirements: Retirements, id: Str, retirement: Retirement) -> N
   }
 
   claim result.retires_on == retirement.retires_on and result.guidance == retirement.guidance
+  claim result.is_guidance_withheld
+    == (retirement.guidance != ""
+      and not replacements.is_staying(retirements, retirement.replacement))
 
   Retirement { feature, retires_on, guidance, .. } = retirement
   replacement = replacements.recommendation(retirements, retirement)
-  Notice { id, feature, retires_on, replacement, guidance }
+  is_guidance_withheld = replacement != retirement.replacement and not guidance.is_empty()
+  Notice { id, feature, retires_on, replacement, guidance, is_guidance_withheld }
 }
 
 // Call this once the retirement is in the table, so that it can't be its own replacement.
@@ -88,17 +94,41 @@ fn show(_: Team, request: Request, id: Str) -> Notice {
 data Correction { retires_on: Date?, replacement: VisibleFeature?, guidance: Guidance? }
 Correction is Json { null_is_none = false }
 
+fn corrected(retirements: Retirements, saved: Retirement, correction: Correction) -> Retirement {
+  // Withheld guidance never comes to stand beside another replacement, unless it's sent again. No
+  // other guidance is lost.
+  spec is_moved_on = correction.replacement is not none
+    and not replacements.is_staying(retirements, saved.replacement)
+  claim if succeeds and correction.guidance is none {
+    result.guidance == if is_moved_on { "" } else { saved.guidance }
+  }
+
+  var retirement = saved
+  if replacements.retirement_of(retirements, saved.replacement) is not none {
+    if correction.replacement is not none {
+      retirement.guidance = ""
+    } else if correction.guidance is not none {
+      fail error.conflict(
+        "the replacement is itself being retired, so send both replacement and guidance",
+        code: "replacement_retired",
+      )
+    }
+  }
+
+  if correction.retires_on is some(date) { retirement.retires_on = date }
+  if correction.guidance is some(guidance) { retirement.guidance = guidance }
+  if correction.replacement is some(replacement) {
+    check_replacement(retirements, replacement)
+    retirement.replacement = replacement
+  }
+
+  retirement
+}
+
 fn correct(team: Team, request: Request, id: Str, correction: Correction) -> Response {
   database.write(request, team.caller, (state, tx) => {
     access.permit(tx, :team)
-    var retirement = error.found(state.retirements.get(id))
-    if correction.retires_on is some(date) { retirement.retires_on = date }
-    if correction.guidance is some(guidance) { retirement.guidance = guidance }
-    if correction.replacement is some(replacement) {
-      check_replacement(state.retirements, replacement)
-      retirement.replacement = replacement
-    }
-
+    retirement = corrected(state.retirements, error.found(state.retirements.get(id)), correction)
     state.retirements.put(id, retirement)
     http.json_of(200, notice_of(state.retirements, id, retirement))
   })

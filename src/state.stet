@@ -115,8 +115,7 @@ pub State is saved_state.Stored {
       tx.keeps_rule("a replacement is staying when it's set", replacements_stay)
     proved require kept_replacements_stay
 
-    // Otherwise new words would be shown beside the old replacement, if that came to stay after
-    // all.
+    // Otherwise a withdrawal could bring back the old replacement, beside words about another.
     guidance_is_current = retirements.all_new_values(
       before.retirements,
       retirement => (retirement.guidance, retirement.replacement),
