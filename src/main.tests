@@ -667,6 +667,24 @@ test "a question waits for the team's answer, and only its merchant sees either"
   })
 }
 
+// Writes in the merchant's thread a second from now, and returns the message's time.
+fn write(sender: TestClient, merchant_id: Str, id: Str) -> Text {
+  scenarios.move_clock(1s)
+  sender.post("/merchants/{merchant_id}/threads/{id}", `{"text":"Any news?"}`).text_at("sent_at")
+}
+
+test "a merchant who asks again keeps their place in the queue" with scenarios {
+  with_server(() => {
+    (ann, bob) = (merchant("ann"), merchant("bob"))
+    _ = upload("2026-02-10", [("ann", charges), ("bob", charges)])
+    id = retire(charges, intents).text_at("id")
+    _ = write(ann, "ann", id)
+    _ = write(bob, "bob", id)
+    _ = write(ann, "ann", id)
+    expect team().get("/unanswered").text_at("items.0.merchant") == "ann"
+  })
+}
+
 test "a thread needs an item to start, and outlasts its withdrawal" with scenarios {
   with_server(() => {
     (ann, cy, id) = (merchant("ann"), merchant("cy"), shared_item())
