@@ -667,10 +667,11 @@ test "a question waits for the team's answer, and only its merchant sees either"
   })
 }
 
-// Writes in the merchant's thread a second from now, and returns the message's time.
-fn write(sender: TestClient, merchant_id: Str, id: Str) -> Text {
-  scenarios.move_clock(1s)
-  sender.post("/merchants/{merchant_id}/threads/{id}", `{"text":"Any news?"}`).text_at("sent_at")
+// Moves the clock, writes in the merchant's thread, and returns the message's time.
+fn write(sender: TestClient, merchant_id: Str, id: Str, after: Duration = 1s) -> Moment {
+  scenarios.move_clock(after)
+  sent = sender.post("/merchants/{merchant_id}/threads/{id}", `{"text":"Any news?"}`)
+  json.decode<Moment>(sent.json_at("sent_at"))
 }
 
 test "a merchant who asks again keeps their place in the queue" with scenarios {
@@ -682,6 +683,62 @@ test "a merchant who asks again keeps their place in the queue" with scenarios {
     _ = write(bob, "bob", id)
     _ = write(ann, "ann", id)
     expect team().get("/unanswered").text_at("items.0.merchant") == "ann"
+  })
+}
+
+type ItemIndex = Int where 0 <= it < 2
+
+// The clock may stand still between two messages, or be set back.
+type Seconds = Int where -1 <= it <= 2
+
+// After each question the team may write in some thread, or the server may crash.
+data Turn { who: Who, item: ItemIndex, after: Seconds, then: Event }
+type Event = nothing | answer(Who, ItemIndex) | crash
+
+data Waiting is Json { merchant: Text, retirement_id: Text }
+
+fn queue(limit: Int) -> List<Waiting> {
+  var rows = List<Waiting>(), from = ""
+  loop {
+    page = team().get("/unanswered?limit={limit}&from={from.percent_encode()}")
+    rows.append(json.decode<List<Waiting>>(page.json_at("items")))
+    if page.json_at("next") == "null" { return rows }
+    from = page.text_at("next")
+  }
+}
+
+test "the queue goes by each thread's first unanswered message, and then by merchant and item" (
+  turns: [Turn; 12],
+  limit: SmallPage,
+) with scenarios {
+  set_time_limit(5m)
+  with_server(() => {
+    merchants = Who.all.map(who => merchant(who.name))
+    _ = upload("2027-02-10", Who.all.map(who => (who.name, "charges.source")))
+    ids = ["charges", "charges.source"].map(name => retire(name, "intents").text_at("id"))
+
+    // When each question that has no answer yet was sent, by merchant and retirement.
+    var questions = Map<(Text, Text), List<Moment>>()
+    for turn in turns {
+      (asker, id) = (turn.who.name, ids[turn.item])
+      sent_at = write(merchants[Int(turn.who)], asker, id, after: 1s * turn.after)
+      questions.get_or_insert((asker, id), []).push(sent_at)
+      match turn.then {
+        :nothing => {}
+        :answer(who, item) => {
+          _ = write(team(), who.name, ids[item])
+          _ = questions.swap_remove((who.name, ids[item]))
+        }
+        :crash => {
+          kill()
+          start([])
+        }
+      }
+
+      in_order = questions.map((thread, times) => (times[0], thread)).sorted()
+      expect queue(limit)
+        == in_order.map(((_, thread)) => Waiting { merchant: thread.0, retirement_id: thread.1 })
+    }
   })
 }
 

@@ -51,14 +51,27 @@ pub type MessageText = Text
 pub data Message { from: Side, author: Text, text: MessageText, sent_at: Moment }
 
 pub data Thread { feature: Feature, message_count: Int, last_from: Side, last_sent_at: Moment }
+
+// The thread's place in the queue of questions, or none if the team wrote last.
+pub fn Thread.waiting_since(self) -> Moment? {
+  if @last_from is :merchant { @last_sent_at } else { none }
+}
+
+spec fn place_in_queue(threads: Threads, key: (Text, Text)) -> Moment? {
+  stored = try threads.row(key)
+  (try stored.read(private_rows.read_as(stored.owner))).waiting_since()
+}
+
 pub data ThreadIndexes { unanswered: store.Index<Moment> }
 
 pub ThreadIndexes is store.Indexes<(Text, Text), Private<Thread>> {
   fn add_keys(edit self, _key: (Text, Text), stored: Private<Thread>) {
     thread = stored.read_for_index(@unanswered)
-    if thread.last_from is :merchant { @unanswered.add(thread.last_sent_at) }
+    if thread.waiting_since() is some(since) { @unanswered.add(since) }
   }
 }
+
+pub type Threads = store.Table<(Text, Text), Private<Thread>, store.InMemory, ThreadIndexes>
 
 pub type State {
   pub retirements: Retirements = store.Table(),
@@ -72,8 +85,7 @@ pub type State {
   pub keys: store.Table<(Text, Text), MerchantKey, store.InMemory, KeyIndexes> = store.Table(),
 
   // By merchant and retirement, and for a message, its place in the thread.
-  pub threads: store.Table<(Text, Text), Private<Thread>, store.InMemory, ThreadIndexes> =
-    store.Table(),
+  pub threads: Threads = store.Table(),
   pub messages: store.Table<(Text, Text, Int), Private<Message>, store.OnDisk> = store.Table(),
 }
 
@@ -162,6 +174,16 @@ pub State is saved_state.Stored {
     kept_threads_are_private =
       tx.keeps_rule("only its merchant and the team add to a thread", threads_are_private)
     proved require kept_threads_are_private
+
+    // A thread joins the queue at the time of its change, and keeps that place while it waits. A
+    // rule can't open a merchant's row as it runs, so this one is only proved.
+    if not tx.skips_proof {
+      proved require every key: (Text, Text) {
+        if place_in_queue(threads, key) is some(since) {
+          since == (place_in_queue(before.threads, key) else tx.now)
+        }
+      }
+    }
 
     messages_are_private = messages.all_changes(before.messages, ((merchant, _, _), was, row) => {
       (is_team or tx.user_id == Role.merchant.caller_id(merchant))
