@@ -2,7 +2,6 @@
 
 ## Open questions about the spec
 - **Should a monthly job outside a month's end be waited for?** It isn't, if daily calls hid it. Daily calls that stop on 25 March finish on 3 April, before a job on the 15th. Those that stop on 20 December 2026 finish on 3 January, before a job on the first working day, the 4th. The alternative is 37 silent days for everyone.
-- **Should a merchant who writes again keep their place in `/unanswered`?** They go to the back, since it's ordered by the latest message. The alternative is to order it by the first unanswered one.
 - **Should one odd row refuse a whole batch?** It does, even if the merchant caused it, by sending a field with an empty name or over 1,000 fields. So the collector has to filter those out. The alternative is to save the rest and list what was left out.
 
 ## Rules that must always hold
@@ -13,6 +12,7 @@
 5. My feed has the retirements that my own traffic runs into, and no others.
 6. No other merchant can see my feed or my threads, or write in them.
 7. Only the migration team changes retirements, and only the collector changes usage.
+8. Writing again never costs me my place in the queue.
 
 ## Other rules
 - A gap is every calendar day between two uses, even one with no uploaded data. So a long outage makes items close later.
@@ -34,3 +34,4 @@
 - A thread can only start on an item that's in the merchant's feed when the message arrives. It stays usable if the item finishes or is withdrawn. Posting a withdrawn retirement again starts new threads.
 - A message, or `guidance`, has up to 4,000 characters. A merchant can't add to a thread that has 1,000 messages, but the team can.
 - A message shows which side wrote it, and not which member of the team.
+- Threads with the same `waiting_since` are listed by merchant and then by retirement. One that was already waiting when the service began to save that time counts from its latest message as of then.

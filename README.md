@@ -33,7 +33,7 @@ A *feature* is a whole call, `{"call": …}`, or one of its fields, `{"call": �
 | `DELETE /retirements/:id` | team | Withdraws one |
 | `GET /retirements/:id/merchants?status=` | team | Shows each affected merchant's progress |
 | `POST`, `GET /merchants/:merchant/keys`, `DELETE …/keys/:id` | team | Issues, lists and revokes a merchant's keys |
-| `GET /unanswered` | team | Lists the threads where the merchant wrote last, oldest first |
+| `GET /unanswered` | team | Lists the threads where the merchant wrote last, in order of `waiting_since`: the time of their first message since the team last wrote there |
 | `POST /days/:day/counts` | collector | Uploads a batch of a day's `counts`: up to 5,000 rows and 2 MiB |
 | `PUT`, `DELETE /days/:day/complete` | collector | Says that all of the day's batches are in, or takes that back |
 | `GET /days` | team, collector | Lists the days that have data, as `partial` or `complete` |
@@ -83,11 +83,12 @@ The proofs trust the store, the calendar in the standard library, and sign-in to
 - A feed shows the saved guidance just while the replacement that it goes with is staying, and otherwise none. `is_guidance_withheld` is true just when that hides some text.
 - Leave to open a merchant's usage and threads is given to just that merchant and the team. That each row opened is that merchant's is checked on every read.
 
-**Proved of every route's changes.** Each change tests its caller's role, and all but the circle are checked again before it's saved.
+**Proved of every route's changes.** Each change tests its caller's role, and all but the circle and the queue are checked again before it's saved.
 - Only the team changes retirements and keys, and only the collector changes usage and days.
 - No usage is saved for a day that hasn't begun. A day is marked complete only once it's over and already listed. That only an upload puts a day on the list is only tested.
 - A replacement isn't being retired when it's set, or when its guidance is changed. A new store has no circle of replacements, and no change makes one. Nothing searches the saved retirements for one.
 - Only a thread's merchant and the team add to it, and messages are never edited or removed.
+- A thread's `waiting_since` is the time of the change that made it wait, and never moves while it waits. That `/unanswered` lists just the waiting threads, in that order, is only tested.
 
 **Proved of a correction** that has no `guidance`: it empties the text if it replaces a replacement that's being retired, and otherwise keeps it. That the route saves what was worked out is only tested.
 

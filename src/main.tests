@@ -674,15 +674,36 @@ fn write(sender: TestClient, merchant_id: Str, id: Str, after: Duration = 1s) ->
   json.decode<Moment>(sent.json_at("sent_at"))
 }
 
+data Waiting is Json { merchant: Text, retirement_id: Text, waiting_since: Moment }
+
+fn queue(limit: Int) -> List<Waiting> {
+  var rows = List<Waiting>(), from = ""
+  loop {
+    page = team().get("/unanswered?limit={limit}&from={from.percent_encode()}")
+    rows.append(json.decode<List<Waiting>>(page.json_at("items")))
+    if page.json_at("next") == "null" { return rows }
+    from = page.text_at("next")
+  }
+}
+
 test "a merchant who asks again keeps their place in the queue" with scenarios {
   with_server(() => {
     (ann, bob) = (merchant("ann"), merchant("bob"))
     _ = upload("2026-02-10", [("ann", charges), ("bob", charges)])
     id = retire(charges, intents).text_at("id")
+    anns = Waiting { merchant: "ann", retirement_id: id, waiting_since: write(ann, "ann", id) }
+    bobs = Waiting { merchant: "bob", retirement_id: id, waiting_since: write(bob, "bob", id) }
     _ = write(ann, "ann", id)
-    _ = write(bob, "bob", id)
-    _ = write(ann, "ann", id)
-    expect team().get("/unanswered").text_at("items.0.merchant") == "ann"
+    expect queue(limit: 50) == [anns, bobs] and queue(limit: 1) == [anns, bobs]
+
+    kill()
+    start([])
+    expect queue(limit: 50) == [anns, bobs] and queue(limit: 1) == [anns, bobs]
+
+    _ = write(team(), "ann", id)
+    expect queue(limit: 50) == [bobs]
+    asked_again = write(ann, "ann", id)
+    expect queue(limit: 50) == [bobs, Waiting { ..anns, waiting_since: asked_again }]
   })
 }
 
@@ -694,18 +715,6 @@ type Seconds = Int where -1 <= it <= 2
 // After each question the team may write in some thread, or the server may crash.
 data Turn { who: Who, item: ItemIndex, after: Seconds, then: Event }
 type Event = nothing | answer(Who, ItemIndex) | crash
-
-data Waiting is Json { merchant: Text, retirement_id: Text }
-
-fn queue(limit: Int) -> List<Waiting> {
-  var rows = List<Waiting>(), from = ""
-  loop {
-    page = team().get("/unanswered?limit={limit}&from={from.percent_encode()}")
-    rows.append(json.decode<List<Waiting>>(page.json_at("items")))
-    if page.json_at("next") == "null" { return rows }
-    from = page.text_at("next")
-  }
-}
 
 test "the queue goes by each thread's first unanswered message, and then by merchant and item" (
   turns: [Turn; 12],
@@ -736,8 +745,11 @@ test "the queue goes by each thread's first unanswered message, and then by merc
       }
 
       in_order = questions.map((thread, times) => (times[0], thread)).sorted()
-      expect queue(limit)
-        == in_order.map(((_, thread)) => Waiting { merchant: thread.0, retirement_id: thread.1 })
+      expect queue(limit) == in_order.map(((waiting_since, thread)) => Waiting {
+        merchant: thread.0,
+        retirement_id: thread.1,
+        waiting_since,
+      })
     }
   })
 }
@@ -878,6 +890,8 @@ fn send_message(sender: TestClient, thread: Str, i: Int) -> Reply {
   sender.with_header("idempotency-key", "key-{i}").post(thread, body)
 }
 
+data SavedMessage is Json { from: Text, sent_at: Moment }
+
 test "whatever fails, messages that are sent together are each saved once" with scenarios {
   set_time_limit(5m)
   with_server(() => {
@@ -891,6 +905,12 @@ test "whatever fails, messages that are sent together are each saved once" with 
     for i, sender in senders { expect send_message(sender, thread, i).status() == 201 }
     expect ann.get(thread).int_at("items.size") == 3
     expect ann.get("/merchants/ann/threads").int_at("items.0.message_count") == 3
+
+    // In whichever order they were saved, Ann waits from her first message after the team's.
+    saved = json.decode<List<SavedMessage>>(ann.get(thread).json_at("items"))
+    answer = saved.find_where(message => message.from == "team") else panic("it was saved")
+    expect queue(limit: 50).map(row => row.waiting_since)
+      == saved[answer + 1..].first_items(1).map(message => message.sent_at)
   })
 }
 

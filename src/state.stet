@@ -50,11 +50,19 @@ pub type MessageText = Text
 // `author` is the caller's id, which is kept as a record and isn't shown.
 pub data Message { from: Side, author: Text, text: MessageText, sent_at: Moment }
 
-pub data Thread { feature: Feature, message_count: Int, last_from: Side, last_sent_at: Moment }
+pub data Thread {
+  feature: Feature,
+  message_count: Int,
+  last_from: Side,
+  last_sent_at: Moment,
+
+  // Use `waiting_since` instead, since a thread that was saved without this may be waiting too.
+  first_unanswered_at: Moment? = none,
+}
 
 // The thread's place in the queue of questions, or none if the team wrote last.
 pub fn Thread.waiting_since(self) -> Moment? {
-  if @last_from is :merchant { @last_sent_at } else { none }
+  if @last_from is :merchant { @first_unanswered_at else @last_sent_at } else { none }
 }
 
 spec fn place_in_queue(threads: Threads, key: (Text, Text)) -> Moment? {

@@ -106,6 +106,19 @@ fn add_thread(edit state: State, owner: Str = "ann") {
   state.threads.put(("ann", "r1"), Private(owner, thread))
 }
 
+test "a thread that was saved without its first question's time waits from its latest" {
+  last_sent_at = today.start_of_day()
+  thread = Thread {
+    feature: feature_named("charges"),
+    message_count: 3,
+    last_from: :merchant,
+    last_sent_at,
+  }
+
+  expect thread.waiting_since() == last_sent_at
+  expect Thread { ..thread, last_from: :team }.waiting_since() is none
+}
+
 test "only its merchant and the team add to a thread" {
   rank = Role.merchant.rank
   expect is_allowed(rank, "merchant:ann", state => add_thread(edit state))

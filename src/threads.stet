@@ -1,5 +1,6 @@
 // Private threads between one merchant and the migration team, one for each item.
 import error
+import format
 import json { Json }
 import server/http { Created, Reply, Request, Response, SignedIn }
 import server/private_rows { Private }
@@ -52,8 +53,8 @@ fn add_message(
   feature = database.read(request, state => subject_of(state, viewer, id))
   database.write(request, caller, (state, tx) => {
     access.permit_writing_to(tx, merchant)
-    earlier =
-      state.threads.get((merchant, id)).map(stored => viewer.open(stored).message_count) else 0
+    previous: Thread? = state.threads.get((merchant, id)).map(stored => copy viewer.open(stored))
+    earlier = previous?.message_count else 0
     if earlier == 0 and not state.retirements.has(id) { fail error.not_found() }
     if viewer.side is :merchant and earlier >= max_messages {
       fail error.conflict("this thread is full", code: "thread_full")
@@ -65,6 +66,11 @@ fn add_message(
       message_count: earlier + 1,
       last_from: viewer.side,
       last_sent_at: tx.now,
+      first_unanswered_at: if viewer.side is :merchant {
+        previous?.waiting_since() else tx.now
+      } else {
+        none
+      },
     }
 
     state.messages.insert((merchant, id, earlier), Private(merchant, message))
@@ -104,7 +110,7 @@ data ThreadReply is Json {
 }
 
 fn summary_of(viewer: Viewer, id: Str, stored: Private<Thread>) -> ThreadReply {
-  Thread { feature, message_count, last_from, last_sent_at } = viewer.open(stored)
+  Thread { feature, message_count, last_from, last_sent_at, .. } = viewer.open(stored)
   ThreadReply {
     merchant: viewer.merchant(),
     retirement_id: id,
@@ -134,11 +140,15 @@ fn list_threads(
   })
 }
 
-fn list_unanswered(team: Team, request: Request, paging: Paging) -> Paged<ThreadReply> {
+data Unanswered is Json { thread: format.Flat<ThreadReply>, waiting_since: Moment }
+
+fn list_unanswered(team: Team, request: Request, paging: Paging) -> Paged<Unanswered> {
   database.read(request, state => {
     oldest_first = state.threads.all_by(it => it.unanswered)
-    Paged(oldest_first.page<ThreadReply>(paging.from, paging.limit, ((merchant, id), stored) => {
-      summary_of(access.viewer_for(team.caller, merchant), id, stored)
+    Paged(oldest_first.page<Unanswered>(paging.from, paging.limit, ((merchant, id), stored) => {
+      viewer = access.viewer_for(team.caller, merchant)
+      waiting_since = viewer.open(stored).waiting_since() else panic("it's in the queue")
+      Unanswered { thread: format.Flat(summary_of(viewer, id, stored)), waiting_since }
     }))
   })
 }
