@@ -1,8 +1,7 @@
 # Notes
 
 ## Open questions about the spec
-- **Should a monthly job outside a month's end be waited for?** It isn't, if daily calls hid it. Daily calls that stop on 25 March finish on 3 April, before a job on the 15th. Those that stop on 20 December 2026 finish on 3 January, before a job on the first working day, the 4th. The alternative is 37 silent days for everyone.
-- **Should one odd row refuse a whole batch?** It does, even if the merchant caused it, by sending a field with an empty name or over 1,000 fields. So the collector has to filter those out. The alternative is to save the rest and list what was left out.
+- **Should correcting a replacement that's staying empty its guidance too?** It doesn't. If the team moves charges from intents to orders without new guidance, and only then retires intents, feeds still say "Move to intents". The alternative is to empty the guidance whenever the replacement changes alone.
 
 ## Rules that must always hold
 1. I'm never told that I've finished until I've been seen silent for more days in a row than my longest earlier gap. If I've ever used the retired call or field at a month's end, I'm not told until a whole later month's end has been uploaded without a use. Once those have happened and my silence is long enough, I am told.
@@ -17,16 +16,18 @@
 ## Other rules
 - A gap is every calendar day between two uses, even one with no uploaded data. So a long outage makes items close later.
 - A silence has to beat the longest gap by a week, because months, quarters and working days drift by a few days.
+- A job that isn't at a month's end isn't waited for if daily calls hid it. Daily calls that stop on 25 March finish on 3 April, before a job on the 15th.
 - A day that the collector has marked complete is silence for every merchant with no rows in it.
 - A use that's reported late counts on the day that it happened, so the order of uploads never matters. It leaves an item finished if the item would have finished had the report come on time.
 - Days are UTC. Counts for today are taken, and reopen an item at once. Those for a later day are refused.
 - An uploaded row is a merchant's whole total for that call and day. It replaces any earlier row, with all its fields, even on a complete day. A count of 0 takes the use back.
 - A batch is refused whole if it's empty, names a merchant's call twice, or has a used field on a call whose count is 0.
+- One odd row refuses its whole batch, even if a merchant caused it, since dropping the row would turn a use into silence.
 - Usage is kept for every call, retired or not, and is never pruned. So a merchant who stopped long before a retirement was posted gets it as a finished item.
 - Passing a retirement's date changes nothing about its items.
 - A feature has one retirement at most, but a call and its fields may each have their own. Retiring a call retires its fields, and retiring a field leaves its call.
 - A replacement that's already being retired is refused. If it's retired later, notices recommend its replacement instead, and so on.
-- While a replacement is being retired, a correction with `guidance` alone is refused even if the saved text or the new one is empty. While it's staying, correcting it keeps the guidance, which then goes with the new one.
+- While a replacement is being retired, a correction with `guidance` alone is refused even if the saved text or the new one is empty.
 - Names of calls and fields have up to 200 bytes, and are compared exactly. A row has up to 1,000 fields.
 - No name may have an ASCII control character below the space, or a space at either end. One that the team gives may have no other hidden character either, such as a no-break or zero-width space.
 - Feeds and the list of retirements are paged by date, so a retirement whose date is corrected between two pages may be on both or on neither.

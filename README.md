@@ -44,6 +44,8 @@ A *feature* is a whole call, `{"call": …}`, or one of its fields, `{"call": �
 
 A list is `{"items": […], "next": …}` and takes `limit`, up to 200. A page may be short or empty, so pass `next` as `from` until it's null. An error is `{"error": code, "message": …}`. Send an `idempotency-key` header to make a write safe to retry. A new key is shown just once, so a repeat of that write gets 409.
 
+One odd row refuses its whole batch, since dropping the row would turn a use into silence. A merchant can cause one, so the collector has to filter out any field whose name is empty, is over 200 bytes, or has a control character or a space at either end, and keep a row to 1,000 fields. It should keep the row itself, and every field that the interface really has.
+
 ## Guidance
 A notice's `guidance` goes with the replacement that was posted, or last corrected. While that replacement is itself being retired:
 - A feed shows `guidance` as `""`, whoever reads it. The routes under `/retirements` still show the text, so that the team can rewrite it. Both have `is_guidance_withheld` true, unless there's no text.

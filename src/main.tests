@@ -143,6 +143,20 @@ test "a batch that's empty or makes no sense saves nothing" with scenarios {
   })
 }
 
+test "one odd field refuses its whole batch" with scenarios {
+  field = each("", " source", "a\tb")
+  with_server(() => {
+    row = json.object()
+      .put("merchant", "bo")
+      .put("call", "a")
+      .put("count", 1)
+      .object("fields", json.object().put(field, 1))
+    batch = `{"counts":[{"merchant":"ann","call":"a","count":1},` + row.finish() + "]}"
+    expect collector().post("/days/2027-02-01/counts", batch).status() == 400
+    expect collector().get("/days").int_at("items.size") == 0
+  })
+}
+
 test "the team and the collector can't do each other's jobs" with scenarios {
   with_server(() => {
     expect collector().post("/retirements", `{}`).status() == 403
