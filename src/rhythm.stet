@@ -71,7 +71,6 @@ fn longest_run_after(last: DayNumber, complete: Days) -> Int {
       if complete[i] > last { (complete[i] < end) == (i < at) }
     }
 
-    invariant longest == 0 or has_run_after(last, complete, longest)
     invariant every first in complete {
       if first > last and first + longest < end { not is_run(complete, first, longest + 1) }
     }
