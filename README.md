@@ -90,7 +90,7 @@ The proofs trust the store, the calendar in the standard library, and sign-in to
 - No usage is saved for a day that hasn't begun. A day is marked complete only once it's over and already listed. That only an upload puts a day on the list is only tested.
 - A replacement isn't being retired when it's set, or when its guidance is changed. A new store has no circle of replacements, and no change makes one. Nothing searches the saved retirements for one.
 - Only a thread's merchant and the team add to it, and messages are never edited or removed.
-- A thread's `waiting_since` is the time of the change that made it wait, and never moves while it waits. That `/unanswered` lists just the waiting threads, in that order, is only tested.
+- A thread that starts to wait is given the time of that change as its place in the queue, and no change moves the place of one that's still waiting. Which threads wait, and that `/unanswered` shows their places in order, is only tested.
 
 **Proved of a correction** that has no `guidance`: it empties the text if it replaces a replacement that's being retired, and otherwise keeps it. That the route saves what was worked out is only tested.
 
