@@ -1,7 +1,7 @@
 # Notes
 
 ## Open questions about the spec
-- **Should correcting a replacement that's staying empty its guidance too?** It doesn't. If the team moves charges from intents to orders without new guidance, and only then retires intents, feeds still say "Move to intents". The alternative is to empty the guidance whenever the replacement changes alone.
+None.
 
 ## Rules that must always hold
 1. I'm never told that I've finished until I've been seen silent for more days in a row than my longest earlier gap. If I've ever used the retired call or field at a month's end, I'm not told until a whole later month's end has been uploaded without a use. Once those have happened and my silence is long enough, I am told.
@@ -12,6 +12,9 @@
 6. No other merchant can see my feed or my threads, or write in them.
 7. Only the migration team changes retirements, and only the collector changes usage.
 8. Writing again never costs me my place in the queue.
+9. If I make no more use, each coming day is completed in turn and no earlier day changes, I finish exactly on my `earliest_finish`, and never before.
+10. Once the days that my item needs are filled in with no use by me, it's no longer held up.
+11. A readiness report counts each affected merchant once, just as their own feed shows them. One that can't cover everyone fails.
 
 ## Other rules
 - A gap is every calendar day between two uses, even one with no uploaded data. So a long outage makes items close later.
@@ -24,10 +27,11 @@
 - A batch is refused whole if it's empty, names a merchant's call twice, or has a used field on a call whose count is 0.
 - One odd row refuses its whole batch, even if a merchant caused it, since dropping the row would turn a use into silence.
 - Usage is kept for every call, retired or not, and is never pruned. So a merchant who stopped long before a retirement was posted gets it as a finished item.
-- Passing a retirement's date changes nothing about its items.
+- Passing a retirement's date changes nothing about its items. An outlook goes by the days that were uploaded, so an item can still be `has_time` after that date if uploads are behind.
 - A feature has one retirement at most, but a call and its fields may each have their own. Retiring a call retires its fields, and retiring a field leaves its call.
 - A replacement that's already being retired is refused. If it's retired later, notices recommend its replacement instead, and so on.
-- While a replacement is being retired, a correction with `guidance` alone is refused even if the saved text or the new one is empty.
+- A correction that changes the replacement and sends no `guidance` empties the guidance. It's compared with the replacement that was posted or last corrected, and not with one that's recommended in its place.
+- While a replacement is being retired, a correction with `guidance` alone is refused even if the saved text or the new one is empty. So is one that sends that replacement again.
 - Names of calls and fields have up to 200 bytes, and are compared exactly. A row has up to 1,000 fields.
 - No name may have an ASCII control character below the space, or a space at either end. One that the team gives may have no other hidden character either, such as a no-break or zero-width space.
 - Feeds and the list of retirements are paged by date, so a retirement whose date is corrected between two pages may be on both or on neither.
