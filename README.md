@@ -47,9 +47,9 @@ A list is `{"items": […], "next": …}` and takes `limit`, up to 200. A page m
 One odd row refuses its whole batch, since dropping the row would turn a use into silence. A merchant can cause one, so the collector has to filter out any field whose name is empty, is over 200 bytes, or has a control character or a space at either end, and keep a row to 1,000 fields. It should keep the row itself, and every field that the interface really has.
 
 ## Guidance
-A notice's `guidance` goes with the replacement that was posted, or last corrected. While that replacement is itself being retired:
+A notice's `guidance` goes with the replacement that was posted, or last corrected. A correction that changes the replacement and sends no `guidance` empties the text, and one that sends the same replacement again keeps it. While that replacement is itself being retired:
 - A feed shows `guidance` as `""`, whoever reads it. The routes under `/retirements` still show the text, so that the team can rewrite it. Both have `is_guidance_withheld` true, unless there's no text.
-- A correction with `guidance` but no `replacement` gets 409 `replacement_retired`, so send both. One with `replacement` but no `guidance` empties the guidance.
+- A correction with `guidance` but no `replacement` gets 409 `replacement_retired`, so send both.
 
 If the later retirement is withdrawn, the text shows again. The service doesn't read the words of guidance, so it can't tell if they name something else that's being retired.
 
@@ -92,7 +92,7 @@ The proofs trust the store, the calendar in the standard library, and sign-in to
 - Only a thread's merchant and the team add to it, and messages are never edited or removed.
 - A thread that starts to wait is given the time of that change as its place in the queue, and no change moves the place of one that's still waiting. Which threads wait, and that `/unanswered` shows their places in order, is only tested.
 
-**Proved of a correction** that has no `guidance`: it empties the text if it replaces a replacement that's being retired, and otherwise keeps it. That the route saves what was worked out is only tested.
+**Proved of a correction** that has no `guidance`: it empties the text if it changes the replacement, and otherwise keeps it. That the route saves what was worked out is only tested.
 
 **Proved of a batch:** it passes its checks just when it repeats no merchant's call and uses no field without its call, and no other batch is saved. Saving it makes its counts the ones that items are judged by, and changes no other usage. That the route saves the batch that it was sent, on the day that it names, is only tested.
 

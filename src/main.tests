@@ -640,11 +640,29 @@ test "a replacement and guidance are saved together, and outlast the later retir
   })
 }
 
-test "correcting a replacement that's staying keeps its guidance" with scenarios {
+test "a replacement that's staying keeps its guidance if it's sent again, but not if it's changed"
+    with scenarios {
   with_replacement_retired((first, second) => {
     _ = team().delete(second)
+    expect team().patch(first, `{"replacement":{"call":"POST /v1/intents"}}`).status() == 200
+    expect advice_in_feed() == (intents, "Move to intents", false)
+
     expect team().patch(first, to_orders).status() == 200
-    expect advice_in_feed() == (orders, "Move to intents", false)
+    expect advice_in_feed() == (orders, "", false) and advice_at(first) == (orders, "", false)
+  })
+}
+
+test "changing just a replacement's field empties its guidance, unless that's sent too"
+    with scenarios {
+  (correction, guidance): (Str, Text) = each(
+    (`{"replacement":{"call":"intents","field":"method"}}`, ""),
+    (`{"replacement":{"call":"intents","field":"method"},"guidance":"Move on"}`, "Move on"),
+  )
+
+  with_server(() => {
+    path = "/retirements/{retire("charges", "intents", guidance: "Move on").text_at("id")}"
+    expect team().patch(path, correction).status() == 200
+    expect advice_at(path) == ("intents", guidance, false)
   })
 }
 

@@ -95,33 +95,35 @@ data Correction { retires_on: Date?, replacement: VisibleFeature?, guidance: Gui
 Correction is Json { null_is_none = false }
 
 fn corrected(retirements: Retirements, saved: Retirement, correction: Correction) -> Retirement {
-  // Withheld guidance never comes to stand beside another replacement, unless it's sent again. No
-  // other guidance is lost.
-  spec is_moved_on = correction.replacement is not none
-    and not replacements.is_staying(retirements, saved.replacement)
+  // Guidance never comes to stand beside another replacement, unless it's sent again. No other
+  // guidance is lost.
   claim if succeeds and correction.guidance is none {
-    result.guidance == if is_moved_on { "" } else { saved.guidance }
+    result.guidance == if result.replacement == saved.replacement { saved.guidance } else { "" }
+  }
+
+  // A replacement that's being retired can't be sent again, so any that's sent empties its
+  // guidance.
+  claim if succeeds and correction.replacement is some(sent) {
+    result.replacement == sent and replacements.is_staying(retirements, sent)
+  }
+
+  is_guidance_alone = correction.guidance is not none and correction.replacement is none
+  if is_guidance_alone and replacements.retirement_of(retirements, saved.replacement) is not none {
+    fail error.conflict(
+      "the replacement is itself being retired, so send both replacement and guidance",
+      code: "replacement_retired",
+    )
   }
 
   var retirement = saved
-  if replacements.retirement_of(retirements, saved.replacement) is not none {
-    if correction.replacement is not none {
-      retirement.guidance = ""
-    } else if correction.guidance is not none {
-      fail error.conflict(
-        "the replacement is itself being retired, so send both replacement and guidance",
-        code: "replacement_retired",
-      )
-    }
-  }
-
   if correction.retires_on is some(date) { retirement.retires_on = date }
-  if correction.guidance is some(guidance) { retirement.guidance = guidance }
   if correction.replacement is some(replacement) {
     check_replacement(retirements, replacement)
+    if replacement != saved.replacement { retirement.guidance = "" }
     retirement.replacement = replacement
   }
 
+  if correction.guidance is some(guidance) { retirement.guidance = guidance }
   retirement
 }
 
