@@ -1151,3 +1151,119 @@ test "each kind of late change moves an item just as the model says" with scenar
     expect play_against_model(story.map(line => line.0), limit) == story.map(line => Text(line.1))
   })
 }
+
+// A merchant makes the call `count` times on each day from `first` through `last`. Here and in the
+// helpers below, a day is a month and a day of 2026, as in "03-10".
+data Calls { merchant: Text, count: Int, first: Text, last: Text }
+
+const acme_calls: List<Calls> = [
+  Calls { merchant: "acme", count: 10, first: "01-01", last: "03-10" },
+]
+
+const bob_calls: List<Calls> = ["01-15", "02-15", "03-15"].map(day => Calls {
+  merchant: "bob",
+  count: 500,
+  first: day,
+  last: day,
+})
+
+fn in_2026(day: Str) -> Date { Date.parse("2026-{day}") else panic("that's no date") }
+
+// Uploads and completes each day from `first` through `last`, apart from the lost ones.
+fn upload_calls(calls: [Calls], first: Str, last: Str, lost: [Str] = []) {
+  for day in in_2026(first).through(in_2026(last)) {
+    if lost.any(missing => in_2026(missing) == day) { continue }
+    var rows = calls
+      .filter(made => in_2026(made.first) <= day <= in_2026(made.last))
+      .map(made => model.Row { merchant: made.merchant, call: charges, count: made.count })
+    rows.push(model.Row { merchant: "someone_else", call: "ping", count: 1 })
+    _ = collector().post("/days/{day}/counts", json.object().put("counts", rows).finish())
+    expect complete("{day}").status() == 200
+  }
+}
+
+// The scene is given the retirement's path.
+fn with_retirement_on_1_may(scene: fn(Str)) {
+  with_server(
+    () => scene("/retirements/{retire(charges, intents, on: "2026-05-01").text_at("id")}")
+  )
+}
+
+// The merchant's item for the retirement at this path, which has to be the same in their feed and
+// in the team's view.
+fn item_of(name: Str, path: Str) -> model.Item {
+  feed = every_page(merchant(name), "/merchants/{name}/feed?limit=50", "retirement.id")
+  (_, item) = feed.first_where(row => path.ends_with(row.0)) else panic("there's no such item")
+  expect every_page(team(), "{path}/merchants?limit=50", "merchant").has((name, item))
+  item
+}
+
+fn dates_of(item: model.Item) -> List<Text> {
+  [item.earliest_finish, item.earliest_finish_if_filled].filter_map(date => date?.text())
+}
+
+test "a merchant who has stopped finishes on the day that was forecast" with scenarios {
+  with_retirement_on_1_may(path => {
+    for (first, last) in [("01-01", "03-15"), ("03-16", "04-02")] {
+      upload_calls(acme_calls, first, last)
+      item = item_of("acme", path)
+      expect item.status == "fading" and dates_of(item) == ["2026-04-03", "2026-04-03"]
+    }
+
+    upload_calls(acme_calls, "04-03", "04-03")
+    expect item_of("acme", path) is model.Item { status: "finished", .. }
+    for list in [team().get("/merchants/acme/feed"), team().get("{path}/merchants")] {
+      expect list.json_at("items.0.earliest_finish") == "null"
+      expect list.json_at("items.0.earliest_finish_if_filled") == "null"
+    }
+  })
+}
+
+test "a lost day at a month's end holds an item up until it's complete" with scenarios {
+  with_retirement_on_1_may(path => {
+    upload_calls(acme_calls, "01-01", "04-10", lost: ["03-30"])
+    item = item_of("acme", path)
+    expect item is model.Item { status: "fading", .. }
+    expect dates_of(item) == ["2026-05-03", "2026-04-03"]
+
+    _ = upload("2026-03-30", [("someone_else", "ping")])
+    expect item_of("acme", path) == item
+
+    _ = complete("2026-03-30")
+    expect item_of("acme", path) is model.Item { status: "finished", .. }
+  })
+}
+
+test "a lost day that an item can do without doesn't hold it up" with scenarios {
+  with_retirement_on_1_may(path => {
+    upload_calls(acme_calls, "01-01", "03-15", lost: ["03-12"])
+    expect dates_of(item_of("acme", path)) == ["2026-04-03", "2026-04-03"]
+  })
+}
+
+test "a monthly caller's run starts again after the latest lost day" with scenarios {
+  with_retirement_on_1_may(path => {
+    upload_calls(bob_calls, "01-01", "04-25", lost: ["04-15", "04-23"])
+    item = item_of("bob", path)
+    expect item is model.Item { status: "fading", .. }
+    expect dates_of(item) == ["2026-05-24", "2026-04-21"]
+  })
+}
+
+test "a use after the latest complete day is forecast from that use" with scenarios {
+  with_retirement_on_1_may(path => {
+    upload_calls(acme_calls, "01-01", "04-03")
+    _ = upload("2026-04-05", [("acme", charges)], count: 10)
+    item = item_of("acme", path)
+    expect item is model.Item { status: "open", .. }
+    expect dates_of(item) == ["2026-05-07", "2026-05-07"]
+  })
+}
+
+test "with no complete day, a forecast starts after the last use" with scenarios {
+  with_retirement_on_1_may(path => {
+    _ = upload("2026-03-10", [("acme", charges)], count: 10)
+    item = item_of("acme", path)
+    expect dates_of(item) == ["2026-04-16", "2026-04-16"]
+  })
+}

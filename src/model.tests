@@ -34,6 +34,27 @@ pub data Item is Json {
   unbroken_days_needed: Int,
   is_month_end_rhythm: Bool,
   awaits_month_end: Bool,
+  earliest_finish: Date?,
+  earliest_finish_if_filled: Date?,
+}
+
+fn Model.lost_days_after(self, last: Date) -> List<Date> {
+  latest = @complete.keys().max() else return []
+  later(last, 1).through(latest).filter(day => not @complete.has(day))
+}
+
+// Lives through the days after the last use, of which all but the lost ones are complete.
+fn day_of_finish(last: Date, gap: Int, needs_month_end: Bool, lost: [Date]) -> Date {
+  var day = last, silent = 0, run = 0, had_run = false, had_month_end = false
+  while silent < gap + 7 or not had_run or (needs_month_end and not had_month_end) {
+    day = later(day, 1)
+    run = if lost.has(day) { 0 } else { run + 1 }
+    if run > 0 { silent += 1 }
+    if run > gap { had_run = true }
+    if run >= 7 and day.day == 3 { had_month_end = true }
+  }
+
+  day
 }
 
 // Returns none if the merchant should have no item. `name` is "call" or "call.field".
@@ -70,8 +91,11 @@ pub fn Model.item(self, merchant: Str, name: Str) -> Item? {
   had_month_end = silent.any(
     day => day.day == 1 and later(day, -4).through(later(day, 2)).all(near => silent.has(near))
   )
-  awaits_month_end = uses.any(day => is_near_turn_of_month(day)) and not had_month_end
+  needs_month_end = uses.any(day => is_near_turn_of_month(day))
+  awaits_month_end = needs_month_end and not had_month_end
   is_finished = silent.size >= taken_gap + 7 and unbroken > taken_gap and not awaits_month_end
+  finish = day_of_finish(last, taken_gap, needs_month_end, @lost_days_after(last))
+  finish_if_filled = day_of_finish(last, taken_gap, needs_month_end, [])
   Item {
     status: if is_finished { "finished" } else if silent.size > recent { "fading" } else { "open" },
     last_used: last,
@@ -84,5 +108,7 @@ pub fn Model.item(self, merchant: Str, name: Str) -> Item? {
     unbroken_days_needed: taken_gap + 1,
     is_month_end_rhythm: is_monthly,
     awaits_month_end,
+    earliest_finish: if is_finished { none } else { finish },
+    earliest_finish_if_filled: if is_finished { none } else { finish_if_filled },
   }
 }

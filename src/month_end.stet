@@ -38,6 +38,13 @@ pub fn starts_on(day: DayNumber) -> Bool {
   date.day == time.days_in_month(date.year, date.month) - 3
 }
 
+// The first day of the first month's end that begins on or after this day.
+pub fn next_start(from: DayNumber) -> DayNumber {
+  var day = from
+  while not starts_on(day) { day += 1 }
+  day
+}
+
 // The 1st of a date's month and the 1st of the next have no other 1st between them.
 proof fn firsts_around(date: Date) {
   spec first = time.epoch_day(date) - date.day + 1

@@ -5,6 +5,7 @@ import time { Date, DayNumber }
 import server/private_rows
 import ./access { Team, Viewer }
 import ./feature { Feature, Name }
+import ./forecast { Forecast }
 import ./rhythm { Assessment, Days }
 import ./state { Count, DayUse, State }
 
@@ -138,11 +139,15 @@ pub fn uses(state: State, viewer: Viewer, feature: Feature) -> Bool {
   false
 }
 
-// An item's status and its evidence, as they're shown.
-pub data Standing is Json { assessment: format.Flat<Assessment>, last_count: Count }
+// An item's status, its evidence and its forecast, as they're shown.
+pub data Standing is Json {
+  assessment: format.Flat<Assessment>,
+  last_count: Count,
+  forecast: format.Flat<Forecast>,
+}
 
-// The merchant has used the feature, and this is what `assess` says of all their days of use and
-// all the complete days.
+// The merchant has used the feature, and this is what `assess` and `predict` say of all their days
+// of use and all the complete days.
 pub spec fn is_judged(standing: Standing, state: State, merchant: Str, feature: Feature) -> Bool {
   has_used(state, merchant, feature) and any uses: Days {
     any complete: Days {
@@ -150,6 +155,7 @@ pub spec fn is_judged(standing: Standing, state: State, merchant: Str, feature: 
         and are_complete_days(complete, state)
         and not uses.is_empty()
         and standing.assessment.value == rhythm.assess(uses, complete)
+        and standing.forecast.value == forecast.predict(standing.assessment.value, uses, complete)
         and standing.last_count
           == uses_on(state, merchant, feature, standing.assessment.value.last_used)
     }
@@ -228,7 +234,12 @@ pub fn Judge.standing(self, viewer: Viewer, feature: Feature) -> Standing? {
     }
   }
 
-  Standing { assessment: format.Flat(rhythm.assess(days, @complete)), last_count }
+  now = rhythm.assess(days, @complete)
+  Standing {
+    assessment: format.Flat(now),
+    last_count,
+    forecast: format.Flat(forecast.predict(now, days, @complete)),
+  }
 }
 
 // Returns up to `limit` of the merchants who have made this call, in order of id from `after` on.

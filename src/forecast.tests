@@ -1,0 +1,66 @@
+const new_year = Date { year: 2024, month: 1, day: 1 }.day_number()
+
+type DayOfYear = Int where 0 <= it < 120
+type Length = Int where 1 <= it <= 40
+
+// Each is its first day, counted from 1 January of a leap year, and its length.
+type Spells = List<(DayOfYear, Length)> where it.size <= 3
+
+fn is_in(spells: Spells, day_of_year: Int) -> Bool {
+  spells.any(((start, length)) => 0 <= day_of_year - start < length)
+}
+
+// A use may fall on a day that's left partial, or after the latest complete one.
+data Past {
+  call: DayOfYear,
+  daily_calls: Spells,
+  days_uploaded: u8,
+  outages: Spells,
+  lost_days: [u8; 3],
+}
+
+fn Past.uses(self) -> Days {
+  var days = List<DayNumber>()
+  for day in 0..160 {
+    if day == @call or is_in(@daily_calls, day) { days.push(new_year + day) }
+  }
+
+  days
+}
+
+fn Past.complete(self) -> Days {
+  var days = List<DayNumber>()
+  for day in u8(0)..@days_uploaded {
+    if not is_in(@outages, day) and not @lost_days.has(day) { days.push(new_year + day) }
+  }
+
+  days
+}
+
+fn forecast_of(uses: Days, complete: Days) -> Forecast {
+  predict(rhythm.assess(uses, complete), uses, complete)
+}
+
+// Completes each coming day in turn. Returns none if the item had already finished.
+fn wait_for_finish(uses: Days, complete: Days) -> Date? {
+  var days: List<DayNumber> = copy complete, finish: Date? = none
+  while rhythm.assess(uses, days).status != :finished {
+    next = (days.last() else uses[uses.size - 1]) + 1
+    days.push(next)
+    finish = Date.from_day_number(next)
+  }
+
+  finish
+}
+
+test "an item finishes on just the day that was forecast" (past: Past) {
+  forecast = forecast_of(past.uses(), past.complete())
+  expect forecast.earliest_finish == wait_for_finish(past.uses(), past.complete())
+  expect forecast.earliest_finish_if_filled
+    == if forecast.earliest_finish is none { none } else { wait_for_finish(past.uses(), []) }
+}
+
+test "a gap of two thousand years has a forecast too" {
+  uses: Days = [Date { year: 0, month: 1, day: 1 }.day_number(), new_year]
+  expect forecast_of(uses, []).earliest_finish == Date { year: 4_048, month: 1, day: 7 }
+}
