@@ -8,7 +8,7 @@ import server/http { Request, SignedIn }
 import server/private_rows { Private }
 import server/verbs { Verbs }
 import ./access { MerchantId, Team, Viewer }
-import ./feature { Feature }
+import ./forecast { Outlook }
 import ./paging { Paged, PageSize }
 import ./replacements
 import ./retirements { Notice }
@@ -25,32 +25,40 @@ pub fn add_routes(edit router: http.Router<Text>) {
   })
 }
 
-pub data Wanted is http.Query { status: Status?, from: Text = "", limit: PageSize = 50 }
-
-fn Wanted.includes(self, standing: Standing) -> Bool {
-  @status is none or @status == standing.assessment.value.status
+pub data Wanted is http.Query {
+  status: Status?,
+  outlook: Outlook?,
+  from: Text = "",
+  limit: PageSize = 50,
 }
 
-// An item is judged by its merchant's own traffic, and has any status that the caller asked for.
+fn Wanted.includes(self, standing: Standing) -> Bool {
+  (@status is none or @status == standing.assessment.value.status)
+    and (@outlook is none or @outlook == standing.forecast.value.outlook)
+}
+
+// An item is judged by its merchant's own traffic, and has any status and outlook that the caller
+// asked for.
 spec fn is_listed(
   standing: Standing,
   wanted: Wanted,
   state: State,
   merchant: Str,
-  feature: Feature,
+  retirement: Retirement,
 ) -> Bool {
-  usage.is_judged(standing, state, merchant, feature)
-    and if wanted.status is some(status) { standing.assessment.value.status == status }
+  usage.is_judged(standing, state, merchant, retirement)
+    and (if wanted.status is some(status) { standing.assessment.value.status == status })
+    and (if wanted.outlook is some(outlook) { standing.forecast.value.outlook == outlook })
 }
 
 // The only reasons to show no item: the merchant has never used the feature, or the caller asked
-// for another status.
-spec fn is_left_out(wanted: Wanted, state: State, merchant: Str, feature: Feature) -> Bool {
-  not usage.has_used(state, merchant, feature)
-    or (wanted.status is some(status) and any standing: Standing {
-      usage.is_judged(standing, state, merchant, feature)
-        and standing.assessment.value.status != status
-    })
+// for another status or outlook.
+spec fn is_left_out(wanted: Wanted, state: State, merchant: Str, retirement: Retirement) -> Bool {
+  not usage.has_used(state, merchant, retirement.feature) or any standing: Standing {
+    usage.is_judged(standing, state, merchant, retirement)
+      and ((wanted.status is some(status) and standing.assessment.value.status != status)
+        or (wanted.outlook is some(outlook) and standing.forecast.value.outlook != outlook))
+  }
 }
 
 data Item is Json { retirement: Notice, standing: format.Flat<Standing> }
@@ -89,9 +97,9 @@ fn item_for(
       and item.retirement.id == id
       and item.retirement.feature == retirement.feature
       and replacements.is_staying(state.retirements, item.retirement.replacement)
-      and is_listed(item.standing.value, wanted, state, merchant, retirement.feature)
+      and is_listed(item.standing.value, wanted, state, merchant, retirement)
   } else {
-    is_left_out(wanted, state, merchant, retirement.feature)
+    is_left_out(wanted, state, merchant, retirement)
   }
 
   // Guidance is shown just while the replacement that it goes with is staying.
@@ -100,7 +108,7 @@ fn item_for(
     item.retirement.guidance == if is_current { retirement.guidance } else { "" }
   }
 
-  standing = try judge.standing(viewer, retirement.feature)
+  standing = try judge.standing(viewer, retirement)
   if not wanted.includes(standing) { return none }
   var notice = retirements.notice_of(judge.state.retirements, id, retirement)
   if notice.is_guidance_withheld { notice.guidance = "" }
@@ -110,14 +118,14 @@ fn item_for(
 data Progress is Json { merchant: Text, standing: format.Flat<Standing> }
 
 // Each page looks at `limit` of the call's merchants, so that its cost is bounded. It's short if
-// some of them don't use the field, or have another status.
+// some of them don't use the field, or have another status or outlook.
 fn show_progress(team: Team, request: Request, id: Str, wanted: Wanted) -> Paged<Progress> {
   database.read(request, state => {
-    feature = error.found(state.retirements.get(id)).feature
+    retirement = error.found(state.retirements.get(id))
     judge = Judge(state)
-    merchants = usage.callers_of(state, team, feature.call, wanted.from, wanted.limit)
+    merchants = usage.callers_of(state, team, retirement.feature.call, wanted.from, wanted.limit)
     items = merchants.filter_map(merchant => {
-      progress_of(judge, access.viewer_for(team.caller, merchant), wanted, feature)
+      progress_of(judge, access.viewer_for(team.caller, merchant), wanted, retirement)
     })
 
     Paged { items, next: if merchants.size == wanted.limit { merchants.last() } else { none } }
@@ -125,16 +133,16 @@ fn show_progress(team: Team, request: Request, id: Str, wanted: Wanted) -> Paged
 }
 
 // Returns none if this merchant doesn't belong in the team's view.
-fn progress_of(judge: Judge, viewer: Viewer, wanted: Wanted, feature: Feature) -> Progress? {
+fn progress_of(judge: Judge, viewer: Viewer, wanted: Wanted, retirement: Retirement) -> Progress? {
   spec merchant = viewer.merchant()
   claim if result is some(progress) {
     progress.merchant == merchant
-      and is_listed(progress.standing.value, wanted, judge.state, merchant, feature)
+      and is_listed(progress.standing.value, wanted, judge.state, merchant, retirement)
   } else {
-    is_left_out(wanted, judge.state, merchant, feature)
+    is_left_out(wanted, judge.state, merchant, retirement)
   }
 
-  standing = try judge.standing(viewer, feature)
+  standing = try judge.standing(viewer, retirement)
   if not wanted.includes(standing) { return none }
   Progress { merchant: viewer.merchant(), standing: format.Flat(standing) }
 }
@@ -158,6 +166,6 @@ pub fn hides_other_merchants(
   spec was = state
   if row is some(stored) { state.usage.put(key, stored) } else { state.usage.remove(key) }
   after = item_for(Judge(state), viewer, wanted, id, retirement)
-  proof usage.is_judged_by_own_rows(was, state, viewer.merchant(), retirement.feature)
+  proof usage.is_judged_by_own_rows(was, state, viewer.merchant(), retirement)
   proof_only(identical(before, after))
 }

@@ -31,21 +31,32 @@ fn finish_day(now: Assessment, complete: Days) -> Int {
   day
 }
 
-pub data Forecast { earliest_finish: Date?, earliest_finish_if_filled: Date? }
+pub type Outlook = ready | overdue | at_risk | has_time
+pub Outlook is Json
+
+pub data Forecast { earliest_finish: Date?, earliest_finish_if_filled: Date?, outlook: Outlook }
 pub Forecast is Json { writes_null = true }
 
 // `now` is the assessment of these days.
-pub fn predict(now: Assessment, uses: Days, complete: Days) -> Forecast {
+pub fn predict(now: Assessment, uses: Days, complete: Days, retires_on: Date) -> Forecast {
   require not uses.is_empty()
 
   if now.status is :finished {
-    return Forecast { earliest_finish: none, earliest_finish_if_filled: none }
+    return Forecast { earliest_finish: none, earliest_finish_if_filled: none, outlook: :ready }
   }
 
+  finish = Date.from_day_number(finish_day(now, complete))
+
   // With no complete days, every day since the last use is still to come, and so none is lost.
-  if_filled = finish_day(rhythm.assess(uses, []), [])
-  Forecast {
-    earliest_finish: Date.from_day_number(finish_day(now, complete)),
-    earliest_finish_if_filled: Date.from_day_number(if_filled),
+  if_filled = Date.from_day_number(finish_day(rhythm.assess(uses, []), []))
+
+  outlook: Outlook = if now.last_used >= retires_on {
+    :overdue
+  } else if finish >= retires_on {
+    :at_risk
+  } else {
+    :has_time
   }
+
+  Forecast { earliest_finish: finish, earliest_finish_if_filled: if_filled, outlook }
 }

@@ -38,7 +38,7 @@ fn Past.complete(self) -> Days {
 }
 
 fn forecast_of(uses: Days, complete: Days) -> Forecast {
-  predict(rhythm.assess(uses, complete), uses, complete)
+  predict(rhythm.assess(uses, complete), uses, complete, Date { year: 2024, month: 5, day: 1 })
 }
 
 // Completes each coming day in turn. Returns none if the item had already finished.

@@ -1065,21 +1065,28 @@ fn every_page(reader: TestClient, path: Str, label: Str) -> List<(Text, model.It
 // Soonest first, which isn't the order that they're posted in.
 const retired_names: List<Str> = ["charges.source", "charges2.source", "charges"]
 
+// They fall among the days that the steps go through.
+fn retirement_date(at: Int) -> Date { model.later(Date { year: 2025, month: 2, day: 15 }, 40 * at) }
+
 // Compares each merchant's feed, and the team's view of each retirement, with the model. An empty
-// `status` asks for them all.
+// `status` or `outlook` asks for them all.
 fn expect_views(
   expected: model.Model,
   merchants: [TestClient],
   ids: [Text],
   status: Str,
+  outlook: Str,
   limit: Int,
 ) {
-  query = "?status={status}&limit={limit}"
+  query = "?status={status}&outlook={outlook}&limit={limit}"
   var listed = List<(Who, Text, model.Item)>()
   for who in Who.all {
     for at, name in retired_names {
-      item = expected.item(who.name, name) else continue
-      if status.is_empty() or item.status == status { listed.push((who, ids[at], item)) }
+      item = expected.item(who.name, name, retirement_date(at)) else continue
+      if (status.is_empty() or item.status == status)
+          and (outlook.is_empty() or item.outlook == outlook) {
+        listed.push((who, ids[at], item))
+      }
     }
   }
 
@@ -1101,7 +1108,7 @@ fn play_against_model(steps: [Step], limit: SmallPage) -> List<Text> {
   merchants = Who.all.map(who => merchant(who.name))
   var ids = List<Text>()
   for at, name in reverse retired_names {
-    ids.insert(0, retire(name, "intents", on: "2027-06-0{at + 1}").text_at("id"))
+    ids.insert(0, retire(name, "intents", on: retirement_date(at).text()).text_at("id"))
   }
 
   var today = Date { year: 2025, month: 1, day: 20 }, expected = model.Model {}
@@ -1109,10 +1116,12 @@ fn play_against_model(steps: [Step], limit: SmallPage) -> List<Text> {
   for at, step in steps {
     take_step(step, edit today, edit expected)
     for status in ["", ["open", "fading", "finished"][at % 3]] {
-      expect_views(expected, merchants, ids, status, limit)
+      for outlook in ["", ["ready", "overdue", "at_risk", "has_time"][at % 4]] {
+        expect_views(expected, merchants, ids, status, outlook, limit)
+      }
     }
 
-    statuses.push(expected.item("ann", "charges.source")?.status else "unused")
+    statuses.push(expected.item("ann", "charges.source", retirement_date(0))?.status else "unused")
   }
 
   statuses
@@ -1207,11 +1216,12 @@ test "a merchant who has stopped finishes on the day that was forecast" with sce
     for (first, last) in [("01-01", "03-15"), ("03-16", "04-02")] {
       upload_calls(acme_calls, first, last)
       item = item_of("acme", path)
-      expect item.status == "fading" and dates_of(item) == ["2026-04-03", "2026-04-03"]
+      expect item is model.Item { status: "fading", outlook: "has_time", .. }
+      expect dates_of(item) == ["2026-04-03", "2026-04-03"]
     }
 
     upload_calls(acme_calls, "04-03", "04-03")
-    expect item_of("acme", path) is model.Item { status: "finished", .. }
+    expect item_of("acme", path) is model.Item { status: "finished", outlook: "ready", .. }
     for list in [team().get("/merchants/acme/feed"), team().get("{path}/merchants")] {
       expect list.json_at("items.0.earliest_finish") == "null"
       expect list.json_at("items.0.earliest_finish_if_filled") == "null"
@@ -1223,14 +1233,14 @@ test "a lost day at a month's end holds an item up until it's complete" with sce
   with_retirement_on_1_may(path => {
     upload_calls(acme_calls, "01-01", "04-10", lost: ["03-30"])
     item = item_of("acme", path)
-    expect item is model.Item { status: "fading", .. }
+    expect item is model.Item { status: "fading", outlook: "at_risk", .. }
     expect dates_of(item) == ["2026-05-03", "2026-04-03"]
 
     _ = upload("2026-03-30", [("someone_else", "ping")])
     expect item_of("acme", path) == item
 
     _ = complete("2026-03-30")
-    expect item_of("acme", path) is model.Item { status: "finished", .. }
+    expect item_of("acme", path) is model.Item { status: "finished", outlook: "ready", .. }
   })
 }
 
@@ -1245,7 +1255,7 @@ test "a monthly caller's run starts again after the latest lost day" with scenar
   with_retirement_on_1_may(path => {
     upload_calls(bob_calls, "01-01", "04-25", lost: ["04-15", "04-23"])
     item = item_of("bob", path)
-    expect item is model.Item { status: "fading", .. }
+    expect item is model.Item { status: "fading", outlook: "at_risk", .. }
     expect dates_of(item) == ["2026-05-24", "2026-04-21"]
   })
 }
@@ -1255,7 +1265,7 @@ test "a use after the latest complete day is forecast from that use" with scenar
     upload_calls(acme_calls, "01-01", "04-03")
     _ = upload("2026-04-05", [("acme", charges)], count: 10)
     item = item_of("acme", path)
-    expect item is model.Item { status: "open", .. }
+    expect item is model.Item { status: "open", outlook: "at_risk", .. }
     expect dates_of(item) == ["2026-05-07", "2026-05-07"]
   })
 }
@@ -1265,5 +1275,35 @@ test "with no complete day, a forecast starts after the last use" with scenarios
     _ = upload("2026-03-10", [("acme", charges)], count: 10)
     item = item_of("acme", path)
     expect dates_of(item) == ["2026-04-16", "2026-04-16"]
+  })
+}
+
+test "an outlook follows the retirement's date, and both lists can be filtered by it"
+    with scenarios {
+  with_retirement_on_1_may(path => {
+    upload_calls(acme_calls, "01-01", "03-15")
+    for (day, outlook) in [
+      ("04-04", "has_time"),
+      ("04-03", "at_risk"),
+      ("03-11", "at_risk"),
+      ("03-10", "overdue"),
+    ] {
+      _ = team().patch(path, json.object().put("retires_on", in_2026(day)).finish())
+      item = item_of("acme", path)
+      expect item.outlook == outlook and item.status == "fading"
+    }
+
+    for (reader, list) in [
+      (team(), "{path}/merchants"),
+      (merchant("acme"), "/merchants/acme/feed"),
+    ] {
+      expect reader.get("{list}?outlook=overdue&status=fading").int_at("items.size") == 1
+      expect reader.get("{list}?outlook=overdue&status=open").int_at("items.size") == 0
+      expect reader.get("{list}?outlook=at_risk").int_at("items.size") == 0
+      expect reader.get("{list}?outlook=soon").status() == 400
+    }
+
+    upload_calls(acme_calls, "03-16", "04-03")
+    expect item_of("acme", path).outlook == "ready"
   })
 }

@@ -36,6 +36,7 @@ pub data Item is Json {
   awaits_month_end: Bool,
   earliest_finish: Date?,
   earliest_finish_if_filled: Date?,
+  outlook: Text,
 }
 
 fn Model.lost_days_after(self, last: Date) -> List<Date> {
@@ -58,7 +59,7 @@ fn day_of_finish(last: Date, gap: Int, needs_month_end: Bool, lost: [Date]) -> D
 }
 
 // Returns none if the merchant should have no item. `name` is "call" or "call.field".
-pub fn Model.item(self, merchant: Str, name: Str) -> Item? {
+pub fn Model.item(self, merchant: Str, name: Str, retires_on: Date) -> Item? {
   (call, field) = name.cut('.')
   var counts = Map<Date, Int>()
   for (_, _, day), row in @sent {
@@ -96,6 +97,11 @@ pub fn Model.item(self, merchant: Str, name: Str) -> Item? {
   is_finished = silent.size >= taken_gap + 7 and unbroken > taken_gap and not awaits_month_end
   finish = day_of_finish(last, taken_gap, needs_month_end, @lost_days_after(last))
   finish_if_filled = day_of_finish(last, taken_gap, needs_month_end, [])
+  var outlook = "has_time"
+  if finish >= retires_on { outlook = "at_risk" }
+  if last >= retires_on { outlook = "overdue" }
+  if is_finished { outlook = "ready" }
+
   Item {
     status: if is_finished { "finished" } else if silent.size > recent { "fading" } else { "open" },
     last_used: last,
@@ -110,5 +116,6 @@ pub fn Model.item(self, merchant: Str, name: Str) -> Item? {
     awaits_month_end,
     earliest_finish: if is_finished { none } else { finish },
     earliest_finish_if_filled: if is_finished { none } else { finish_if_filled },
+    outlook,
   }
 }

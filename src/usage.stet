@@ -7,7 +7,7 @@ import ./access { Team, Viewer }
 import ./feature { Feature, Name }
 import ./forecast { Forecast }
 import ./rhythm { Assessment, Days }
-import ./state { Count, DayUse, State }
+import ./state { Count, DayUse, Retirement, State }
 
 // `days` has every day that's marked complete, and no other.
 pub spec fn are_complete_days(days: [DayNumber], state: State) -> Bool {
@@ -148,14 +148,21 @@ pub data Standing is Json {
 
 // The merchant has used the feature, and this is what `assess` and `predict` say of all their days
 // of use and all the complete days.
-pub spec fn is_judged(standing: Standing, state: State, merchant: Str, feature: Feature) -> Bool {
+pub spec fn is_judged(
+  standing: Standing,
+  state: State,
+  merchant: Str,
+  retirement: Retirement,
+) -> Bool {
+  Retirement { feature, retires_on, .. } = retirement
   has_used(state, merchant, feature) and any uses: Days {
     any complete: Days {
       are_days_of_use(uses, state, merchant, feature)
         and are_complete_days(complete, state)
         and not uses.is_empty()
         and standing.assessment.value == rhythm.assess(uses, complete)
-        and standing.forecast.value == forecast.predict(standing.assessment.value, uses, complete)
+        and standing.forecast.value
+          == forecast.predict(standing.assessment.value, uses, complete, retires_on)
         and standing.last_count
           == uses_on(state, merchant, feature, standing.assessment.value.last_used)
     }
@@ -204,11 +211,12 @@ spec fn has_complete_day_after(state: State, day: Date) -> Bool {
   any later: Date { day < later and state.days.row(later) is some(:complete) }
 }
 
-// Returns none if the viewer's merchant has never used the feature.
-pub fn Judge.standing(self, viewer: Viewer, feature: Feature) -> Standing? {
+// Returns none if the viewer's merchant has never used the retired feature.
+pub fn Judge.standing(self, viewer: Viewer, retirement: Retirement) -> Standing? {
   spec merchant = viewer.merchant()
+  spec feature = retirement.feature
   claim (result is not none) == has_used(@state, merchant, feature)
-  claim if result is some(found) { is_judged(found, @state, merchant, feature) }
+  claim if result is some(found) { is_judged(found, @state, merchant, retirement) }
 
   // Whatever came before it, a use leaves the item open until a later day is complete.
   claim every used: Date {
@@ -217,7 +225,7 @@ pub fn Judge.standing(self, viewer: Viewer, feature: Feature) -> Standing? {
     }
   }
 
-  history = @history(viewer, feature)
+  history = @history(viewer, retirement.feature)
   if history.days.is_empty() { return none }
   days: Days = history.days
   last_count = history.last_count
@@ -238,7 +246,7 @@ pub fn Judge.standing(self, viewer: Viewer, feature: Feature) -> Standing? {
   Standing {
     assessment: format.Flat(now),
     last_count,
-    forecast: format.Flat(forecast.predict(now, days, @complete)),
+    forecast: format.Flat(forecast.predict(now, days, @complete, retirement.retires_on)),
   }
 }
 
@@ -256,7 +264,14 @@ pub fn callers_of(state: State, _team: Team, call: Str, after: Str, limit: Size)
 }
 
 // A merchant's own uses and the complete days leave only one way to judge their item.
-pub proof fn is_judged_by_own_rows(one: State, other: State, merchant: Str, feature: Feature) {
+pub proof fn is_judged_by_own_rows(
+  one: State,
+  other: State,
+  merchant: Str,
+  retirement: Retirement,
+) {
+  spec feature = retirement.feature
+
   require identical(one.days, other.days)
   require every day: Date {
     uses_on(one, merchant, feature, day) == uses_on(other, merchant, feature, day)
@@ -264,7 +279,7 @@ pub proof fn is_judged_by_own_rows(one: State, other: State, merchant: Str, feat
 
   claim every a: Standing {
     every b: Standing {
-      if is_judged(a, one, merchant, feature) and is_judged(b, other, merchant, feature) {
+      if is_judged(a, one, merchant, retirement) and is_judged(b, other, merchant, retirement) {
         identical(a, b)
       }
     }
