@@ -1213,15 +1213,16 @@ fn dates_of(item: model.Item) -> List<Text> {
 
 test "a merchant who has stopped finishes on the day that was forecast" with scenarios {
   with_retirement_on_1_may(path => {
-    for (first, last) in [("01-01", "03-15"), ("03-16", "04-02")] {
+    for (first, last, recent_count) in [("01-01", "03-15", 300), ("03-16", "04-02", 120)] {
       upload_calls(acme_calls, first, last)
       item = item_of("acme", path)
       expect item is model.Item { status: "fading", outlook: "has_time", .. }
-      expect dates_of(item) == ["2026-04-03", "2026-04-03"]
+      expect dates_of(item) == ["2026-04-03", "2026-04-03"] and item.recent_count == recent_count
     }
 
     upload_calls(acme_calls, "04-03", "04-03")
-    expect item_of("acme", path) is model.Item { status: "finished", outlook: "ready", .. }
+    expect item_of("acme", path)
+      is model.Item { status: "finished", outlook: "ready", recent_count: 110, .. }
     for list in [team().get("/merchants/acme/feed"), team().get("{path}/merchants")] {
       expect list.json_at("items.0.earliest_finish") == "null"
       expect list.json_at("items.0.earliest_finish_if_filled") == "null"
@@ -1234,13 +1235,14 @@ test "a lost day at a month's end holds an item up until it's complete" with sce
     upload_calls(acme_calls, "01-01", "04-10", lost: ["03-30"])
     item = item_of("acme", path)
     expect item is model.Item { status: "fading", outlook: "at_risk", .. }
-    expect dates_of(item) == ["2026-05-03", "2026-04-03"]
+    expect dates_of(item) == ["2026-05-03", "2026-04-03"] and item.recent_count == 50
 
     _ = upload("2026-03-30", [("someone_else", "ping")])
     expect item_of("acme", path) == item
 
     _ = complete("2026-03-30")
-    expect item_of("acme", path) is model.Item { status: "finished", outlook: "ready", .. }
+    expect item_of("acme", path)
+      is model.Item { status: "finished", outlook: "ready", recent_count: 40, .. }
   })
 }
 
@@ -1266,7 +1268,7 @@ test "a use after the latest complete day is forecast from that use" with scenar
     _ = upload("2026-04-05", [("acme", charges)], count: 10)
     item = item_of("acme", path)
     expect item is model.Item { status: "open", outlook: "at_risk", .. }
-    expect dates_of(item) == ["2026-05-07", "2026-05-07"]
+    expect dates_of(item) == ["2026-05-07", "2026-05-07"] and item.recent_count == 120
   })
 }
 
@@ -1274,7 +1276,7 @@ test "with no complete day, a forecast starts after the last use" with scenarios
   with_retirement_on_1_may(path => {
     _ = upload("2026-03-10", [("acme", charges)], count: 10)
     item = item_of("acme", path)
-    expect dates_of(item) == ["2026-04-16", "2026-04-16"]
+    expect dates_of(item) == ["2026-04-16", "2026-04-16"] and item.recent_count == 10
   })
 }
 
@@ -1305,5 +1307,35 @@ test "an outlook follows the retirement's date, and both lists can be filtered b
 
     upload_calls(acme_calls, "03-16", "04-03")
     expect item_of("acme", path).outlook == "ready"
+  })
+}
+
+test "a field's recent count and dates go by that field alone" with scenarios {
+  with_retirement_on_1_may(call_path => {
+    upload_calls(acme_calls, "01-01", "03-15")
+    path = "/retirements/{retire("{charges}.source", intents).text_at("id")}"
+    row = model.Row {
+      merchant: "acme",
+      call: charges,
+      count: 10,
+      fields: Map.of_pairs([("source", 3)]),
+    }
+
+    _ = collector().post("/days/2026-03-10/counts", json.object().put("counts", [row]).finish())
+    item = item_of("acme", path)
+    expect dates_of(item) == ["2026-04-16", "2026-04-16"] and item.recent_count == 3
+    expect item_of("acme", call_path).recent_count == 300
+  })
+}
+
+test "a recent count stops at the largest number" with scenarios {
+  with_retirement_on_1_may(path => {
+    largest = 9_223_372_036_854_775_807
+    _ = upload("2026-03-10", [("acme", charges)], count: largest - 1)
+    expect item_of("acme", path).recent_count == largest - 1
+    for day in ["2026-03-11", "2026-03-12"] {
+      _ = upload(day, [("acme", charges)], count: largest)
+      expect item_of("acme", path).recent_count == largest
+    }
   })
 }

@@ -26,6 +26,7 @@ pub data Item is Json {
   status: Text,
   last_used: Date,
   last_count: Int,
+  recent_count: Int,
   days_used: Int,
   longest_gap_days: Int,
   silent_days: Int,
@@ -106,6 +107,9 @@ pub fn Model.item(self, merchant: Str, name: Str, retires_on: Date) -> Item? {
     status: if is_finished { "finished" } else if silent.size > recent { "fading" } else { "open" },
     last_used: last,
     last_count: counts[last],
+    recent_count: uses
+      .filter(day => @complete.count(other => other > day) < 35)
+      .sum(day => counts[day]),
     days_used: uses.size,
     longest_gap_days: longest,
     silent_days: silent.size,

@@ -59,9 +59,16 @@ fn count_of(field: Name?, day_use: DayUse) -> Count {
   day_use.fields.get(name) else 0
 }
 
-// `last_count` is the number of uses on the last of the days. A feature that was never used has no
-// days.
-data History { days: List<DayNumber> = [], last_count: Count = 0 }
+// A use is recent from the earliest of this many latest complete days on.
+const recent_days = 35
+
+fn is_recent(day: DayNumber, complete: Days) -> Bool {
+  complete.size < recent_days or day >= complete[complete.size - recent_days]
+}
+
+// `last_count` is the number of uses on the last of the days, and `recent_count` on all the recent
+// ones, up to the largest Int. A feature that was never used has no days.
+data History { days: List<DayNumber> = [], last_count: Count = 0, recent_count: Count = 0 }
 
 spec fn has_last_count(history: History, state: State, merchant: Str, feature: Feature) -> Bool {
   last = history.days.last() else return true
@@ -75,7 +82,13 @@ spec fn is_history(history: History, state: State, merchant: Str, feature: Featu
 
 // Returns a history for each of the call's `fields`, where none stands for the whole call. A row is
 // decoded with all of its fields, so this takes about as long for many as for one.
-fn histories(state: State, viewer: Viewer, call: Name, fields: [Name?]) -> List<History> {
+fn histories(
+  state: State,
+  complete: Days,
+  viewer: Viewer,
+  call: Name,
+  fields: [Name?],
+) -> List<History> {
   spec merchant = viewer.merchant()
   claim result.size == fields.size
   claim every i in 0..fields.size {
@@ -97,13 +110,19 @@ fn histories(state: State, viewer: Viewer, call: Name, fields: [Name?]) -> List<
       has_last_count(found[i], state, merchant, Feature { call, field: fields[i] })
     }
 
-    add_day(edit found, fields, row.key().2.day_number(), viewer.open(row.value()))
+    add_day(edit found, fields, complete, row.key().2.day_number(), viewer.open(row.value()))
   }
 
   found
 }
 
-fn add_day(edit found: List<History>, fields: [Name?], day: DayNumber, day_use: DayUse) {
+fn add_day(
+  edit found: List<History>,
+  fields: [Name?],
+  complete: Days,
+  day: DayNumber,
+  day_use: DayUse,
+) {
   require found.size == fields.size
   claim found.size == fields.size
   claim every i in 0..fields.size {
@@ -115,6 +134,9 @@ fn add_day(edit found: List<History>, fields: [Name?], day: DayNumber, day_use: 
     if count == 0 { continue }
     found[at].days.push(day)
     found[at].last_count = count
+    if is_recent(day, complete) {
+      found[at].recent_count = found[at].recent_count.saturating_add(count)
+    }
   }
 }
 
@@ -143,6 +165,7 @@ pub fn uses(state: State, viewer: Viewer, feature: Feature) -> Bool {
 pub data Standing is Json {
   assessment: format.Flat<Assessment>,
   last_count: Count,
+  recent_count: Count,
   forecast: format.Flat<Forecast>,
 }
 
@@ -195,7 +218,7 @@ pub fn Judge.read_ahead(edit self, viewer: Viewer, feature: Feature) {
   call = feature.call
   retired = @state.retirements.all_by(it => it.feature).under(call).values()
   fields = retired.map(retirement => retirement.feature.field)
-  for at, history in take histories(@state, viewer, call, fields) {
+  for at, history in take histories(@state, @complete, viewer, call, fields) {
     @known[(viewer.merchant(), Feature { call, field: fields[at] })] = history
   }
 }
@@ -204,7 +227,7 @@ fn Judge.history(self, viewer: Viewer, feature: Feature) -> History {
   claim is_history(result, @state, viewer.merchant(), feature)
 
   @known.get((viewer.merchant(), feature))
-    else histories(@state, viewer, feature.call, [feature.field])[0]
+    else histories(@state, @complete, viewer, feature.call, [feature.field])[0]
 }
 
 spec fn has_complete_day_after(state: State, day: Date) -> Bool {
@@ -228,7 +251,7 @@ pub fn Judge.standing(self, viewer: Viewer, retirement: Retirement) -> Standing?
   history = @history(viewer, retirement.feature)
   if history.days.is_empty() { return none }
   days: Days = history.days
-  last_count = history.last_count
+  (last_count, recent_count) = (history.last_count, history.recent_count)
   prove every used: Date {
     if uses_on(@state, merchant, feature, used) > 0 and not has_complete_day_after(@state, used) {
       every number in @complete { number <= days[days.size - 1] }
@@ -246,6 +269,7 @@ pub fn Judge.standing(self, viewer: Viewer, retirement: Retirement) -> Standing?
   Standing {
     assessment: format.Flat(now),
     last_count,
+    recent_count,
     forecast: format.Flat(forecast.predict(now, days, @complete, retirement.retires_on)),
   }
 }
