@@ -8,7 +8,7 @@ import server/http { Request, SignedIn }
 import server/private_rows { Private }
 import server/verbs { Verbs }
 import ./access { MerchantId, Team, Viewer }
-import ./forecast { Outlook }
+import ./forecast { Forecast, Outlook }
 import ./paging { Paged, PageSize }
 import ./replacements
 import ./retirements { Notice }
@@ -115,7 +115,11 @@ fn item_for(
   Item { retirement: notice, standing: format.Flat(standing) }
 }
 
-data Progress is Json { merchant: Text, standing: format.Flat<Standing> }
+pub data Progress is Json { merchant: Text, standing: format.Flat<Standing> }
+
+pub fn Progress.status(self) -> Status { @standing.value.assessment.value.status }
+
+pub fn Progress.forecast(self) -> Forecast { @standing.value.forecast.value }
 
 // Each page looks at `limit` of the call's merchants, so that its cost is bounded. It's short if
 // some of them don't use the field, or have another status or outlook.
@@ -133,7 +137,12 @@ fn show_progress(team: Team, request: Request, id: Str, wanted: Wanted) -> Paged
 }
 
 // Returns none if this merchant doesn't belong in the team's view.
-fn progress_of(judge: Judge, viewer: Viewer, wanted: Wanted, retirement: Retirement) -> Progress? {
+pub fn progress_of(
+  judge: Judge,
+  viewer: Viewer,
+  wanted: Wanted,
+  retirement: Retirement,
+) -> Progress? {
   spec merchant = viewer.merchant()
   claim if result is some(progress) {
     progress.merchant == merchant

@@ -14,6 +14,7 @@ import server/store
 import ./access
 import ./feed
 import ./merchant_keys
+import ./readiness
 import ./retirements
 import ./rhythm
 import ./state { database, DayUse }
@@ -37,6 +38,7 @@ fn add_routes(edit router: http.Router<Text>) {
   uploads.add_routes(edit router)
   merchant_keys.add_routes(edit router)
   feed.add_routes(edit router)
+  readiness.add_routes(edit router)
   threads.add_routes(edit router)
   router.health("/healthz", () => true)
 }

@@ -1101,6 +1101,13 @@ fn expect_views(
   }
 }
 
+// `path` is a retirement's.
+fn report_at(path: Str, limit: Int = 50) -> model.Report {
+  reply = team().get("{path}/readiness?limit={limit}")
+  expect reply.json_at("retirement") == team().get(path).body
+  json.decode<model.Report>(reply.body)
+}
+
 type SmallPage = Int where 1 <= it <= 4
 
 // Returns the statuses that Ann's item for charges.source went through.
@@ -1119,6 +1126,11 @@ fn play_against_model(steps: [Step], limit: SmallPage) -> List<Text> {
       for outlook in ["", ["ready", "overdue", "at_risk", "has_time"][at % 4]] {
         expect_views(expected, merchants, ids, status, outlook, limit)
       }
+    }
+
+    for which, name in retired_names {
+      expect report_at("/retirements/{ids[which]}", limit)
+        == expected.report(name, retirement_date(which), limit)
     }
 
     statuses.push(expected.item("ann", "charges.source", retirement_date(0))?.status else "unused")
@@ -1277,6 +1289,7 @@ test "with no complete day, a forecast starts after the last use" with scenarios
     _ = upload("2026-03-10", [("acme", charges)], count: 10)
     item = item_of("acme", path)
     expect dates_of(item) == ["2026-04-16", "2026-04-16"] and item.recent_count == 10
+    expect team().get("{path}/readiness").json_at("latest_complete_day") == "null"
   })
 }
 
@@ -1336,6 +1349,84 @@ test "a recent count stops at the largest number" with scenarios {
     for day in ["2026-03-11", "2026-03-12"] {
       _ = upload(day, [("acme", charges)], count: largest)
       expect item_of("acme", path).recent_count == largest
+    }
+  })
+}
+
+test "a report counts everyone, and lists whom to contact first" with scenarios {
+  calls = acme_calls + bob_calls + [
+    Calls { merchant: "cat", count: 2, first: "01-01", last: "04-22" },
+    Calls { merchant: "dan", count: 2, first: "01-01", last: "04-22" },
+    Calls { merchant: "eve", count: 1, first: "01-10", last: "01-10" },
+    Calls { merchant: "fay", count: 9, first: "01-01", last: "04-22" },
+    Calls { merchant: "gus", count: 1_000, first: "01-01", last: "04-10" },
+  ]
+
+  with_retirement_on_1_may(path => {
+    upload_calls(calls, "01-01", "04-22", lost: ["03-30", "04-15"])
+    _ = team().patch(path, `{"retires_on":"2026-05-10"}`)
+    report = report_at(path)
+    expect report.latest_complete_day == in_2026("04-22") and report.merchants == 7
+    expect json.encode(report.by_status) == `{"open":3,"fading":3,"finished":1}`
+    expect json.encode(report.by_outlook) == `{"ready":1,"overdue":0,"at_risk":1,"has_time":5}`
+    expect report.earliest_finish == in_2026("05-16")
+    expect report.to_contact.map(contact => "{contact.merchant} {contact.item.value.recent_count}")
+      == ["fay 315", "cat 70", "dan 70", "gus 24000", "acme 0", "bob 0"]
+    expect team().get("{path}/readiness").json_at("to_contact.4")
+      == team().get("{path}/merchants").json_at("items.0")
+    expect report_at(path, limit: 1)
+      == model.Report { ..report, to_contact: report.to_contact[..1] }
+  })
+}
+
+test "a report is for the team alone, and needs a retirement but no merchants" with scenarios {
+  with_retirement_on_1_may(_ => {
+    upload_calls(acme_calls, "01-01", "03-15")
+    path = "/retirements/{retire("{charges}.source", intents).text_at("id")}"
+    report = team().get("{path}/readiness")
+    expect report.int_at("merchants") == 0 and report.json_at("earliest_finish") == "null"
+    expect report.json_at("by_status") == `{"open":0,"fading":0,"finished":0}`
+    expect report.json_at("by_outlook") == `{"ready":0,"overdue":0,"at_risk":0,"has_time":0}`
+    expect report.json_at("to_contact") == "[]"
+
+    for outsider in [collector(), merchant("acme")] {
+      expect outsider.get("{path}/readiness").status() == 403
+    }
+
+    for limit in [0, 201] {
+      expect team().get("{path}/readiness?limit={limit}").status() == 400
+    }
+
+    _ = team().delete(path)
+    expect team().get("{path}/readiness").status() == 404
+  })
+}
+
+test "a report counts more merchants than a page holds, and lists 50 unless it's asked"
+    with scenarios {
+  with_retirement_on_1_may(path => {
+    names = List.filled_by(250, i => "m{i}")
+    _ = upload("2026-03-10", names.map(name => (name[..], charges)))
+    report = team().get("{path}/readiness")
+    expect report.int_at("merchants") == 250 and report.int_at("to_contact.size") == 50
+    expect team().get("{path}/readiness?limit=200").json_at("to_contact")
+      == team().get("{path}/merchants?limit=200").json_at("items")
+  })
+}
+
+test "whatever fails, a report has all of an upload that races with it, or none" with scenarios {
+  set_time_limit(5m)
+  with_retirement_on_1_may(path => {
+    upload_days("2026-03-09", "2026-03-09", [("bob", charges)])
+    earlier = team().get("{path}/readiness").body
+    replies = simulate(() => tasks.map_index(3, i => {
+      if i != 1 { return team().get("{path}/readiness") }
+      upload("2026-03-10", [("acme", charges), ("bob", charges), ("cat", charges)])
+    }))
+
+    later = team().get("{path}/readiness").body
+    for report in [replies[0], replies[2]] {
+      if report.end is :status(200) { expect report.body == earlier or report.body == later }
     }
   })
 }

@@ -1,5 +1,6 @@
-// A slow, plain model of a merchant's feed, written from README.md. It shares no code with the
+// A slow, plain model of feeds and reports, written from README.md. It shares no code with the
 // server.
+import format
 import json { Json }
 import time { Date }
 
@@ -122,4 +123,40 @@ pub fn Model.item(self, merchant: Str, name: Str, retires_on: Date) -> Item? {
     earliest_finish_if_filled: if is_finished { none } else { finish_if_filled },
     outlook,
   }
+}
+
+pub data Contact is Json { merchant: Text, item: format.Flat<Item> }
+
+pub data Report is Json {
+  latest_complete_day: Date?,
+  merchants: Int = 0,
+  by_status: Map<Text, Int>,
+  by_outlook: Map<Text, Int>,
+  earliest_finish: Date? = none,
+  to_contact: List<Contact> = [],
+}
+
+pub fn Model.report(self, name: Str, retires_on: Date, limit: Size) -> Report {
+  var report = Report {
+    latest_complete_day: @complete.keys().max(),
+    by_status: Map.of_pairs([("open", 0), ("fading", 0), ("finished", 0)]),
+    by_outlook: Map.of_pairs([("ready", 0), ("overdue", 0), ("at_risk", 0), ("has_time", 0)]),
+  }
+
+  for merchant in Set.of(@sent.keys().map(key => key.0)) {
+    item = @item(merchant, name, retires_on) else continue
+    report.merchants += 1
+    report.by_status.increment(item.status)
+    report.by_outlook.increment(item.outlook)
+    finish = item.earliest_finish else continue
+    report.earliest_finish = max(finish, report.earliest_finish else finish)
+    report.to_contact.push(Contact { merchant, item: format.Flat(item) })
+  }
+
+  report.to_contact.sort_by(contact => {
+    (contact.item.value.status != "open", -contact.item.value.recent_count, contact.merchant)
+  })
+
+  report.to_contact.truncate(limit)
+  report
 }

@@ -195,7 +195,7 @@ pub spec fn is_judged(
 // A state with what a page has read of it, so that the page doesn't read that again for each item.
 pub type Judge {
   pub readonly state: read State,
-  complete: Days,
+  pub readonly complete: Days,
 
   // By merchant and feature.
   known: Map<(Text, Feature), History> = Map(),
@@ -274,10 +274,10 @@ pub fn Judge.standing(self, viewer: Viewer, retirement: Retirement) -> Standing?
   }
 }
 
-// Returns up to `limit` of the merchants who have made this call, in order of id from `after` on.
-pub fn callers_of(state: State, _team: Team, call: Str, after: Str, limit: Size) -> List<Text> {
+// Returns the merchants who have made this call, in order of id from `after` on, up to any `limit`.
+pub fn callers_of(state: State, _team: Team, call: Str, after: Str, limit: Size?) -> List<Text> {
   var merchants = List<Text>()
-  while merchants.size < limit {
+  while limit != merchants.size {
     previous: Text = merchants.last() else after
     [(_, merchant, _)] =
       state.usage.all().under(call).after((call, previous)).limit(1).keys() else break

@@ -1,0 +1,84 @@
+// The team's report on one retirement: who will be ready by its date, and what holds the rest up.
+import error
+import json { Json }
+import time { Date }
+import server/http { Request }
+import server/verbs { Verbs }
+import ./access { Team }
+import ./feed { Progress, Wanted }
+import ./forecast { Outlook }
+import ./paging { PageSize }
+import ./retirements { Notice }
+import ./rhythm { Days, Status }
+import ./state { database, Retirement }
+import ./usage { Judge }
+
+pub fn add_routes(edit router: http.Router<Text>) {
+  // A report reads every caller's whole history. It's one read, so it sees one moment, uploads go
+  // on beside it, and it fails whole if it's stopped.
+  router.with(http.Options { slow: :cut }, group => {
+    group.read("GET /retirements/:id/readiness", show)
+  })
+}
+
+data ListSize is http.Query { limit: PageSize = 50 }
+
+data Report {
+  retirement: Notice,
+  latest_complete_day: Date?,
+  merchants: Int,
+  by_status: Map<Text, Int>,
+  by_outlook: Map<Text, Int>,
+  earliest_finish: Date?,
+  to_contact: List<Progress>,
+}
+
+Report is Json { writes_null = true }
+
+fn show(team: Team, request: Request, id: Str, size: ListSize) -> Report {
+  database.read(request, state => {
+    retirement = error.found(state.retirements.get(id))
+    notice = retirements.notice_of(state.retirements, id, retirement)
+    judge = Judge(state)
+    report_on(notice, every_item(judge, team, retirement), judge.complete, size.limit)
+  })
+}
+
+// The team's view of the retirement, with no filter and no pages.
+fn every_item(judge: Judge, team: Team, retirement: Retirement) -> List<Progress> {
+  unfiltered = Wanted { status: none, outlook: none }
+  merchants = usage.callers_of(judge.state, team, retirement.feature.call, after: "", limit: none)
+  merchants.filter_map(merchant => {
+    feed.progress_of(judge, access.viewer_for(team.caller, merchant), unfiltered, retirement)
+  })
+}
+
+fn report_on(
+  take retirement: Notice,
+  items: [Progress],
+  complete: Days,
+  limit: PageSize,
+) -> Report {
+  Report {
+    retirement,
+    latest_complete_day: complete.last().map(day => Date.from_day_number(day)),
+    merchants: items.size,
+    by_status: Map.of(
+      Status.all,
+      status => (Text(status.name), items.count(item => item.status() == status)),
+    ),
+    by_outlook: Map.of(
+      Outlook.all,
+      outlook => (Text(outlook.name), items.count(item => item.forecast().outlook == outlook)),
+    ),
+    earliest_finish: items.filter_map(item => item.forecast().earliest_finish).max(),
+    to_contact: in_order_of_contact(items).first_items(limit),
+  }
+}
+
+// The sort is stable, so ties stay in the order of the team's view.
+fn in_order_of_contact(items: [Progress]) -> List<Progress> {
+  var unfinished = items.filter(item => item.status() is not :finished)
+  unfinished.sort_by(item => (item.status() is :fading, -item.standing.value.recent_count))
+  unfinished
+}
