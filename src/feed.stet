@@ -8,7 +8,7 @@ import server/http { Request, SignedIn }
 import server/private_rows { Private }
 import server/verbs { Verbs }
 import ./access { MerchantId, Team, Viewer }
-import ./forecast { Forecast, Outlook }
+import ./forecast { Forecast, Outlook, Span }
 import ./paging { Paged, PageSize }
 import ./replacements
 import ./retirements { Notice }
@@ -120,6 +120,10 @@ pub data Progress is Json { merchant: Text, standing: format.Flat<Standing> }
 pub fn Progress.status(self) -> Status { @standing.value.assessment.value.status }
 
 pub fn Progress.forecast(self) -> Forecast { @standing.value.forecast.value }
+
+pub fn Progress.span_to_fill(self) -> Span? {
+  @forecast().span_to_fill(@standing.value.assessment.value.last_used)
+}
 
 // Each page looks at `limit` of the call's merchants, so that its cost is bounded. It's short if
 // some of them don't use the field, or have another status or outlook.

@@ -60,3 +60,13 @@ pub fn predict(now: Assessment, uses: Days, complete: Days, retires_on: Date) ->
 
   Forecast { earliest_finish: finish, earliest_finish_if_filled: if_filled, outlook }
 }
+
+// The days after one, up to and including another.
+pub data Span { after: DayNumber, through: DayNumber }
+
+// An item that's held up needs each lost day of this span. Returns none for any other item.
+pub fn Forecast.span_to_fill(self, last_used: Date) -> Span? {
+  (finish, if_filled) = (try @earliest_finish, try @earliest_finish_if_filled)
+  if if_filled >= finish { return none }
+  Span { after: last_used.day_number(), through: if_filled.day_number() }
+}

@@ -60,6 +60,15 @@ test "an item finishes on just the day that was forecast" (past: Past) {
     == if forecast.earliest_finish is none { none } else { wait_for_finish(past.uses(), []) }
 }
 
+test "an item isn't held up once the days that it needs are filled in" (past: Past) {
+  (uses, complete) = (past.uses(), past.complete())
+  last_used = Date.from_day_number(uses[uses.size - 1])
+  span = forecast_of(uses, complete).span_to_fill(last_used) else return
+  var filled = Set.of(complete)
+  for day in span.after + 1..=min(span.through, complete[complete.size - 1]) { filled.add(day) }
+  expect forecast_of(uses, filled.keys().sorted()).span_to_fill(last_used) is none
+}
+
 test "a gap of two thousand years has a forecast too" {
   uses: Days = [Date { year: 0, month: 1, day: 1 }.day_number(), new_year]
   expect forecast_of(uses, []).earliest_finish == Date { year: 4_048, month: 1, day: 7 }

@@ -1223,6 +1223,10 @@ fn dates_of(item: model.Item) -> List<Text> {
   [item.earliest_finish, item.earliest_finish_if_filled].filter_map(date => date?.text())
 }
 
+fn days_to_fill(path: Str) -> List<(Date, Int)> {
+  report_at(path).days_to_fill.map(entry => (entry.day, entry.merchants))
+}
+
 test "a merchant who has stopped finishes on the day that was forecast" with scenarios {
   with_retirement_on_1_may(path => {
     for (first, last, recent_count) in [("01-01", "03-15", 300), ("03-16", "04-02", 120)] {
@@ -1248,13 +1252,15 @@ test "a lost day at a month's end holds an item up until it's complete" with sce
     item = item_of("acme", path)
     expect item is model.Item { status: "fading", outlook: "at_risk", .. }
     expect dates_of(item) == ["2026-05-03", "2026-04-03"] and item.recent_count == 50
+    expect days_to_fill(path) == [(in_2026("03-30"), 1)]
 
     _ = upload("2026-03-30", [("someone_else", "ping")])
-    expect item_of("acme", path) == item
+    expect item_of("acme", path) == item and days_to_fill(path) == [(in_2026("03-30"), 1)]
 
     _ = complete("2026-03-30")
     expect item_of("acme", path)
       is model.Item { status: "finished", outlook: "ready", recent_count: 40, .. }
+    expect days_to_fill(path).is_empty()
   })
 }
 
@@ -1262,6 +1268,7 @@ test "a lost day that an item can do without doesn't hold it up" with scenarios 
   with_retirement_on_1_may(path => {
     upload_calls(acme_calls, "01-01", "03-15", lost: ["03-12"])
     expect dates_of(item_of("acme", path)) == ["2026-04-03", "2026-04-03"]
+    expect days_to_fill(path).is_empty()
   })
 }
 
@@ -1271,6 +1278,7 @@ test "a monthly caller's run starts again after the latest lost day" with scenar
     item = item_of("bob", path)
     expect item is model.Item { status: "fading", outlook: "at_risk", .. }
     expect dates_of(item) == ["2026-05-24", "2026-04-21"]
+    expect days_to_fill(path) == [(in_2026("04-15"), 1)]
   })
 }
 
@@ -1281,6 +1289,7 @@ test "a use after the latest complete day is forecast from that use" with scenar
     item = item_of("acme", path)
     expect item is model.Item { status: "open", outlook: "at_risk", .. }
     expect dates_of(item) == ["2026-05-07", "2026-05-07"] and item.recent_count == 120
+    expect days_to_fill(path).is_empty()
   })
 }
 
@@ -1372,10 +1381,14 @@ test "a report counts everyone, and lists whom to contact first" with scenarios 
     expect report.earliest_finish == in_2026("05-16")
     expect report.to_contact.map(contact => "{contact.merchant} {contact.item.value.recent_count}")
       == ["fay 315", "cat 70", "dan 70", "gus 24000", "acme 0", "bob 0"]
+    expect days_to_fill(path) == [(in_2026("03-30"), 2), (in_2026("04-15"), 1)]
     expect team().get("{path}/readiness").json_at("to_contact.4")
       == team().get("{path}/merchants").json_at("items.0")
-    expect report_at(path, limit: 1)
-      == model.Report { ..report, to_contact: report.to_contact[..1] }
+    expect report_at(path, limit: 1) == model.Report {
+      ..report,
+      to_contact: report.to_contact[..1],
+      days_to_fill: report.days_to_fill[..1],
+    }
   })
 }
 
@@ -1387,7 +1400,7 @@ test "a report is for the team alone, and needs a retirement but no merchants" w
     expect report.int_at("merchants") == 0 and report.json_at("earliest_finish") == "null"
     expect report.json_at("by_status") == `{"open":0,"fading":0,"finished":0}`
     expect report.json_at("by_outlook") == `{"ready":0,"overdue":0,"at_risk":0,"has_time":0}`
-    expect report.json_at("to_contact") == "[]"
+    expect report.json_at("to_contact") == "[]" and report.json_at("days_to_fill") == "[]"
 
     for outsider in [collector(), merchant("acme")] {
       expect outsider.get("{path}/readiness").status() == 403

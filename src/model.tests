@@ -127,6 +127,8 @@ pub fn Model.item(self, merchant: Str, name: Str, retires_on: Date) -> Item? {
 
 pub data Contact is Json { merchant: Text, item: format.Flat<Item> }
 
+pub data DayToFill is Json { day: Date, merchants: Int }
+
 pub data Report is Json {
   latest_complete_day: Date?,
   merchants: Int = 0,
@@ -134,6 +136,7 @@ pub data Report is Json {
   by_outlook: Map<Text, Int>,
   earliest_finish: Date? = none,
   to_contact: List<Contact> = [],
+  days_to_fill: List<DayToFill> = [],
 }
 
 pub fn Model.report(self, name: Str, retires_on: Date, limit: Size) -> Report {
@@ -143,6 +146,7 @@ pub fn Model.report(self, name: Str, retires_on: Date, limit: Size) -> Report {
     by_outlook: Map.of_pairs([("ready", 0), ("overdue", 0), ("at_risk", 0), ("has_time", 0)]),
   }
 
+  var needs = Map<Date, Int>()
   for merchant in Set.of(@sent.keys().map(key => key.0)) {
     item = @item(merchant, name, retires_on) else continue
     report.merchants += 1
@@ -151,12 +155,20 @@ pub fn Model.report(self, name: Str, retires_on: Date, limit: Size) -> Report {
     finish = item.earliest_finish else continue
     report.earliest_finish = max(finish, report.earliest_finish else finish)
     report.to_contact.push(Contact { merchant, item: format.Flat(item) })
+    if item.earliest_finish_if_filled is some(if_filled) and if_filled < finish {
+      for day in @lost_days_after(item.last_used) {
+        if day <= if_filled { needs.increment(day) }
+      }
+    }
   }
 
   report.to_contact.sort_by(contact => {
     (contact.item.value.status != "open", -contact.item.value.recent_count, contact.merchant)
   })
 
+  report.days_to_fill = needs.map((day, merchants) => DayToFill { day, merchants })
+  report.days_to_fill.sort_by(entry => (-entry.merchants, entry.day))
   report.to_contact.truncate(limit)
+  report.days_to_fill.truncate(limit)
   report
 }

@@ -6,7 +6,7 @@ import server/http { Request }
 import server/verbs { Verbs }
 import ./access { Team }
 import ./feed { Progress, Wanted }
-import ./forecast { Outlook }
+import ./forecast { Outlook, Span }
 import ./paging { PageSize }
 import ./retirements { Notice }
 import ./rhythm { Days, Status }
@@ -23,6 +23,8 @@ pub fn add_routes(edit router: http.Router<Text>) {
 
 data ListSize is http.Query { limit: PageSize = 50 }
 
+data DayToFill is Json { day: Date, merchants: Int }
+
 data Report {
   retirement: Notice,
   latest_complete_day: Date?,
@@ -31,6 +33,7 @@ data Report {
   by_outlook: Map<Text, Int>,
   earliest_finish: Date?,
   to_contact: List<Progress>,
+  days_to_fill: List<DayToFill>,
 }
 
 Report is Json { writes_null = true }
@@ -73,6 +76,8 @@ fn report_on(
     ),
     earliest_finish: items.filter_map(item => item.forecast().earliest_finish).max(),
     to_contact: in_order_of_contact(items).first_items(limit),
+    days_to_fill: days_to_fill(items.filter_map(item => item.span_to_fill()), complete)
+      .first_items(limit),
   }
 }
 
@@ -81,4 +86,30 @@ fn in_order_of_contact(items: [Progress]) -> List<Progress> {
   var unfinished = items.filter(item => item.status() is not :finished)
   unfinished.sort_by(item => (item.status() is :fading, -item.standing.value.recent_count))
   unfinished
+}
+
+// The lost days that these spans cover, most needed first and then oldest first. A span can be
+// centuries long, so this goes through the days once, and not once for each merchant.
+fn days_to_fill(spans: [Span], complete: Days) -> List<DayToFill> {
+  latest = complete.last() else return []
+  earliest = spans.map(span => span.after).min() else return []
+
+  // How many more spans cover the next day than this one.
+  var changes = Map<Int, Int>()
+  for span in spans {
+    changes.get_or_insert(span.after, 0) += 1
+    changes.get_or_insert(span.through, 0) -= 1
+  }
+
+  completed = Set.of(complete)
+  var needed = List<DayToFill>(), merchants = 0
+  for day in earliest + 1..latest {
+    merchants += (changes.get(day - 1) else 0)
+    if merchants > 0 and not completed.has(day) {
+      needed.push(DayToFill { day: Date.from_day_number(day), merchants })
+    }
+  }
+
+  needed.sort_by(entry => -entry.merchants)
+  needed
 }
