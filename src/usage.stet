@@ -75,9 +75,48 @@ spec fn has_last_count(history: History, state: State, merchant: Str, feature: F
   history.last_count == uses_on(state, merchant, feature, Date.from_day_number(last))
 }
 
-spec fn is_history(history: History, state: State, merchant: Str, feature: Feature) -> Bool {
+spec fn recent_uses(
+  days: [DayNumber],
+  complete: [DayNumber],
+  state: State,
+  merchant: Str,
+  feature: Feature,
+) -> Int {
+  days.sum(day => {
+    if counts_as_recent(day, complete) {
+      uses_on(state, merchant, feature, Date.from_day_number(day))
+    } else {
+      0
+    }
+  })
+}
+
+// From the 35th latest complete day onward, or any day if fewer are complete.
+spec fn counts_as_recent(day: Int, complete: [DayNumber]) -> Bool {
+  if complete.get(complete.size - 35) is some(first) { day >= first }
+}
+
+spec fn has_recent_count(
+  history: History,
+  complete: Days,
+  state: State,
+  merchant: Str,
+  feature: Feature,
+) -> Bool {
+  history.recent_count
+    == min(recent_uses(history.days, complete, state, merchant, feature), 9_223_372_036_854_775_807)
+}
+
+spec fn is_history(
+  history: History,
+  complete: Days,
+  state: State,
+  merchant: Str,
+  feature: Feature,
+) -> Bool {
   are_days_of_use(history.days, state, merchant, feature)
     and has_last_count(history, state, merchant, feature)
+    and has_recent_count(history, complete, state, merchant, feature)
 }
 
 // Returns a history for each of the call's `fields`, where none stands for the whole call. A row is
@@ -92,7 +131,7 @@ fn histories(
   spec merchant = viewer.merchant()
   claim result.size == fields.size
   claim every i in 0..fields.size {
-    is_history(result[i], state, merchant, Feature { call, field: fields[i] })
+    is_history(result[i], complete, state, merchant, Feature { call, field: fields[i] })
   }
 
   var found = List.filled(fields.size, History {})
@@ -108,6 +147,10 @@ fn histories(
 
     invariant every i in 0..fields.size {
       has_last_count(found[i], state, merchant, Feature { call, field: fields[i] })
+    }
+
+    invariant every i in 0..fields.size {
+      has_recent_count(found[i], complete, state, merchant, Feature { call, field: fields[i] })
     }
 
     add_day(edit found, fields, complete, row.key().2.day_number(), viewer.open(row.value()))
@@ -126,7 +169,7 @@ fn add_day(
   require found.size == fields.size
   claim found.size == fields.size
   claim every i in 0..fields.size {
-    is_extended(found[i], (old found)[i], day, count_of(fields[i], day_use))
+    is_extended(found[i], (old found)[i], complete, day, count_of(fields[i], day_use))
   }
 
   for at, field in fields {
@@ -140,8 +183,23 @@ fn add_day(
   }
 }
 
-spec fn is_extended(now: History, was: History, day: DayNumber, count: Int) -> Bool {
-  if count == 0 { now == was } else { now.days == was.days + [day] and now.last_count == count }
+spec fn is_extended(
+  now: History,
+  was: History,
+  complete: Days,
+  day: DayNumber,
+  count: Int,
+) -> Bool {
+  if count == 0 {
+    now == was
+  } else {
+    now.days == was.days + [day]
+      and now.last_count == count
+      and now.recent_count == min(
+        was.recent_count + (if counts_as_recent(day, complete) { count } else { 0 }),
+        Int.max_value(),
+      )
+  }
 }
 
 // This stops at the latest use, so it's quick for a feature that's still in use.
@@ -188,6 +246,8 @@ pub spec fn is_judged(
           == forecast.predict(standing.assessment.value, uses, complete, retires_on)
         and standing.last_count
           == uses_on(state, merchant, feature, standing.assessment.value.last_used)
+        and standing.recent_count
+          == min(recent_uses(uses, complete, state, merchant, feature), 9_223_372_036_854_775_807)
     }
   }
 }
@@ -201,7 +261,7 @@ pub type Judge {
   known: Map<(Text, Feature), History> = Map(),
 }
   claim are_complete_days(@complete, @state)
-  claim every key, history in @known { is_history(history, @state, key.0, key.1) }
+  claim every key, history in @known { is_history(history, @complete, @state, key.0, key.1) }
 
 pub fn Judge.new(state: State) -> Judge {
   claim identical(result.state, state)
@@ -224,7 +284,7 @@ pub fn Judge.read_ahead(edit self, viewer: Viewer, feature: Feature) {
 }
 
 fn Judge.history(self, viewer: Viewer, feature: Feature) -> History {
-  claim is_history(result, @state, viewer.merchant(), feature)
+  claim is_history(result, @complete, @state, viewer.merchant(), feature)
 
   @known.get((viewer.merchant(), feature))
     else histories(@state, @complete, viewer, feature.call, [feature.field])[0]
