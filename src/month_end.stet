@@ -40,9 +40,32 @@ pub fn starts_on(day: DayNumber) -> Bool {
 
 // The first day of the first month's end that begins on or after this day.
 pub fn next_start(from: DayNumber) -> DayNumber {
+  require from <= 2_932_893  // No later month's end begins on a Date.
+  claim never panics
+  claim terminates
+  claim from <= result <= from + 30 and is_start(result)
+  claim every day in from..result { not is_start(day) }
+
+  proof starts_within_month(from)
   var day = from
-  while not starts_on(day) { day += 1 }
+  while not starts_on(day) {
+    invariant from <= day and every earlier in from..day { not is_start(earlier) }
+
+    day += 1
+  }
+
   day
+}
+
+proof fn starts_within_month(from: DayNumber) {
+  require from <= 2_932_893
+  claim any day in from..=min(from + 30, 2_932_893) { is_start(day) }
+
+  spec date = time.date_of_epoch_day(from + 3)
+  time.date_round_trip_from_day(from + 3)
+  firsts_around(date)
+  prove is_start(from - date.day + time.month_length(date.year, date.month))
+  prove is_start(2_932_893)
 }
 
 // The 1st of a date's month and the 1st of the next have no other 1st between them.

@@ -44,11 +44,11 @@ fn usual_gap_in(uses: Days, last: DayNumber) -> Int {
 }
 
 // Since the last use, there have been this many complete days in a row.
-spec fn has_run_after(last: Int, complete: [DayNumber], length: Int) -> Bool {
+pub spec fn has_run_after(last: Int, complete: [DayNumber], length: Int) -> Bool {
   any start in complete { start > last and is_run(complete, start, length) }
 }
 
-spec fn is_run(complete: [DayNumber], start: Int, length: Int) -> Bool {
+pub spec fn is_run(complete: [DayNumber], start: Int, length: Int) -> Bool {
   every day in start..start + length {
     any seen in complete { seen == day }
   }
@@ -84,7 +84,7 @@ fn longest_run_after(last: DayNumber, complete: Days) -> Int {
   longest
 }
 
-spec fn is_whole_month_end(complete: [DayNumber], start: DayNumber) -> Bool {
+pub spec fn is_whole_month_end(complete: [DayNumber], start: DayNumber) -> Bool {
   month_end.is_start(start) and every day in start..start + 7 {
     any seen in complete { seen == day }
   }
