@@ -43,14 +43,26 @@ fn show(team: Team, request: Request, id: Str, size: ListSize) -> Report {
     retirement = error.found(state.retirements.get(id))
     notice = retirements.notice_of(state.retirements, id, retirement)
     judge = Judge(state)
-    report_on(notice, every_item(judge, team, retirement), judge.complete, size.limit)
+    merchants = usage.callers_of(state, team, retirement.feature.call, after: "", limit: none)
+    report_on(notice, items_of(judge, team, retirement, merchants), judge.complete, size.limit)
   })
 }
 
-// The team's view of the retirement, with no filter and no pages.
-fn every_item(judge: Judge, team: Team, retirement: Retirement) -> List<Progress> {
+// A proof doesn't know which row a walk with a limit finds, so only tests show that `merchants` has
+// each of the call's merchants once.
+fn items_of(judge: Judge, team: Team, retirement: Retirement, merchants: [Text]) -> List<Progress> {
+  claim if succeeds {
+    result.map(item => item.merchant)
+      == merchants.filter(merchant => usage.has_used(judge.state, merchant, retirement.feature))
+  }
+
+  claim if succeeds {
+    every item in result {
+      usage.is_judged(item.standing.value, judge.state, item.merchant, retirement)
+    }
+  }
+
   unfiltered = Wanted { status: none, outlook: none }
-  merchants = usage.callers_of(judge.state, team, retirement.feature.call, after: "", limit: none)
   merchants.filter_map(merchant => {
     feed.progress_of(judge, access.viewer_for(team.caller, merchant), unfiltered, retirement)
   })
@@ -62,6 +74,25 @@ fn report_on(
   complete: Days,
   limit: PageSize,
 ) -> Report {
+  // The limit cuts no count.
+  claim result.merchants == items.size
+  claim every status: Status {
+    result.by_status.get(status.name) == items.count(item => item.status() == status)
+  }
+
+  claim every outlook: Outlook {
+    result.by_outlook.get(outlook.name) == items.count(item => item.forecast().outlook == outlook)
+  }
+
+  claim every item in items {
+    if item.forecast().earliest_finish is some(day) {
+      result.earliest_finish is some(latest) and day <= latest
+    }
+  }
+
+  claim result.earliest_finish is none
+    or any item in items { item.forecast().earliest_finish == result.earliest_finish }
+
   Report {
     retirement,
     latest_complete_day: complete.last().map(day => Date.from_day_number(day)),
