@@ -31,13 +31,14 @@ A *feature* is a whole call, `{"call": …}`, or one of its fields, `{"call": �
 | `GET /retirements`, `GET /retirements/:id` | team | Shows them, soonest first |
 | `PATCH /retirements/:id` | team | Corrects `retires_on`, `replacement` or `guidance` |
 | `DELETE /retirements/:id` | team | Withdraws one |
-| `GET /retirements/:id/merchants?status=` | team | Shows each affected merchant's progress |
+| `GET /retirements/:id/merchants?status=&outlook=` | team | Shows each affected merchant's progress |
+| `GET /retirements/:id/readiness?limit=` | team | Reports who will be ready, whom to contact and which lost days to fill |
 | `POST`, `GET /merchants/:merchant/keys`, `DELETE …/keys/:id` | team | Issues, lists and revokes a merchant's keys |
 | `GET /unanswered` | team | Lists the threads where the merchant wrote last, in order of `waiting_since`: the time of their first message since the team last wrote there |
 | `POST /days/:day/counts` | collector | Uploads a batch of a day's `counts`: up to 5,000 rows and 2 MiB |
 | `PUT`, `DELETE /days/:day/complete` | collector | Says that all of the day's batches are in, or takes that back |
 | `GET /days` | team, collector | Lists the days that have data, as `partial` or `complete` |
-| `GET /merchants/:merchant/feed?status=` | that merchant, team | Shows the feed, soonest retirement first |
+| `GET /merchants/:merchant/feed?status=&outlook=` | that merchant, team | Shows the feed, soonest retirement first |
 | `GET /merchants/:merchant/threads` | that merchant, team | Lists the merchant's threads |
 | `GET`, `POST /merchants/:merchant/threads/:id` | that merchant, team | Reads the thread on retirement `:id`, or adds a `text` to it |
 | `GET /healthz` | anyone | Says that the server is up |
@@ -66,6 +67,37 @@ Counts can't show for certain that a merchant has a month-end job, so any use at
 
 Each item shows the evidence: `last_used`, `last_count`, `days_used`, `longest_gap_days`, `silent_days`, `silent_days_needed`, `unbroken_days`, `unbroken_days_needed`, `is_month_end_rhythm` and `awaits_month_end`. `unbroken_days` is the longest run, or 0, and `unbroken_days_needed` is the gap that it has to beat, plus one.
 
+## Who will be ready
+A day is *lost* if it's missing or partial and comes before the latest complete day. Each item also shows:
+- `earliest_finish`: the day whose completion would finish it, if each day after the latest complete one is completed in turn, and lost days stay lost. If no day is complete, that starts after the last use.
+- `earliest_finish_if_filled`: the same, had every day since the last use been completed in turn. It may be long past. Both dates are null once the item is finished.
+- `outlook`, the first that applies: `ready` if it's finished, `overdue` if the last use is on or after `retires_on`, `at_risk` if `earliest_finish` is, and else `has_time`. A list that's given both `status` and `outlook` has the items that match both.
+- `recent_count`: the uses of the feature from the 35th latest complete day onward, partial days included, or all of them if fewer days are complete. It stops at 9223372036854775807.
+
+**Both dates, and `has_time`, suppose that the merchant has stopped.** One who still calls every day can have `has_time` until shortly before the retirement, so read it beside `status` and `recent_count`. Nothing here depends on today's date, so check that `latest_complete_day` is recent too.
+
+An item is *held up* if `earliest_finish_if_filled` is before `earliest_finish`. It then *needs* each lost day after its last use, up to and including `earliest_finish_if_filled`.
+
+The readiness report covers every merchant with an item, as of one moment. Say that a call is retired on 1 May, `acme` made it daily through 10 March, and 30 March was lost. With the retirement's `id` in `ID`:
+
+    curl "127.0.0.1:8080/retirements/$ID/readiness?limit=10" -H "Authorization: Bearer $TEAM"
+
+    {"retirement": {"id": …, "retires_on": "2026-05-01", …},
+     "latest_complete_day": "2026-04-10",
+     "merchants": 1,
+     "by_status": {"open": 0, "fading": 1, "finished": 0},
+     "by_outlook": {"ready": 0, "overdue": 0, "at_risk": 1, "has_time": 0},
+     "earliest_finish": "2026-05-03",
+     "to_contact": [{"merchant": "acme", "status": "fading", …, "recent_count": 50,
+       "earliest_finish": "2026-05-03", "earliest_finish_if_filled": "2026-04-03", "outlook": "at_risk"}],
+     "days_to_fill": [{"day": "2026-03-30", "merchants": 1}]}
+
+So have the collector upload and complete 30 March. If `acme` made no call that day, they're then `ready`.
+
+The report's `earliest_finish` is the latest among the items. `to_contact` has the unfinished merchants: open before fading, then the highest `recent_count` first, then by id. `days_to_fill` has each day that some item needs, most needed first and then oldest first. `limit` (1 to 200, default 50) cuts just those two lists, and never a count.
+
+**A report can cover 50,000 merchants** who have called daily for a year with 10 fields in each row, and that took 16 s. For 5,000 it took 0.6 s with no fields, 1.3 s with 10 and 9 s with 100. Its time grows with all the rows that were ever uploaded for the call, even if just a field is retired. With short histories it covered 200,000 merchants, but not a million. One that needs over 30 s or 256 MiB fails with a 5xx, and never gives part. Uploads go on meanwhile, and the slowest took 0.12 s.
+
 ## What's proved, and what isn't
 The proofs trust the store, the calendar in the standard library, and sign-in to say who is calling.
 
@@ -76,10 +108,17 @@ The proofs trust the store, the calendar in the standard library, and sign-in to
 - If any day of use fell at a month's end, it finishes only after a month's end that began after the last use, and whose every day is complete. `awaits_month_end` is true just while that's still to come. A month's end is the four days before a 1st and the three from it on.
 - It does finish once the silence and a run are that long and it awaits no month's end. Until then it's fading or open just as described above.
 - A use that no complete day follows leaves it open, whatever came before.
-- The evidence that it shows is true of those days.
+- The evidence that it shows, and its `recent_count`, are true of those days.
+
+**Proved of a forecast,** from days before the year 4000:
+- With no more use, each coming day completed in turn and no earlier day changed, an item finishes exactly on its `earliest_finish`, and never before. Had no day since its last use been lost, it would finish exactly on `earliest_finish_if_filled`.
+- Both dates are null just when it's finished, and its `outlook` is as described above.
+- Once the days that it needs are complete, with no use, it's no longer held up.
+
+**Proved of a report:** of the merchants whom it finds for the call, it counts just those who have used the feature, each judged as in their own feed. `merchants`, `by_status`, `by_outlook` and `earliest_finish` are true of those items, whatever the `limit`. That it finds each of the call's merchants, and just once, is only tested. So are `to_contact`, `days_to_fill` and `latest_complete_day`, and that it sees one moment.
 
 **Proved of what's shown,** for each retirement or merchant that a page visits. That the pages visit them all, once each and in order, is only tested.
-- There's an item just if the merchant has used the feature, and it has any `status` that was asked for.
+- There's an item just if the merchant has used the feature, and it has any `status` and `outlook` that were asked for.
 - Another merchant's usage makes no difference to a feed's item, or to whether there is one.
 - No retirement covers the replacement that a notice shows, either by name or by retiring its whole call. It's the one that was posted, unless that's now being retired. There's always one to show, as long as replacements form no circle.
 - A feed shows the saved guidance just while the replacement that it goes with is staying, and otherwise none. `is_guidance_withheld` is true just when that hides some text.
@@ -99,7 +138,7 @@ The proofs trust the store, the calendar in the standard library, and sign-in to
 **Proved of waiting:** no change walks through stored usage, so a long history doesn't hold up other writers.
 
 **Only tested:**
-- That the handlers pass on the right caller, merchant and retirement, and send what was worked out. A plain model is compared with every field of every item's evidence, in the feed and the team's view, through paging, late and retracted uploads, days that are taken back, and crashes.
+- That the handlers pass on the right caller, merchant and retirement, and send what was worked out. A plain model is compared with every field of every item's evidence and forecast, in the feed, the team's view and the report, through paging, late and retracted uploads, days that are taken back, and crashes.
 - That no route's reply or refusal tells a merchant about another's usage or messages. How long a reply takes isn't tested.
 - That a retired replacement gives way to the one at the end of its own chain, and not just to any that's staying.
 - When a thread may start, which names are refused, keys and sign-in, and that valid requests are accepted.
