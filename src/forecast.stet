@@ -16,11 +16,7 @@ fn current_run(last: DayNumber, complete: Days) -> Run {
   claim result.start == last + 1 or every day in complete { day != result.start - 1 }
 
   var start = last + 1, next = last + 1
-  for at, day in complete {
-    invariant last < start <= next and next == max(last, complete[..at].last() else last) + 1
-    invariant rhythm.is_run(complete, start, next - start)
-    invariant start == last + 1 or every seen in complete { seen != start - 1 }
-
+  for day in complete {
     if day <= last { continue }
     if day > next { start = day }
     next = day + 1
@@ -175,7 +171,6 @@ pub proof fn filling_frees(uses: Days, complete: Days, retires_on: Date, span: S
 
   prove every day in complete { day <= latest }
   prove every day in filled { day <= latest }
-  prove is_before_year_4000(filled)
   span_in_days(uses, complete, retires_on)
   span_in_days(uses, filled, retires_on)
   unbroken_is_on_time(uses, filled, max(span.after, min(span.through, latest)))

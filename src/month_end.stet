@@ -62,10 +62,7 @@ proof fn starts_within_month(from: DayNumber) {
   claim any day in from..=min(from + 30, 2_932_893) { is_start(day) }
 
   spec date = time.date_of_epoch_day(from + 3)
-  time.date_round_trip_from_day(from + 3)
   firsts_around(date)
-  prove is_start(from - date.day + time.month_length(date.year, date.month))
-  prove is_start(2_932_893)
 }
 
 // The 1st of a date's month and the 1st of the next have no other 1st between them.

@@ -71,6 +71,7 @@ fn longest_run_after(last: DayNumber, complete: Days) -> Int {
       if complete[i] > last { (complete[i] < end) == (i < at) }
     }
 
+    // No run so far is longer than `longest`.
     invariant every first in complete {
       if first > last and first + longest < end { not is_run(complete, first, longest + 1) }
     }

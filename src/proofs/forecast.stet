@@ -5,8 +5,6 @@ proof fn silence_from(days: Days, day: DayNumber) {
 
   if days.find(day) is some(at) {
     count_differs_at(days, at, seen => seen > day - 1, seen => seen > day)
-  } else {
-    count_same(days, seen => seen > day - 1, seen => seen > day)
   }
 }
 
@@ -47,13 +45,7 @@ proof fn run_grows(
     == (rhythm.is_run(complete, start, length) or (start >= run.start and end <= today))
 
   run_has_days(later, start, length)
-  run_has_days(complete, start, length)
-  run_has_days(complete, run.start, run.next - run.start)
   prove every day in complete { day < run.next }
-  if rhythm.is_run(later, start, length) and end >= run.next {
-    prove later.has(end)
-    prove if start < run.start { later.has(run.start - 1) }
-  }
 }
 
 proof fn runs_grow(complete: Days, later: Days, today: DayNumber, last: DayNumber, length: Int) {
@@ -80,16 +72,6 @@ proof fn has_needed_run(uses: Days, complete: Days) {
   spec needed = now.unbroken_days_needed
   claim (now.unbroken_days >= needed)
     == any start: Int { start > last and rhythm.is_run(complete, start, needed) }
-
-  prove every start: Int {
-    if now.unbroken_days >= needed {
-      if rhythm.is_run(complete, start, now.unbroken_days) {
-        rhythm.is_run(complete, start, needed)
-      }
-    } else if rhythm.is_run(complete, start, needed) {
-      rhythm.is_run(complete, start, now.unbroken_days + 1) and any day in complete { day == start }
-    }
-  }
 }
 
 spec fn has_seen_month_end(last: Int, days: [DayNumber]) -> Bool {
@@ -127,8 +109,6 @@ proof fn month_end_comes(complete: Days, later: Days, today: DayNumber, last: Da
   }
 
   run_grows(complete, later, today, last, next, 7)
-  prove if today >= next + 6 { rhythm.is_whole_month_end(later, next) }
-  prove if next + 6 < run.next { rhythm.is_whole_month_end(complete, next) }
 }
 
 proof fn finish_day_is_exact(uses: Days, complete: Days, later: Days, today: DayNumber) {
@@ -147,21 +127,16 @@ proof fn finish_day_is_exact(uses: Days, complete: Days, later: Days, today: Day
   silence_grows(complete, later, (complete.last() else last) + 1, today, last)
   if now.awaits_month_end { month_end_comes(complete, later, today, last) }
   month_end_stays(complete, later, today, last)
-  time.date_round_trip_from_day(last)
   spec run = current_run(last, complete)
   prove then.longest_gap_days == now.longest_gap_days
   spec needed = now.unbroken_days_needed
   prove if now.unbroken_days < needed { run.start + needed > run.next } by {
     has_needed_run(uses, complete)
-    prove not rhythm.is_run(complete, run.start, needed)
   }
 
   prove (then.unbroken_days >= needed)
       == (now.unbroken_days >= needed or today >= run.start + needed - 1) by {
-    has_needed_run(uses, complete)
-    has_needed_run(uses, later)
     runs_grow(complete, later, today, last, needed)
-    run_grows(complete, later, today, last, run.start, needed)
   }
 }
 
@@ -174,9 +149,6 @@ proof fn fits_in_date(uses: Days, complete: Days) {
     uses[uses.size - 1] < finish <= 2_932_896
       and time.epoch_day(time.date_of_epoch_day(finish)) == finish
   }
-
-  time.date_round_trip_from_day(uses[uses.size - 1])
-  time.date_round_trip_from_day(finish)
 }
 
 // With no day lost since the last use, an item is on course for the day that it would have
@@ -197,7 +169,6 @@ proof fn unbroken_is_on_time(uses: Days, filled: Days, through: DayNumber) {
 
   claim now.status is :finished or finish_day(now, filled) <= best
 
-  time.date_round_trip_from_day(last)
   run_is_silence(filled, last, through)
   has_needed_run(uses, filled)
   run_has_days(filled, last + 1, now.unbroken_days_needed)
@@ -213,7 +184,6 @@ proof fn unbroken_is_on_time(uses: Days, filled: Days, through: DayNumber) {
     prove if through > last { filled.has(through) }
     prove run.next == through + 1
     prove if run.start > last + 1 { filled.has(run.start - 1) }
-    prove run.start == last + 1
   }
 }
 
@@ -243,12 +213,4 @@ proof fn span_in_days(uses: Days, complete: Days, retires_on: Date) {
       and now.status is not :finished
       and best < finish_day(now, complete)
   }
-
-  time.date_round_trip_from_day(uses[uses.size - 1])
-  fits_in_date(uses, complete)
-  fits_in_date(uses, [])
-  time.epoch_day_is_monotonic(
-    time.date_of_epoch_day(best),
-    time.date_of_epoch_day(finish_day(now, complete)),
-  )
 }
