@@ -44,7 +44,7 @@ fn usual_gap_in(uses: Days, last: DayNumber) -> Int {
 }
 
 // Since the last use, there have been this many complete days in a row.
-pub spec fn has_run_after(last: Int, complete: [DayNumber], length: Int) -> Bool {
+spec fn has_run_after(last: Int, complete: [DayNumber], length: Int) -> Bool {
   any start in complete { start > last and is_run(complete, start, length) }
 }
 
