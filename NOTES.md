@@ -1,13 +1,13 @@
 # Notes
 
 ## Open questions about the spec
-None.
+- Should the team be refused an alternative that's already being retired? The ticket on alternatives shows every one but the replacement, and rule 4 forbids showing one that's being retired. Rule 4 is kept, by leaving it out. The ticket gives no refusal for it, so the request is accepted, and only the reply's list tells the team.
 
 ## Rules that must always hold
 1. I'm never told that I've finished until I've been seen silent for more days in a row than my longest earlier gap. If I've ever used the retired call or field at a month's end, I'm not told until a whole later month's end has been uploaded without a use. Once those have happened and my silence is long enough, I am told.
 2. If I use a retired call or field again, my item reopens.
 3. A day whose usage wasn't uploaded never counts as my silence.
-4. I'm never told to move to something that's itself being retired. My feed never shows guidance while the replacement that it goes with is being retired.
+4. I'm never told to move to something that's itself being retired, whether as a replacement or as an alternative. My feed never shows guidance while the replacement that it goes with is being retired.
 5. My feed has the retirements that my own traffic runs into, and no others.
 6. No other merchant can see my feed or my threads, or write in them.
 7. Only the migration team changes retirements, and only the collector changes usage.
@@ -15,6 +15,8 @@ None.
 9. If I make no more use, each coming day is completed in turn and no earlier day changes, I finish exactly on my `earliest_finish`, and never before.
 10. Once the days that my item needs are filled in with no use by me, it's no longer held up.
 11. A readiness report counts each affected merchant once, just as their own feed shows them. One that can't cover everyone fails.
+12. Alternatives never change which items I have, or how they're judged.
+13. A correction that doesn't send `alternatives` never loses the saved ones.
 
 ## Other rules
 - A gap is every calendar day between two uses, even one with no uploaded data. So a long outage makes items close later.
@@ -30,6 +32,7 @@ None.
 - Passing a retirement's date changes nothing about its items. An outlook goes by the days that were uploaded, so an item can still be `has_time` after that date if uploads are behind.
 - A feature has one retirement at most, but a call and its fields may each have their own. Retiring a call retires its fields, and retiring a field leaves its call.
 - A replacement that's already being retired is refused. If it's retired later, notices recommend its replacement instead, and so on.
+- An alternative that's being retired, by name or with its whole call, stays saved but is left out, for the team too. Nothing takes its place, and it shows again if that retirement is withdrawn.
 - A correction that changes the replacement and sends no `guidance` empties the guidance. It's compared with the replacement that was posted or last corrected, and not with one that's recommended in its place.
 - While a replacement is being retired, a correction with `guidance` alone is refused even if the saved text or the new one is empty. So is one that sends that replacement again.
 - Names of calls and fields have up to 200 bytes, and are compared exactly. A row has up to 1,000 fields.
