@@ -1443,3 +1443,86 @@ test "whatever fails, a report has all of an upload that races with it, or none"
     }
   })
 }
+
+const checkout = "POST /v1/checkout"
+const links = "POST /v1/links"
+
+// Charges is retired in favor of intents, or else links or checkout. Acme moved from charges to
+// checkout after 10 March, and Bob only ever called checkout. The scene is given the retirement's
+// path.
+fn with_alternatives(scene: fn(Str)) {
+  with_server(() => {
+    upload_calls(acme_calls, "01-01", "03-15")
+    for day in in_2026("01-01").through(in_2026("03-15")) {
+      _ = upload("{day}", [("bob", checkout)])
+      if day > in_2026("03-10") { _ = upload("{day}", [("acme", checkout)], count: 10) }
+    }
+
+    posted = retire(charges, intents, "2026-05-01", "Move to intents", [links, checkout])
+    path = "/retirements/{posted.text_at("id")}"
+    expect posted.status() == 201 and posted.body == team().get(path).body
+    scene(path)
+  })
+}
+
+// The notice at this path, which has to be the same in the team's list, the report and Acme's feed.
+fn notice_at(path: Str) -> retirements.Notice {
+  notice = team().get(path).body
+  expect team().get("/retirements").json_at("items.0") == notice
+  expect team().get("{path}/readiness").json_at("retirement") == notice
+  expect merchant("acme").get("/merchants/acme/feed").json_at("items.0.retirement") == notice
+  json.decode<retirements.Notice>(notice)
+}
+
+test "alternatives are shown everywhere in the team's order, and outlast a crash" with scenarios {
+  with_alternatives(path => {
+    expect team().get(path).json_at("alternatives")
+      == `[{"call":"POST /v1/links"},{"call":"POST /v1/checkout"}]`
+    earlier = notice_at(path)
+
+    kill()
+    start([])
+    expect notice_at(path) == earlier
+  })
+}
+
+test "an alternative is left out while it's the replacement that's shown" with scenarios {
+  with_server(() => {
+    posted = retire("charges", "intents", alternatives: ["orders", "orders.note"])
+    path = "/retirements/{posted.text_at("id")}"
+    later = retire("intents", "orders", alternatives: ["orders"])
+    expect later.json_at("alternatives") == "[]"
+    expect team().get(path).json_at("alternatives") == `[{"call":"orders","field":"note"}]`
+
+    _ = team().delete("/retirements/{later.text_at("id")}")
+    expect team().get(path).body == posted.body
+  })
+}
+
+const bad_alternatives: List<Str> = [
+  `[{"call":"a"},{"call":"b"},{"call":"c"},{"call":"d"},{"call":"e"},{"call":"f"}]`,
+  `[{"call":"POST /v1/checkout"},{"call":"POST /v1/checkout"}]`,
+  `[{"call":"a","field":"x"},{"call":"b"},{"field":"x","call":"a"}]`,
+  `[{"call":"a"},{"call":"a","field":null}]`,
+  `[{"call":""}]`,
+  `[{"call":"a","field":""}]`,
+  `[{"call":"a\u200bb"}]`,
+  `[{"field":"x"}]`,
+  `["POST /v1/links"]`,
+  `[null]`,
+  `{"call":"a"}`,
+  `null`,
+]
+
+test "a retirement is refused unless its alternatives are up to five different features"
+    with scenarios {
+  with_server(() => {
+    rest = `,"feature":{"call":"charges"},"replacement":{"call":"b"},"retires_on":"2026-05-01"}`
+    for list in bad_alternatives {
+      expect team().post("/retirements", `{"alternatives":` + list + rest).status() == 400
+    }
+
+    expect team().get("/retirements").int_at("items.size") == 0
+    expect team().post("/retirements", `{"alternatives":[]` + rest).status() == 201
+  })
+}

@@ -25,6 +25,7 @@ pub data Notice is Json {
   feature: Feature,
   retires_on: Date,
   replacement: Feature,
+  alternatives: List<Feature>,
   guidance: Text,
   is_guidance_withheld: Bool,
 }
@@ -42,8 +43,9 @@ pub fn notice_of(retirements: Retirements, id: Str, retirement: Retirement) -> N
 
   Retirement { feature, retires_on, guidance, .. } = retirement
   replacement = replacements.recommendation(retirements, retirement)
+  alternatives = retirement.alternatives.filter(alternative => alternative != replacement)
   is_guidance_withheld = replacement != retirement.replacement and not guidance.is_empty()
-  Notice { id, feature, retires_on, replacement, guidance, is_guidance_withheld }
+  Notice { id, feature, retires_on, replacement, alternatives, guidance, is_guidance_withheld }
 }
 
 // Call this once the retirement is in the table, so that it can't be its own replacement.
@@ -53,16 +55,20 @@ fn check_replacement(retirements: Retirements, replacement: Feature) {
   }
 }
 
+type Alternatives = List<VisibleFeature>
+  where it.size <= 5 and Set.of(it).size == it.size, "must have at most 5 features, all different"
+
 data NewRetirement is Json {
   feature: VisibleFeature,
   retires_on: Date,
   replacement: VisibleFeature,
+  alternatives: Alternatives = [],
   guidance: Guidance = "",
 }
 
 fn create(team: Team, request: Request, new: NewRetirement) -> Response {
-  NewRetirement { feature, retires_on, replacement, guidance } = new
-  retirement = Retirement { feature, retires_on, replacement, guidance }
+  NewRetirement { feature, retires_on, replacement, alternatives, guidance } = new
+  retirement = Retirement { feature, retires_on, replacement, guidance, alternatives }
   database.write(request, team.caller, (state, tx) => {
     access.permit(tx, :team)
     id = tx.new_id()

@@ -23,13 +23,25 @@ pub fn feature_named(name: Str) -> Feature {
   Feature { call, field }
 }
 
-pub fn retire(name: Str, replacement: Str, on: Str = "2027-09-01", guidance: Str? = none) -> Reply {
+pub fn features_named(names: [Str]) -> List<Feature> { names.map(name => feature_named(name)) }
+
+pub fn retire(
+  name: Str,
+  replacement: Str,
+  on: Str = "2027-09-01",
+  guidance: Str? = none,
+  alternatives: [Str] = [],
+) -> Reply {
   var body = json.object()
     .put("feature", feature_named(name))
     .put("replacement", feature_named(replacement))
     .put("retires_on", on)
 
   if guidance is some(text) { body = body.put("guidance", text) }
+  if not alternatives.is_empty() {
+    body = body.put("alternatives", features_named(alternatives))
+  }
+
   team().post("/retirements", body.finish())
 }
 

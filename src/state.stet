@@ -11,8 +11,14 @@ import ./replacements
 
 pub type Guidance = Text where it.char_count() <= 4_000
 
-// `replacement` is as it was posted. Show `replacements.recommendation` instead.
-pub data Retirement { feature: Feature, retires_on: Date, replacement: Feature, guidance: Guidance }
+// `replacement` and `alternatives` are as the team gave them. Show `retirements.notice_of` instead.
+pub data Retirement {
+  feature: Feature,
+  retires_on: Date,
+  replacement: Feature,
+  guidance: Guidance,
+  alternatives: List<Feature> = [],
+}
 
 pub data RetirementIndexes { feature: store.Index<FeatureKey>, date: store.Index<Date> }
 
