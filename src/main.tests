@@ -7,7 +7,7 @@ import server/request_search
 import server/scenarios { Reply, TestClient, anonymous, kill, start }
 import server/two_worlds
 import ./model
-import ./scenes { collector, complete, merchant, retire, team, upload, upload_days }
+import ./scenes { collector, complete, features_named, merchant, retire, team, upload, upload_days }
 
 fn with_server(scene: fn()) { scenarios.run(main, settings: scenes.settings, scene) }
 
@@ -1496,6 +1496,31 @@ test "an alternative is left out while it's the replacement that's shown" with s
 
     _ = team().delete("/retirements/{later.text_at("id")}")
     expect team().get(path).body == posted.body
+  })
+}
+
+test "an alternative is left out while it's being retired, and nothing takes its place"
+    with scenarios {
+  with_alternatives(path => {
+    earlier = notice_at(path)
+    id = retire(links, orders).text_at("id")
+    expect notice_at(path)
+      == retirements.Notice { ..earlier, alternatives: features_named([checkout]) }
+
+    _ = team().delete("/retirements/{id}")
+    expect notice_at(path) == earlier
+  })
+}
+
+test "an alternative that's already being retired, even by its own notice, isn't shown"
+    with scenarios {
+  (retired, shown): (Str, List<Str>) = each(("links", []), ("links.note", ["links"]))
+  with_server(() => {
+    _ = retire(retired, "orders")
+    posted =
+      retire("charges", "intents", alternatives: ["charges", "charges.x", "links", "links.note"])
+    expect posted.status() == 201
+    expect posted.json_at("alternatives") == json.encode(features_named(shown))
   })
 }
 

@@ -20,6 +20,7 @@ pub fn add_routes(edit router: http.Router<Text>) {
 
 // A retirement as it's shown. Its replacement is the one that's recommended today. Guidance that
 // goes with another is withheld from feeds, and only shown here so that the team can rewrite it.
+// Its alternatives leave out that replacement, and any that are being retired.
 pub data Notice is Json {
   id: Text,
   feature: Feature,
@@ -43,7 +44,10 @@ pub fn notice_of(retirements: Retirements, id: Str, retirement: Retirement) -> N
 
   Retirement { feature, retires_on, guidance, .. } = retirement
   replacement = replacements.recommendation(retirements, retirement)
-  alternatives = retirement.alternatives.filter(alternative => alternative != replacement)
+  alternatives = retirement.alternatives.filter(alternative => {
+    alternative != replacement and replacements.retirement_of(retirements, alternative) is none
+  })
+
   is_guidance_withheld = replacement != retirement.replacement and not guidance.is_empty()
   Notice { id, feature, retires_on, replacement, alternatives, guidance, is_guidance_withheld }
 }
