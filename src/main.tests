@@ -1551,3 +1551,109 @@ test "a retirement is refused unless its alternatives are up to five different f
     expect team().post("/retirements", `{"alternatives":[]` + rest).status() == 201
   })
 }
+
+fn offer(path: Str, names: [Str]) -> Reply {
+  team().patch(path, json.object().put("alternatives", features_named(names)).finish())
+}
+
+const to_checkout = `{"replacement":{"call":"POST /v1/checkout"}}`
+const to_intents = `{"replacement":{"call":"POST /v1/intents"}}`
+
+test "alternatives give nobody an item, and clearing them changes nothing else" with scenarios {
+  with_alternatives(path => {
+    item = item_of("acme", path)
+    expect item is model.Item { status: "fading", outlook: "has_time", recent_count: 300, .. }
+    expect item.earliest_finish == in_2026("04-03")
+    expect merchant("acme").get("/merchants/acme/feed").int_at("items.size") == 1
+    expect merchant("bob").get("/merchants/bob/feed").int_at("items.size") == 0
+    (notice, report) = (notice_at(path), report_at(path))
+    expect report.merchants == 1
+
+    expect offer(path, []).status() == 200
+    expect notice_at(path) == retirements.Notice { ..notice, alternatives: [] }
+    expect item_of("acme", path) == item and report_at(path) == report
+  })
+}
+
+test "a new date keeps the alternatives, and new alternatives keep the guidance" with scenarios {
+  with_alternatives(path => {
+    expect team().patch(path, `{"retires_on":"2026-06-01"}`).status() == 200
+    expect notice_at(path).alternatives == features_named([links, checkout])
+
+    expect offer(path, [checkout]).status() == 200
+    expect notice_at(path).alternatives == features_named([checkout])
+    expect advice_at(path) == (intents, "Move to intents", false)
+  })
+}
+
+test "an alternative that was made the replacement comes back when that changes" with scenarios {
+  with_alternatives(path => {
+    expect team().patch(path, to_checkout).status() == 200
+    expect advice_at(path) == (checkout, "", false)
+    expect notice_at(path).alternatives == features_named([links])
+
+    expect team().patch(path, to_intents).status() == 200
+    expect notice_at(path).alternatives == features_named([links, checkout])
+  })
+}
+
+test "a correction keeps an alternative that's left out for being retired" with scenarios {
+  with_alternatives(path => {
+    id = retire(links, orders).text_at("id")
+    expect team().patch(path, to_orders).status() == 200
+    _ = team().delete("/retirements/{id}")
+    expect notice_at(path).alternatives == features_named([links, checkout])
+  })
+}
+
+test "alternatives can be corrected while the guidance is withheld, which keeps it" with scenarios {
+  with_replacement_retired((first, _) => {
+    expect offer(first, [intents, links]).json_at("alternatives") == `[{"call":"POST /v1/links"}]`
+    expect advice_at(first) == (orders, "Move to intents", true)
+  })
+}
+
+test "a correction with bad alternatives changes nothing" with scenarios {
+  with_alternatives(path => {
+    earlier = notice_at(path)
+    postponed = `{"retires_on":"2026-06-01","alternatives":`
+    for list in bad_alternatives {
+      expect team().patch(path, postponed + list + "}").status() == 400
+    }
+
+    expect notice_at(path) == earlier
+
+    five = features_named(["a", "b", "c", "d", "e"])
+    expect team().patch(path, postponed + json.encode(five) + "}").status() == 200
+    expect notice_at(path)
+      == retirements.Notice { ..earlier, retires_on: in_2026("06-01"), alternatives: five }
+  })
+}
+
+test "a retirement with no alternatives can be given both a call and its field" with scenarios {
+  with_alternatives(_ => {
+    posted = retire("POST /v1/refunds.reason", "POST /v1/refunds.reason_code")
+    expect posted.json_at("alternatives") == "[]"
+
+    path = "/retirements/{posted.text_at("id")}"
+    expect offer(path, [links, "{links}.note"]).status() == 200
+    expect team().get(path).json_at("alternatives")
+      == `[{"call":"POST /v1/links"},{"call":"POST /v1/links","field":"note"}]`
+  })
+}
+
+test "whatever fails, a correction doesn't undo the alternatives that race with it" with scenarios {
+  set_time_limit(5m)
+  with_server(() => {
+    path = "/retirements/{retire(charges, intents, alternatives: [links]).text_at("id")}"
+    replies = simulate(() => tasks.map_index(2, i => {
+      if i == 0 { offer(path, [checkout]) } else { team().patch(path, to_orders) }
+    }))
+
+    notice = json.decode<retirements.Notice>(team().get(path).body)
+    is_new = notice.alternatives == features_named([checkout])
+    expect is_new or notice.alternatives == features_named([links])
+    if replies[0].end is :status(200) { expect is_new }
+    if replies[1].end is :status(200) { expect notice.replacement.call == orders }
+  })
+}

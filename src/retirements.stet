@@ -101,7 +101,13 @@ fn show(_: Team, request: Request, id: Str) -> Notice {
   })
 }
 
-data Correction { retires_on: Date?, replacement: VisibleFeature?, guidance: Guidance? }
+data Correction {
+  retires_on: Date?,
+  replacement: VisibleFeature?,
+  alternatives: Alternatives?,
+  guidance: Guidance?,
+}
+
 Correction is Json { null_is_none = false }
 
 fn corrected(retirements: Retirements, saved: Retirement, correction: Correction) -> Retirement {
@@ -133,6 +139,7 @@ fn corrected(retirements: Retirements, saved: Retirement, correction: Correction
     retirement.replacement = replacement
   }
 
+  if correction.alternatives is some(alternatives) { retirement.alternatives = alternatives }
   if correction.guidance is some(guidance) { retirement.guidance = guidance }
   retirement
 }

@@ -7,13 +7,26 @@ fn verdicts_on(name: Str) -> List<Bool> {
     named => {
       feature = Text(named.finish())
       correction = json.try_decode<Correction>(`{"replacement":` + feature + "}")
-      [is_accepted(feature, plain), is_accepted(plain, feature), correction is not none]
+      new_list = json.try_decode<Correction>(`{"alternatives":[` + feature + "]}")
+      [
+        is_accepted(feature, plain, plain),
+        is_accepted(plain, feature, plain),
+        is_accepted(plain, plain, feature),
+        correction is not none,
+        new_list is not none,
+      ]
     }
   )
 }
 
-fn is_accepted(feature: Str, replacement: Str) -> Bool {
-  body = `{"retires_on":"2027-09-01","feature":` + feature + `,"replacement":` + replacement + "}"
+fn is_accepted(feature: Str, replacement: Str, alternative: Str) -> Bool {
+  body = `{"retires_on":"2027-09-01","feature":`
+    + feature
+    + `,"replacement":`
+    + replacement
+    + `,"alternatives":[`
+    + alternative
+    + "]}"
   json.try_decode<NewRetirement>(body) is not none
 }
 
