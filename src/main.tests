@@ -1657,3 +1657,28 @@ test "whatever fails, a correction doesn't undo the alternatives that race with 
     if replies[1].end is :status(200) { expect notice.replacement.call == orders }
   })
 }
+
+// The last build without alternatives wrote this. It has one retirement.
+const old_journal: [u8] = embed "before_alternatives.journal"
+
+test "a retirement that was saved before alternatives has none, and can be given some"
+    with scenarios {
+  scenarios.run(main, settings: scenes.settings, files: [("data/state.1", old_journal)], () => {
+    saved = retirements.Notice {
+      id: "0664813ba3e338b99b9b35257278fe7d",
+      feature: scenes.feature_named(charges),
+      retires_on: in_2026("05-01"),
+      replacement: scenes.feature_named(intents),
+      alternatives: [],
+      guidance: "Move to intents",
+      is_guidance_withheld: false,
+    }
+
+    path = "/retirements/{saved.id}"
+    _ = upload("2026-03-10", [("acme", charges)])
+    expect team().get(path).json_at("alternatives") == "[]" and notice_at(path) == saved
+    expect offer(path, [checkout]).status() == 200
+    expect notice_at(path)
+      == retirements.Notice { ..saved, alternatives: features_named([checkout]) }
+  })
+}
