@@ -8,6 +8,7 @@ import server/http { Request, SignedIn }
 import server/private_rows { Private }
 import server/verbs { Verbs }
 import ./access { MerchantId, Team, Viewer }
+import ./feature { Feature }
 import ./forecast { Forecast, Outlook, Span }
 import ./paging { Paged, PageSize }
 import ./replacements
@@ -108,6 +109,13 @@ fn item_for(
     item.retirement.guidance == if is_current { retirement.guidance } else { "" }
   }
 
+  // A merchant is never offered an alternative that's itself going away.
+  claim if result is some(item) {
+    every offered in item.retirement.alternatives {
+      replacements.is_staying(state.retirements, offered)
+    }
+  }
+
   standing = try judge.standing(viewer, retirement)
   if not wanted.includes(standing) { return none }
   var notice = retirements.notice_of(judge.state.retirements, id, retirement)
@@ -181,4 +189,25 @@ pub fn hides_other_merchants(
   after = item_for(Judge(state), viewer, wanted, id, retirement)
   proof usage.is_judged_by_own_rows(was, state, viewer.merchant(), retirement)
   proof_only(identical(before, after))
+}
+
+// Alternatives make no difference to whether a feed has an item, or to how it's judged. The two
+// states may differ in any retirement, so this covers the other retirements' alternatives too.
+// Nothing calls this.
+pub fn ignores_alternatives(
+  one: State,
+  other: State,
+  viewer: Viewer,
+  wanted: Wanted,
+  id: Str,
+  retirement: Retirement,
+  alternatives: List<Feature>,
+) -> ProofOnly<Bool> fails nothing {
+  proved require identical(one.usage, other.usage) and identical(one.days, other.days)
+  claim result
+
+  before = item_for(Judge(one), viewer, wanted, id, retirement)
+  after = item_for(Judge(other), viewer, wanted, id, Retirement { ..retirement, alternatives })
+  proof usage.is_judged_by_own_rows(one, other, viewer.merchant(), retirement)
+  proof_only(identical(before?.standing, after?.standing))
 }

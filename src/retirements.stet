@@ -42,6 +42,10 @@ pub fn notice_of(retirements: Retirements, id: Str, retirement: Retirement) -> N
     == (retirement.guidance != ""
       and not replacements.is_staying(retirements, retirement.replacement))
 
+  claim result.alternatives == retirement.alternatives.filter(alternative => {
+    alternative != result.replacement and replacements.is_staying(retirements, alternative)
+  })
+
   Retirement { feature, retires_on, guidance, .. } = retirement
   replacement = replacements.recommendation(retirements, retirement)
   alternatives = retirement.alternatives.filter(alternative => {
@@ -121,6 +125,16 @@ fn corrected(retirements: Retirements, saved: Retirement, correction: Correction
   // guidance.
   claim if succeeds and correction.replacement is some(sent) {
     result.replacement == sent and replacements.is_staying(retirements, sent)
+  }
+
+  // The saved alternatives are kept, even those that aren't shown, unless a new list is sent.
+  claim if succeeds {
+    result.alternatives == (correction.alternatives else saved.alternatives)
+  }
+
+  // A list that's sent alone is always taken, and changes nothing else.
+  claim if correction is Correction { retires_on: none, replacement: none, guidance: none, .. } {
+    succeeds and Retirement { ..result, alternatives: saved.alternatives } == saved
   }
 
   is_guidance_alone = correction.guidance is not none and correction.replacement is none
