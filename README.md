@@ -12,7 +12,8 @@ Each of those settings is a list of `name:token`, separated by commas. `HOST` an
 
     curl 127.0.0.1:8080/retirements -H "Authorization: Bearer $TEAM" --json '{
       "feature": {"call": "POST /v1/charges", "field": "source"}, "retires_on": "2027-09-01",
-      "replacement": {"call": "POST /v1/charges", "field": "payment_method"}}'
+      "replacement": {"call": "POST /v1/charges", "field": "payment_method"},
+      "alternatives": [{"call": "POST /v1/checkout"}]}'
 
     curl 127.0.0.1:8080/days/2026-12-31/counts -H "Authorization: Bearer $COLLECTOR" --json '{"counts": [
       {"merchant": "acme", "call": "POST /v1/charges", "count": 40, "fields": {"source": 12}}]}'
@@ -27,9 +28,9 @@ A *feature* is a whole call, `{"call": …}`, or one of its fields, `{"call": �
 
 | Route | Who | What it does |
 |-|-|-|
-| `POST /retirements` | team | Retires a `feature`, with `retires_on`, a `replacement` and optional `guidance` |
+| `POST /retirements` | team | Retires a `feature`, with `retires_on`, a `replacement` and optional `alternatives` and `guidance` |
 | `GET /retirements`, `GET /retirements/:id` | team | Shows them, soonest first |
-| `PATCH /retirements/:id` | team | Corrects `retires_on`, `replacement` or `guidance` |
+| `PATCH /retirements/:id` | team | Corrects `retires_on`, `replacement`, `alternatives` or `guidance` |
 | `DELETE /retirements/:id` | team | Withdraws one |
 | `GET /retirements/:id/merchants?status=&outlook=` | team | Shows each affected merchant's progress |
 | `GET /retirements/:id/readiness?limit=` | team | Reports who will be ready, whom to contact and which lost days to fill |
@@ -53,6 +54,18 @@ A notice's `guidance` goes with the replacement that was posted, or last correct
 - A correction with `guidance` but no `replacement` gets 409 `replacement_retired`, so send both.
 
 If the later retirement is withdrawn, the text shows again. The service doesn't read the words of guidance, so it can't tell if they name something else that's being retired.
+
+## Alternatives
+A retirement's `alternatives` are up to five other features that a merchant may move to. Wherever the retirement is shown they're in the order that the team gave, or `[]`. The one that was posted above is shown as:
+
+    {"id": …, "feature": {"call": "POST /v1/charges", "field": "source"}, "retires_on": "2027-09-01",
+     "replacement": {"call": "POST /v1/charges", "field": "payment_method"},
+     "alternatives": [{"call": "POST /v1/checkout"}],
+     "guidance": "", "is_guidance_withheld": false}
+
+**An alternative is left out while it's the replacement that's shown, or is itself being retired,** by name or with its whole call. That's so for merchants and the team alike. It's still accepted and saved, and shows again when neither is so.
+
+A correction that sends `alternatives` replaces the whole list, including any that are left out, and `[]` clears it. Any other correction keeps the list. Changing only the alternatives keeps the guidance. A request gets 400 if its `alternatives` is null or otherwise not a list of features, has more than five, names one twice, or has a name that a replacement couldn't have.
 
 ## How an item is judged
 Its *silence* is the number of complete days since the merchant last used the feature. A *run* is complete days in a row since then, so a missing or partial day ends one. A *gap* is the calendar days between two of their uses of it. A *month's end* is a month's last four days and the next one's first three.
@@ -121,6 +134,8 @@ The proofs trust the store, the calendar in the standard library, and sign-in to
 - There's an item just if the merchant has used the feature, and it has any `status` and `outlook` that were asked for.
 - Another merchant's usage makes no difference to a feed's item, or to whether there is one.
 - No retirement covers the replacement that a notice shows, either by name or by retiring its whole call. It's the one that was posted, unless that's now being retired. There's always one to show, as long as replacements form no circle.
+- A notice's alternatives are the saved ones, in order, without the replacement that it shows or any that a retirement covers.
+- No retirement's alternatives make a difference to whether a feed has an item, or to how it's judged.
 - A feed shows the saved guidance just while the replacement that it goes with is staying, and otherwise none. `is_guidance_withheld` is true just when that hides some text.
 - Leave to open a merchant's usage and threads is given to just that merchant and the team. That each row opened is that merchant's is checked on every read.
 
@@ -131,7 +146,7 @@ The proofs trust the store, the calendar in the standard library, and sign-in to
 - Only a thread's merchant and the team add to it, and messages are never edited or removed.
 - A thread that starts to wait is given the time of that change as its place in the queue, and no change moves the place of one that's still waiting. Which threads wait, and that `/unanswered` shows their places in order, is only tested.
 
-**Proved of a correction** that has no `guidance`: it empties the text if it changes the replacement, and otherwise keeps it. That the route saves what was worked out is only tested.
+**Proved of a correction** that has no `guidance`: it empties the text if it changes the replacement, and otherwise keeps it. Any correction keeps all the saved alternatives unless it sends a list, which then replaces them. A list that's sent alone changes nothing else. That the route saves what was worked out is only tested.
 
 **Proved of a batch:** it passes its checks just when it repeats no merchant's call and uses no field without its call, and no other batch is saved. Saving it makes its counts the ones that items are judged by, and changes no other usage. That the route saves the batch that it was sent, on the day that it names, is only tested.
 
@@ -141,7 +156,7 @@ The proofs trust the store, the calendar in the standard library, and sign-in to
 - That the handlers pass on the right caller, merchant and retirement, and send what was worked out. A plain model is compared with every field of every item's evidence and forecast, in the feed, the team's view and the report, through paging, late and retracted uploads, days that are taken back, and crashes.
 - That no route's reply or refusal tells a merchant about another's usage or messages. How long a reply takes isn't tested.
 - That a retired replacement gives way to the one at the end of its own chain, and not just to any that's staying.
-- When a thread may start, which names are refused, keys and sign-in, and that valid requests are accepted.
+- When a thread may start, which names and lists of alternatives are refused, keys and sign-in, and that valid requests are accepted.
 - That retiring more of a call's fields hardly slows a read.
 - What survives races, crashes and disk faults.
 
