@@ -112,7 +112,7 @@ The report's `earliest_finish` is the latest among the items. `to_contact` has t
 **A report can cover 50,000 merchants** who have called daily for a year with 10 fields in each row, and that took 16 s. For 5,000 it took 0.6 s with no fields, 1.3 s with 10 and 9 s with 100. Its time grows with all the rows that were ever uploaded for the call, even if just a field is retired. With short histories it covered 200,000 merchants, but not a million. One that needs over 30 s or 256 MiB fails with a 5xx, and never gives part. Uploads go on meanwhile, and the slowest took 0.12 s.
 
 ## What's proved, and what isn't
-The proofs trust the store, the calendar in the standard library, and sign-in to say who is calling.
+The proofs trust the store, the calendar in the standard library, sign-in to say who is calling, and the collector to say which days are complete. They don't rule out that a request fails. It's only tested that each route passes on the caller, merchant, retirement, day and batch that it was given, and then saves and sends what was worked out.
 
 **Proved of how an item is judged:**
 - It's judged by all the days on which that merchant used the feature and all the days that are marked complete, and by no others. That's so in the feed and in the team's view.
@@ -123,40 +123,44 @@ The proofs trust the store, the calendar in the standard library, and sign-in to
 - A use that no complete day follows leaves it open, whatever came before.
 - The evidence that it shows, and its `recent_count`, are true of those days.
 
-**Proved of a forecast,** from days before the year 4000:
+**Proved of a forecast,** if all the uploaded days are before the year 4000:
 - With no more use, each coming day completed in turn and no earlier day changed, an item finishes exactly on its `earliest_finish`, and never before. Had no day since its last use been lost, it would finish exactly on `earliest_finish_if_filled`.
 - Both dates are null just when it's finished, and its `outlook` is as described above.
 - Once the days that it needs are complete, with no use, it's no longer held up.
 
-**Proved of a report:** of the merchants whom it finds for the call, it counts just those who have used the feature, each judged as in their own feed. `merchants`, `by_status`, `by_outlook` and `earliest_finish` are true of those items, whatever the `limit`. That it finds each of the call's merchants, and just once, is only tested. So are `to_contact`, `days_to_fill` and `latest_complete_day`, and that it sees one moment.
+**Proved of a report:** it goes through the call's merchants, counts just those who have used the feature, and judges each as their own feed does. `merchants`, `by_status`, `by_outlook` and `earliest_finish` are true of those items, whatever the `limit`. That it finds each of the call's merchants, and just once, is only tested. So are `to_contact`, `days_to_fill` and `latest_complete_day`, and that it sees one moment.
 
 **Proved of what's shown,** for each retirement or merchant that a page visits. That the pages visit them all, once each and in order, is only tested.
 - There's an item just if the merchant has used the feature, and it has any `status` and `outlook` that were asked for.
 - Another merchant's usage makes no difference to a feed's item, or to whether there is one.
-- No retirement covers the replacement that a notice shows, either by name or by retiring its whole call. It's the one that was posted, unless that's now being retired. There's always one to show, as long as replacements form no circle.
-- A notice's alternatives are the saved ones, in order, without the replacement that it shows or any that a retirement covers.
+- The replacement that a notice shows is never being retired, by name or with its whole call. It's the one that was posted or last corrected, unless that's now being retired. There's always one to show, unless replacements lead round in a circle.
+- A notice's alternatives are the saved ones, in order, without the replacement that it shows or any that are being retired.
 - No retirement's alternatives make a difference to whether a feed has an item, or to how it's judged.
-- A feed shows the saved guidance just while the replacement that it goes with is staying, and otherwise none. `is_guidance_withheld` is true just when that hides some text.
-- Leave to open a merchant's usage and threads is given to just that merchant and the team. That each row opened is that merchant's is checked on every read.
+- A feed shows the saved guidance just while the replacement that it goes with isn't being retired, and otherwise none. `is_guidance_withheld` is true just when that hides some text.
 
-**Proved of every route's changes.** Each change tests its caller's role, and all but the circle and the queue are checked again before it's saved.
+**Proved of privacy:** a merchant's counts, threads and messages can be opened only for that merchant and the team. That each one belongs to that merchant is checked on every read. It's only tested that no other merchant can learn which calls they made on which days, or that they have a thread.
+
+**Proved of every route's changes.** These rules are also checked before each change is saved, except the two on circles and the queue.
 - Only the team changes retirements and keys, and only the collector changes usage and days.
-- No usage is saved for a day that hasn't begun. A day is marked complete only once it's over and already listed. That only an upload puts a day on the list is only tested.
-- A replacement isn't being retired when it's set, or when its guidance is changed. A new store has no circle of replacements, and no change makes one. Nothing searches the saved retirements for one.
+- No usage is saved for a day that hasn't begun. A day is marked complete only once it's over and `GET /days` lists it. That it takes an upload to list a day is only tested.
+- A replacement isn't being retired when it's set, or when its guidance is changed.
+- No change makes replacements lead round in a circle. A new store has none, but saved data isn't searched for one.
 - Only a thread's merchant and the team add to it, and messages are never edited or removed.
 - A thread that starts to wait is given the time of that change as its place in the queue, and no change moves the place of one that's still waiting. Which threads wait, and that `/unanswered` shows their places in order, is only tested.
 
-**Proved of a correction** that has no `guidance`: it empties the text if it changes the replacement, and otherwise keeps it. Any correction keeps all the saved alternatives unless it sends a list, which then replaces them. A list that's sent alone changes nothing else. That the route saves what was worked out is only tested.
+**Proved of a correction:**
+- If it sends no `guidance`, it empties the text when it changes the replacement, and otherwise keeps it.
+- It keeps all the saved alternatives unless it sends a list, which then replaces them. A list that's sent alone changes nothing else.
 
-**Proved of a batch:** it passes its checks just when it repeats no merchant's call and uses no field without its call, and no other batch is saved. Saving it makes its counts the ones that items are judged by, and changes no other usage. That the route saves the batch that it was sent, on the day that it names, is only tested.
+**Proved of a batch:** it's refused if it names a merchant's call twice, or has a used field on a call whose count is 0. Saving a batch makes its counts the ones that items are judged by, and changes no other usage. It can also be refused for other reasons, such as an odd name or too many rows.
 
-**Proved of waiting:** no change walks through stored usage, so a long history doesn't hold up other writers.
+**Partly proved:** no change walks through stored usage, since other writers would have to wait for it. The proof covers only the table's `all()`, which is how the code walks through it today. It says nothing of how long a write takes.
 
 **Only tested:**
-- That the handlers pass on the right caller, merchant and retirement, and send what was worked out. A plain model is compared with every field of every item's evidence and forecast, in the feed, the team's view and the report, through paging, late and retracted uploads, days that are taken back, and crashes.
+- That the routes give the right answers from end to end. A plain model is compared with every field of every item's evidence and forecast, in the feed, the team's view and the report, through paging, late and retracted uploads, days that are taken back, and crashes.
 - That no route's reply or refusal tells a merchant about another's usage or messages. How long a reply takes isn't tested.
-- That a retired replacement gives way to the one at the end of its own chain, and not just to any that's staying.
-- When a thread may start, which names and lists of alternatives are refused, keys and sign-in, and that valid requests are accepted.
+- That a retired replacement gives way to the one at the end of its own chain, and not just to any that isn't being retired.
+- When a thread may start, which names and lists of alternatives are refused, keys and sign-in, who may read the team's lists, and that valid requests are accepted.
 - That retiring more of a call's fields hardly slows a read.
 - What survives races, crashes and disk faults.
 
