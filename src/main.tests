@@ -6,6 +6,7 @@ import server/access_test { Customer }
 import server/request_search
 import server/scenarios { Reply, TestClient, anonymous, kill, start }
 import server/two_worlds
+import ./feature { Feature }
 import ./model
 import ./scenes { collector, complete, features_named, merchant, retire, team, upload, upload_days }
 
@@ -551,10 +552,10 @@ fn advice_in(notice_json: Str) -> Advice {
   (notice.replacement.call, notice.guidance, notice.is_guidance_withheld)
 }
 
-// Ann's feed has to be the same whoever reads it.
-fn advice_in_feed() -> Advice {
-  feed = merchant("ann").get("/merchants/ann/feed")
-  expect team().get("/merchants/ann/feed").body == feed.body
+// A feed has to be the same whoever reads it.
+fn advice_in_feed(name: Str = "ann") -> Advice {
+  feed = merchant(name).get("/merchants/{name}/feed")
+  expect team().get("/merchants/{name}/feed").body == feed.body
   advice_in(feed.json_at("items.0.retirement"))
 }
 
@@ -1680,5 +1681,87 @@ test "a retirement that was saved before alternatives has none, and can be given
     expect offer(path, [checkout]).status() == 200
     expect notice_at(path)
       == retirements.Notice { ..saved, alternatives: features_named([checkout]) }
+  })
+}
+
+const invoices = "POST /v1/invoices"
+const small_shops = "Small shops should move to checkout"
+
+// Acme uses charges, which was retired in favor of intents, or else links or `second`. Then
+// checkout was retired too. The scene is given the paths of those two retirements.
+fn with_checkout_retired(second: Str = checkout, scene: fn(Str, Str)) {
+  with_server(() => {
+    _ = upload("2026-02-10", [("acme", charges)])
+    first = retire(charges, intents, "2026-05-01", small_shops, [links, second]).text_at("id")
+    later = retire(checkout, "POST /v1/pages").text_at("id")
+    scene("/retirements/{first}", "/retirements/{later}")
+  })
+}
+
+fn alternatives_in_feed() -> List<Feature> {
+  feed = merchant("acme").get("/merchants/acme/feed")
+  json.decode<List<Feature>>(feed.json_at("items.0.retirement.alternatives"))
+}
+
+test "guidance is withheld while an alternative is being retired, by name or with its call"
+    with scenarios {
+  second = each(checkout, "POST /v1/checkout.mode")
+  with_checkout_retired(second, (path, later) => {
+    expect advice_in_feed("acme") == (intents, "", true)
+    expect alternatives_in_feed() == features_named([links])
+    expect advice_at(path) == (intents, small_shops, true)
+    expect team().get("{path}/readiness").json_at("retirement") == team().get(path).body
+
+    _ = team().delete(later)
+    expect advice_in_feed("acme") == (intents, small_shops, false)
+    expect alternatives_in_feed() == features_named([links, second])
+    expect advice_at(path) == (intents, small_shops, false)
+  })
+}
+
+test "dropping an alternative that's being retired empties the guidance, unless that's sent too"
+    with scenarios {
+  to_links = "Small shops should move to links"
+  is_sent = each(false, true)
+  with_checkout_retired(checkout, (path, later) => {
+    expect team().patch(path, json.object().put("guidance", to_links).finish()).status() == 200
+    expect advice_in_feed("acme") == (intents, "", true)
+    expect advice_at(path) == (intents, to_links, true)
+
+    var correction = json.object().put("alternatives", features_named([links]))
+    if is_sent { correction = correction.put("guidance", to_links) }
+    expect team().patch(path, correction.finish()).status() == 200
+    advice: Advice = (intents, if is_sent { to_links } else { "" }, false)
+    expect advice_in_feed("acme") == advice and advice_at(path) == advice
+
+    _ = team().delete(later)
+    expect advice_in_feed("acme") == advice
+  })
+}
+
+test "it empties the guidance even while the replacement is being retired too" with scenarios {
+  with_checkout_retired(checkout, (path, _) => {
+    id = retire(intents, orders).text_at("id")
+    expect offer(path, [links]).status() == 200
+    expect advice_at(path) == (orders, "", false)
+
+    _ = team().delete("/retirements/{id}")
+    expect advice_in_feed("acme") == (intents, "", false)
+  })
+}
+
+test "any other change of alternatives keeps the guidance" with scenarios {
+  with_checkout_retired(checkout, (path, later) => {
+    added = offer(path, [links, checkout, invoices])
+    expect added.json_at("alternatives") == json.encode(features_named([links, invoices]))
+    expect advice_in(added.body) == (intents, small_shops, true)
+
+    _ = team().delete(later)
+    expect alternatives_in_feed() == features_named([links, checkout, invoices])
+    expect advice_in_feed("acme") == (intents, small_shops, false)
+
+    dropped = offer(path, [intents, links])
+    expect dropped.json_at("alternatives") == json.encode(features_named([links]))
+    expect advice_in_feed("acme") == (intents, small_shops, false)
   })
 }
