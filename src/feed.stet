@@ -103,8 +103,8 @@ fn item_for(
     is_left_out(wanted, state, merchant, retirement)
   }
 
-  // Guidance is shown just while the replacement that it goes with is staying.
-  spec is_current = replacements.is_staying(state.retirements, retirement.replacement)
+  // Guidance is shown just while the replacement and every saved alternative are staying.
+  spec is_current = replacements.is_current(state.retirements, retirement)
   claim if result is some(item) {
     item.retirement.guidance == if is_current { retirement.guidance } else { "" }
   }

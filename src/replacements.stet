@@ -14,6 +14,13 @@ pub spec fn is_staying(retirements: Retirements, feature: Feature) -> Bool {
   }
 }
 
+// Guidance may speak of anything that's saved with it, so it's current only while all of that
+// stays.
+pub spec fn is_current(retirements: Retirements, retirement: Retirement) -> Bool {
+  is_staying(retirements, retirement.replacement)
+    and every alternative in retirement.alternatives { is_staying(retirements, alternative) }
+}
+
 // Returns the retirement that takes this feature away, and its id. A field's own comes before its
 // call's.
 pub fn retirement_of(retirements: Retirements, feature: Feature) -> (Text, Retirement)? {

@@ -39,8 +39,7 @@ pub fn notice_of(retirements: Retirements, id: Str, retirement: Retirement) -> N
 
   claim result.retires_on == retirement.retires_on and result.guidance == retirement.guidance
   claim result.is_guidance_withheld
-    == (retirement.guidance != ""
-      and not replacements.is_staying(retirements, retirement.replacement))
+    == (retirement.guidance != "" and not replacements.is_current(retirements, retirement))
 
   claim result.alternatives == retirement.alternatives.filter(alternative => {
     alternative != result.replacement and replacements.is_staying(retirements, alternative)
@@ -115,10 +114,22 @@ data Correction {
 Correction is Json { null_is_none = false }
 
 fn corrected(retirements: Retirements, saved: Retirement, correction: Correction) -> Retirement {
-  // Guidance never comes to stand beside another replacement, unless it's sent again. No other
-  // guidance is lost.
+  // Words that were withheld are never let out by a correction that doesn't send them again.
+  claim if succeeds and correction.guidance is none and result.guidance != "" {
+    replacements.is_current(retirements, saved) or not replacements.is_current(retirements, result)
+  }
+
+  // Unless it's sent again, guidance never comes to stand beside another replacement, or outlasts
+  // an alternative that's dropped while it's being retired. No other guidance is lost.
   claim if succeeds and correction.guidance is none {
-    result.guidance == if result.replacement == saved.replacement { saved.guidance } else { "" }
+    result.guidance
+      == if result.replacement == saved.replacement and every offered in saved.alternatives {
+        result.alternatives.has(offered) or replacements.is_staying(retirements, offered)
+      } {
+        saved.guidance
+      } else {
+        ""
+      }
   }
 
   // A replacement that's being retired can't be sent again, so any that's sent empties its
@@ -132,9 +143,11 @@ fn corrected(retirements: Retirements, saved: Retirement, correction: Correction
     result.alternatives == (correction.alternatives else saved.alternatives)
   }
 
-  // A list that's sent alone is always taken, and changes nothing else.
+  // A list that's sent alone is always taken, and changes nothing else but the guidance.
   claim if correction is Correction { retires_on: none, replacement: none, guidance: none, .. } {
-    succeeds and Retirement { ..result, alternatives: saved.alternatives } == saved
+    succeeds
+      and Retirement { ..result, alternatives: saved.alternatives, guidance: saved.guidance }
+        == saved
   }
 
   is_guidance_alone = correction.guidance is not none and correction.replacement is none
