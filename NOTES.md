@@ -7,7 +7,7 @@
 1. I'm never told that I've finished until I've been seen silent for more days in a row than my longest earlier gap. If I've ever used the retired call or field at a month's end, I'm not told until a whole later month's end has been uploaded without a use. Once those have happened and my silence is long enough, I am told.
 2. If I use a retired call or field again, my item reopens.
 3. A day whose usage wasn't uploaded never counts as my silence.
-4. I'm never told to move to something that's itself being retired, whether as a replacement or as an alternative. My feed never shows guidance while the replacement that it goes with is being retired.
+4. I'm never told to move to something that's itself being retired, whether as a replacement or as an alternative. My feed never shows guidance while the replacement, or any alternative that's saved with it, is being retired.
 5. My feed has the retirements that my own traffic runs into, and no others.
 6. No other merchant can see my feed or my threads, or write in them.
 7. Only the migration team changes retirements, and only the collector changes usage.
@@ -34,6 +34,7 @@
 - A replacement that's already being retired is refused. If it's retired later, notices recommend its replacement instead, and so on.
 - An alternative that's being retired, by name or with its whole call, stays saved but is left out, for the team too. Nothing takes its place, and it shows again if that retirement is withdrawn.
 - A correction that changes the replacement and sends no `guidance` empties the guidance. It's compared with the replacement that was posted or last corrected, and not with one that's recommended in its place.
+- Guidance is withheld for any saved alternative that's being retired, even one that its words don't name, or that goes with this very retirement.
 - While a replacement is being retired, a correction with `guidance` alone is refused even if the saved text or the new one is empty. So is one that sends that replacement again.
 - Names of calls and fields have up to 200 bytes, and are compared exactly. A row has up to 1,000 fields.
 - No name may have an ASCII control character below the space, or a space at either end. One that the team gives may have no other hidden character either, such as a no-break or zero-width space.

@@ -49,11 +49,11 @@ A list is `{"items": […], "next": …}` and takes `limit`, up to 200. A page m
 One odd row refuses its whole batch, since dropping the row would turn a use into silence. A merchant can cause one, so the collector has to filter out any field whose name is empty, is over 200 bytes, or has a control character or a space at either end, and keep a row to 1,000 fields. It should keep the row itself, and every field that the interface really has.
 
 ## Guidance
-A notice's `guidance` goes with the replacement that was posted, or last corrected. A correction that changes the replacement and sends no `guidance` empties the text, and one that sends the same replacement again keeps it. While that replacement is itself being retired:
-- A feed shows `guidance` as `""`, whoever reads it. The routes under `/retirements` still show the text, so that the team can rewrite it. Both have `is_guidance_withheld` true, unless there's no text.
-- A correction with `guidance` but no `replacement` gets 409 `replacement_retired`, so send both.
+A notice's `guidance` goes with the replacement that was posted, or last corrected, and with the saved alternatives. **It's withheld while any of those is itself being retired,** by name or with its whole call. A feed then shows `guidance` as `""`, whoever reads it. The routes under `/retirements` still show the text, so that the team can rewrite it. Both have `is_guidance_withheld` true, unless there's no text. If the later retirement is withdrawn, the text shows again.
 
-If the later retirement is withdrawn, the text shows again. The service doesn't read the words of guidance, so it can't tell if they name something else that's being retired.
+A correction that sends no `guidance` empties the text if it changes the replacement, or drops an alternative that's being retired. Any other keeps it. While the replacement is being retired, a correction with `guidance` but no `replacement` gets 409 `replacement_retired`, so send both.
+
+The service doesn't read the words of guidance, so it can't tell if they name something else that's being retired.
 
 ## Alternatives
 A retirement's `alternatives` are up to five other features that a merchant may move to. Wherever the retirement is shown they're in the order that the team gave, or `[]`. The one that was posted above is shown as:
@@ -65,7 +65,7 @@ A retirement's `alternatives` are up to five other features that a merchant may 
 
 **An alternative is left out while it's the replacement that's shown, or is itself being retired,** by name or with its whole call. That's so for merchants and the team alike. It's still accepted and saved, and shows again when neither is so.
 
-A correction that sends `alternatives` replaces the whole list, including any that are left out, and `[]` clears it. Any other correction keeps the list. Changing only the alternatives keeps the guidance. A request gets 400 if its `alternatives` is null or otherwise not a list of features, has more than five, names one twice, or has a name that a replacement couldn't have.
+A correction that sends `alternatives` replaces the whole list, including any that are left out, and `[]` clears it. Any other correction keeps the list. A request gets 400 if its `alternatives` is null or otherwise not a list of features, has more than five, names one twice, or has a name that a replacement couldn't have.
 
 ## How an item is judged
 Its *silence* is the number of complete days since the merchant last used the feature. A *run* is complete days in a row since then, so a missing or partial day ends one. A *gap* is the calendar days between two of their uses of it. A *month's end* is a month's last four days and the next one's first three.
@@ -136,21 +136,21 @@ The proofs trust the store, the calendar in the standard library, sign-in to say
 - The replacement that a notice shows is never being retired, by name or with its whole call. It's the one that was posted or last corrected, unless that's now being retired. There's always one to show, unless replacements lead round in a circle.
 - A notice's alternatives are the saved ones, in order, without the replacement that it shows or any that are being retired.
 - No retirement's alternatives make a difference to whether a feed has an item, or to how it's judged.
-- A feed shows the saved guidance just while the replacement that it goes with isn't being retired, and otherwise none. `is_guidance_withheld` is true just when that hides some text.
+- A feed shows the saved guidance just while neither the replacement that it goes with nor any saved alternative is being retired, and otherwise none. `is_guidance_withheld` is true just when that hides some text.
 
 **Proved of privacy:** a merchant's counts, threads and messages can be opened only for that merchant and the team. That each one belongs to that merchant is checked on every read. It's only tested that no other merchant can learn which calls they made on which days, or that they have a thread.
 
 **Proved of every route's changes.** These rules are also checked before each change is saved, except the two on circles and the queue.
 - Only the team changes retirements and keys, and only the collector changes usage and days.
 - No usage is saved for a day that hasn't begun. A day is marked complete only once it's over and `GET /days` lists it. That it takes an upload to list a day is only tested.
-- A replacement isn't being retired when it's set, or when its guidance is changed.
+- A replacement isn't being retired when it's set, or when its guidance is changed to anything but `""`.
 - No change makes replacements lead round in a circle. A new store has none, but saved data isn't searched for one.
 - Only a thread's merchant and the team add to it, and messages are never edited or removed.
 - A thread that starts to wait is given the time of that change as its place in the queue, and no change moves the place of one that's still waiting. Which threads wait, and that `/unanswered` shows their places in order, is only tested.
 
 **Proved of a correction:**
-- If it sends no `guidance`, it empties the text when it changes the replacement, and otherwise keeps it.
-- It keeps all the saved alternatives unless it sends a list, which then replaces them. A list that's sent alone changes nothing else.
+- If it sends no `guidance`, it empties the text when it changes the replacement or drops an alternative that's being retired, and otherwise keeps it. So it never lets withheld words into a feed.
+- It keeps all the saved alternatives unless it sends a list, which then replaces them. A list that's sent alone is never refused for what's being retired, and changes nothing else but the guidance.
 
 **Proved of a batch:** it's refused if it names a merchant's call twice, or has a used field on a call whose count is 0. Saving a batch makes its counts the ones that items are judged by, and changes no other usage. It can also be refused for other reasons, such as an odd name or too many rows.
 

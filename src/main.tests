@@ -1466,13 +1466,17 @@ fn with_alternatives(scene: fn(Str)) {
   })
 }
 
-// The notice at this path, which has to be the same in the team's list, the report and Acme's feed.
+// The notice at this path, which has to be the same in the team's list and the report, and in
+// Acme's feed apart from any guidance that's withheld.
 fn notice_at(path: Str) -> retirements.Notice {
   notice = team().get(path).body
   expect team().get("/retirements").json_at("items.0") == notice
   expect team().get("{path}/readiness").json_at("retirement") == notice
-  expect merchant("acme").get("/merchants/acme/feed").json_at("items.0.retirement") == notice
-  json.decode<retirements.Notice>(notice)
+  shown = json.decode<retirements.Notice>(notice)
+  guidance = if shown.is_guidance_withheld { "" } else { shown.guidance }
+  expect merchant("acme").get("/merchants/acme/feed").json_at("items.0.retirement")
+    == json.encode(retirements.Notice { ..shown, guidance })
+  shown
 }
 
 test "alternatives are shown everywhere in the team's order, and outlast a crash" with scenarios {
@@ -1505,8 +1509,11 @@ test "an alternative is left out while it's being retired, and nothing takes its
   with_alternatives(path => {
     earlier = notice_at(path)
     id = retire(links, orders).text_at("id")
-    expect notice_at(path)
-      == retirements.Notice { ..earlier, alternatives: features_named([checkout]) }
+    expect notice_at(path) == retirements.Notice {
+      ..earlier,
+      alternatives: features_named([checkout]),
+      is_guidance_withheld: true,
+    }
 
     _ = team().delete("/retirements/{id}")
     expect notice_at(path) == earlier

@@ -18,9 +18,9 @@ pub fn add_routes(edit router: http.Router<Text>) {
   router.write("DELETE /retirements/:id", withdraw)
 }
 
-// A retirement as it's shown. Its replacement is the one that's recommended today. Guidance that
-// goes with another is withheld from feeds, and only shown here so that the team can rewrite it.
-// Its alternatives leave out that replacement, and any that are being retired.
+// A retirement as it's shown. Its replacement is the one that's recommended today, and its
+// alternatives leave out that one, and any that are being retired. Guidance that goes with anything
+// that's being retired is withheld from feeds, and only shown here so that the team can rewrite it.
 pub data Notice is Json {
   id: Text,
   feature: Feature,
@@ -47,12 +47,21 @@ pub fn notice_of(retirements: Retirements, id: Str, retirement: Retirement) -> N
 
   Retirement { feature, retires_on, guidance, .. } = retirement
   replacement = replacements.recommendation(retirements, retirement)
-  alternatives = retirement.alternatives.filter(alternative => {
-    alternative != replacement and replacements.retirement_of(retirements, alternative) is none
-  })
-
-  is_guidance_withheld = replacement != retirement.replacement and not guidance.is_empty()
+  retired = retired_alternatives(retirements, retirement)
+  alternatives =
+    retirement.alternatives.filter(offered => offered != replacement and not retired.has(offered))
+  is_stale = replacement != retirement.replacement or not retired.is_empty()
+  is_guidance_withheld = is_stale and not guidance.is_empty()
   Notice { id, feature, retires_on, replacement, alternatives, guidance, is_guidance_withheld }
+}
+
+fn retired_alternatives(retirements: Retirements, retirement: Retirement) -> List<Feature> {
+  claim result
+    == retirement.alternatives.filter(offered => not replacements.is_staying(retirements, offered))
+
+  retirement.alternatives.filter(
+    offered => replacements.retirement_of(retirements, offered) is not none
+  )
 }
 
 // Call this once the retirement is in the table, so that it can't be its own replacement.
@@ -166,7 +175,12 @@ fn corrected(retirements: Retirements, saved: Retirement, correction: Correction
     retirement.replacement = replacement
   }
 
-  if correction.alternatives is some(alternatives) { retirement.alternatives = alternatives }
+  if correction.alternatives is some(alternatives) {
+    retirement.alternatives = alternatives
+    retired = retired_alternatives(retirements, saved)
+    if retired.any(offered => not retirement.alternatives.has(offered)) { retirement.guidance = "" }
+  }
+
   if correction.guidance is some(guidance) { retirement.guidance = guidance }
   retirement
 }

@@ -145,7 +145,9 @@ pub State is saved_state.Stored {
     guidance_is_current = retirements.all_new_values(
       before.retirements,
       retirement => (retirement.guidance, retirement.replacement),
-      ((_, replacement)) => replacements.retirement_of(retirements, replacement) is none,
+      ((guidance, replacement)) => {
+        guidance.is_empty() or replacements.retirement_of(retirements, replacement) is none
+      },
     )
     kept_guidance_is_current = tx.keeps_rule(
       "guidance is only written for a replacement that's staying",
