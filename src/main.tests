@@ -1772,3 +1772,69 @@ test "any other change of alternatives keeps the guidance" with scenarios {
     expect advice_in_feed("acme") == (intents, small_shops, false)
   })
 }
+
+// Charges and its field are retired on these days, and Acme uses both daily through 15 March. The
+// scene is given the paths of the call's retirement and the field's.
+fn with_call_and_field_retired(call_on: Str, field_on: Str, scene: fn(Str, Str)) {
+  with_server(() => {
+    upload_days("2026-01-01", "2026-03-15", [("acme", "{charges}.source")])
+    field = retire("{charges}.source", intents, "2026-{field_on}").text_at("id")
+    call = retire(charges, intents, "2026-{call_on}").text_at("id")
+    scene("/retirements/{call}", "/retirements/{field}")
+  })
+}
+
+// A retirement's `retires_on` and `due_on`, which have to be the same in its report and in the
+// feed.
+fn dates_at(path: Str) -> (Text, Text) {
+  notice = team().get(path)
+  expect team().get("{path}/readiness").json_at("retirement") == notice.body
+  dates = (notice.text_at("retires_on"), notice.text_at("due_on"))
+  feed = merchant("acme").get("/merchants/acme/feed")
+  at = if feed.text_at("items.0.retirement.id") == notice.text_at("id") { 0 } else { 1 }
+  expect feed.text_at("items.{at}.retirement.due_on") == dates.1
+  dates
+}
+
+test "a field is overdue once its whole call is gone" with scenarios {
+  with_call_and_field_retired("03-01", "09-01", (_, field) => {
+    item = item_of("acme", field)
+    expect item.outlook == "overdue" and item.earliest_finish == in_2026("04-03")
+    expect dates_at(field) == ("2026-09-01", "2026-03-01")
+    expect team().get("/merchants/acme/feed?outlook=overdue").int_at("items.size") == 2
+    expect team().get("{field}/merchants?outlook=overdue").int_at("items.size") == 1
+    expect json.encode(report_at(field).by_outlook)
+      == `{"ready":0,"overdue":1,"at_risk":0,"has_time":0}`
+  })
+}
+
+test "a field's date follows corrections and the withdrawal of its call's" with scenarios {
+  with_call_and_field_retired("03-01", "09-01", (call, field) => {
+    for (day, due, outlook) in [
+      ("10-01", "09-01", "has_time"),
+      ("04-04", "04-04", "has_time"),
+      ("04-03", "04-03", "at_risk"),
+    ] {
+      _ = team().patch(call, json.object().put("retires_on", in_2026(day)).finish())
+      expect item_of("acme", field).outlook == outlook
+      expect dates_at(field) == ("2026-09-01", "2026-{due}")
+    }
+
+    // Lists still go by `retires_on`.
+    _ = retire(links, intents, "2026-06-01")
+    expect team().get("/retirements").text_at("items.2.feature.field") == "source"
+
+    _ = team().delete(call)
+    expect item_of("acme", field).outlook == "has_time"
+    expect dates_at(field) == ("2026-09-01", "2026-09-01")
+  })
+}
+
+test "a field that goes before its call keeps its date, and so does the call" with scenarios {
+  with_call_and_field_retired("09-01", "03-01", (call, field) => {
+    expect item_of("acme", field).outlook == "overdue"
+    expect item_of("acme", call).outlook == "has_time"
+    expect dates_at(field) == ("2026-03-01", "2026-03-01")
+    expect dates_at(call) == ("2026-09-01", "2026-09-01")
+  })
+}
