@@ -1063,11 +1063,18 @@ fn every_page(reader: TestClient, path: Str, label: Str) -> List<(Text, model.It
   }
 }
 
-// Soonest first, which isn't the order that they're posted in.
-const retired_names: List<Str> = ["charges.source", "charges2.source", "charges"]
+// Soonest first, which isn't the order that they're posted in. One field goes before its call, and
+// one after.
+const retired_names: List<Str> = ["charges.source", "charges2.source", "charges", "charges.amount"]
 
 // They fall among the days that the steps go through.
 fn retirement_date(at: Int) -> Date { model.later(Date { year: 2025, month: 2, day: 15 }, 40 * at) }
+
+// The date of the first retirement that takes this feature away.
+fn due_date(name: Str) -> Date {
+  first = retired_names.find_where(retired => retired == name or retired == name.cut('.').0)
+  retirement_date(first else panic("that isn't retired"))
+}
 
 // Compares each merchant's feed, and the team's view of each retirement, with the model. An empty
 // `status` or `outlook` asks for them all.
@@ -1083,7 +1090,7 @@ fn expect_views(
   var listed = List<(Who, Text, model.Item)>()
   for who in Who.all {
     for at, name in retired_names {
-      item = expected.item(who.name, name, retirement_date(at)) else continue
+      item = expected.item(who.name, name, due_date(name)) else continue
       if (status.is_empty() or item.status == status)
           and (outlook.is_empty() or item.outlook == outlook) {
         listed.push((who, ids[at], item))
@@ -1131,7 +1138,7 @@ fn play_against_model(steps: [Step], limit: SmallPage) -> List<Text> {
 
     for which, name in retired_names {
       expect report_at("/retirements/{ids[which]}", limit)
-        == expected.report(name, retirement_date(which), limit)
+        == expected.report(name, due_date(name), limit)
     }
 
     statuses.push(expected.item("ann", "charges.source", retirement_date(0))?.status else "unused")

@@ -61,7 +61,7 @@ fn day_of_finish(last: Date, gap: Int, needs_month_end: Bool, lost: [Date]) -> D
 }
 
 // Returns none if the merchant should have no item. `name` is "call" or "call.field".
-pub fn Model.item(self, merchant: Str, name: Str, retires_on: Date) -> Item? {
+pub fn Model.item(self, merchant: Str, name: Str, due_on: Date) -> Item? {
   (call, field) = name.cut('.')
   var counts = Map<Date, Int>()
   for (_, _, day), row in @sent {
@@ -100,8 +100,8 @@ pub fn Model.item(self, merchant: Str, name: Str, retires_on: Date) -> Item? {
   finish = day_of_finish(last, taken_gap, needs_month_end, @lost_days_after(last))
   finish_if_filled = day_of_finish(last, taken_gap, needs_month_end, [])
   var outlook = "has_time"
-  if finish >= retires_on { outlook = "at_risk" }
-  if last >= retires_on { outlook = "overdue" }
+  if finish >= due_on { outlook = "at_risk" }
+  if last >= due_on { outlook = "overdue" }
   if is_finished { outlook = "ready" }
 
   Item {
@@ -139,7 +139,7 @@ pub data Report is Json {
   days_to_fill: List<DayToFill> = [],
 }
 
-pub fn Model.report(self, name: Str, retires_on: Date, limit: Size) -> Report {
+pub fn Model.report(self, name: Str, due_on: Date, limit: Size) -> Report {
   var report = Report {
     latest_complete_day: @complete.keys().max(),
     by_status: Map.of_pairs([("open", 0), ("fading", 0), ("finished", 0)]),
@@ -148,7 +148,7 @@ pub fn Model.report(self, name: Str, retires_on: Date, limit: Size) -> Report {
 
   var needs = Map<Date, Int>()
   for merchant in Set.of(@sent.keys().map(key => key.0)) {
-    item = @item(merchant, name, retires_on) else continue
+    item = @item(merchant, name, due_on) else continue
     report.merchants += 1
     report.by_status.increment(item.status)
     report.by_outlook.increment(item.outlook)

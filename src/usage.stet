@@ -294,6 +294,16 @@ spec fn has_complete_day_after(state: State, day: Date) -> Bool {
   any later: Date { day < later and state.days.row(later) is some(:complete) }
 }
 
+// The outlook is no more hopeful than it should be for a feature that's gone on this day.
+spec fn is_fair_warning(standing: Standing, gone_on: Date) -> Bool {
+  Forecast { outlook, earliest_finish, .. } = standing.forecast.value
+  match outlook {
+    :ready | :overdue => true
+    :at_risk => standing.assessment.value.last_used < gone_on
+    :has_time => earliest_finish is some(day) and day < gone_on
+  }
+}
+
 // Returns none if the viewer's merchant has never used the retired feature.
 pub fn Judge.standing(self, viewer: Viewer, retirement: Retirement) -> Standing? {
   spec merchant = viewer.merchant()
@@ -305,6 +315,16 @@ pub fn Judge.standing(self, viewer: Viewer, retirement: Retirement) -> Standing?
   claim every used: Date {
     if uses_on(@state, merchant, feature, used) > 0 and not has_complete_day_after(@state, used) {
       result is some(found) and found.assessment.value.status is :open
+    }
+  }
+
+  // Nobody is told that they have longer with a field than they have with its whole call.
+  claim every id: Text {
+    if result is some(found)
+        and feature.field is not none
+        and @state.retirements.row(id) is some(whole)
+        and whole.feature == Feature { call: feature.call } {
+      is_fair_warning(found, whole.retires_on)
     }
   }
 
