@@ -17,6 +17,7 @@
 11. A readiness report counts each affected merchant once, just as their own feed shows them. One that can't cover everyone fails.
 12. Alternatives never change which items I have, or how they're judged.
 13. A correction that doesn't send `alternatives` never loses the saved ones.
+14. A field's outlook never goes by a later date than its whole call's.
 
 ## Other rules
 - A gap is every calendar day between two uses, even one with no uploaded data. So a long outage makes items close later.

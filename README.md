@@ -58,7 +58,8 @@ The service doesn't read the words of guidance, so it can't tell if they name so
 ## Alternatives
 A retirement's `alternatives` are up to five other features that a merchant may move to. Wherever the retirement is shown they're in the order that the team gave, or `[]`. The one that was posted above is shown as:
 
-    {"id": …, "feature": {"call": "POST /v1/charges", "field": "source"}, "retires_on": "2027-09-01",
+    {"id": …, "feature": {"call": "POST /v1/charges", "field": "source"},
+     "retires_on": "2027-09-01", "due_on": "2027-09-01",
      "replacement": {"call": "POST /v1/charges", "field": "payment_method"},
      "alternatives": [{"call": "POST /v1/checkout"}],
      "guidance": "", "is_guidance_withheld": false}
@@ -81,10 +82,12 @@ Counts can't show for certain that a merchant has a month-end job, so any use at
 Each item shows the evidence: `last_used`, `last_count`, `days_used`, `longest_gap_days`, `silent_days`, `silent_days_needed`, `unbroken_days`, `unbroken_days_needed`, `is_month_end_rhythm` and `awaits_month_end`. `unbroken_days` is the longest run, or 0, and `unbroken_days_needed` is the gap that it has to beat, plus one.
 
 ## Who will be ready
+Wherever a retirement is shown it has `due_on`. That's its `retires_on`, or for a field whose whole call is retired too, the earlier of the two dates. It follows corrections and withdrawals at once. Lists are still in order of `retires_on`.
+
 A day is *lost* if it's missing or partial and comes before the latest complete day. Each item also shows:
 - `earliest_finish`: the day whose completion would finish it, if each day after the latest complete one is completed in turn, and lost days stay lost. If no day is complete, that starts after the last use.
 - `earliest_finish_if_filled`: the same, had every day since the last use been completed in turn. It may be long past. Both dates are null once the item is finished.
-- `outlook`, the first that applies: `ready` if it's finished, `overdue` if the last use is on or after `retires_on`, `at_risk` if `earliest_finish` is, and else `has_time`. A list that's given both `status` and `outlook` has the items that match both.
+- `outlook`, the first that applies: `ready` if it's finished, `overdue` if the last use is on or after `due_on`, `at_risk` if `earliest_finish` is, and else `has_time`. A list that's given both `status` and `outlook` has the items that match both.
 - `recent_count`: the uses of the feature from the 35th latest complete day onward, partial days included, or all of them if fewer days are complete. It stops at 9223372036854775807.
 
 **Both dates, and `has_time`, suppose that the merchant has stopped.** One who still calls every day can have `has_time` until shortly before the retirement, so read it beside `status` and `recent_count`. Nothing here depends on today's date, so check that `latest_complete_day` is recent too.
@@ -95,7 +98,7 @@ The readiness report covers every merchant with an item, as of one moment. Say t
 
     curl "127.0.0.1:8080/retirements/$ID/readiness?limit=10" -H "Authorization: Bearer $TEAM"
 
-    {"retirement": {"id": …, "retires_on": "2026-05-01", …},
+    {"retirement": {"id": …, "due_on": "2026-05-01", …},
      "latest_complete_day": "2026-04-10",
      "merchants": 1,
      "by_status": {"open": 0, "fading": 1, "finished": 0},
@@ -121,6 +124,7 @@ The proofs trust the store, the calendar in the standard library, sign-in to say
 - If any day of use fell at a month's end, it finishes only after a month's end that began after the last use, and whose every day is complete. `awaits_month_end` is true just while that's still to come. A month's end is the four days before a 1st and the three from it on.
 - It does finish once the silence and a run are that long and it awaits no month's end. Until then it's fading or open just as described above.
 - A use that no complete day follows leaves it open, whatever came before.
+- Its outlook goes by `due_on`, which is as described above. So a field's never goes by a later date than its whole call's.
 - The evidence that it shows, and its `recent_count`, are true of those days.
 
 **Proved of a forecast,** if all the uploaded days are before the year 4000:

@@ -192,8 +192,8 @@ pub fn hides_other_merchants(
 }
 
 // Alternatives make no difference to whether a feed has an item, or to how it's judged. The two
-// states may differ in any retirement, so this covers the other retirements' alternatives too.
-// Nothing calls this.
+// states may differ in anything about a retirement but its feature and date, so this covers the
+// other retirements' alternatives too. Nothing calls this.
 pub fn ignores_alternatives(
   one: State,
   other: State,
@@ -204,10 +204,26 @@ pub fn ignores_alternatives(
   alternatives: List<Feature>,
 ) -> ProofOnly<Bool> fails nothing {
   proved require identical(one.usage, other.usage) and identical(one.days, other.days)
+  proved require every any_id: Text {
+    one.retirements.row(any_id)?.feature == other.retirements.row(any_id)?.feature
+      and one.retirements.row(any_id)?.retires_on == other.retirements.row(any_id)?.retires_on
+  }
+
   claim result
 
   before = item_for(Judge(one), viewer, wanted, id, retirement)
-  after = item_for(Judge(other), viewer, wanted, id, Retirement { ..retirement, alternatives })
+  changed = Retirement { ..retirement, alternatives }
+  after = item_for(Judge(other), viewer, wanted, id, changed)
+  prove every day: Date {
+    replacements.is_due_on(day, other.retirements, changed)
+      == replacements.is_due_on(day, other.retirements, retirement)
+  }
+
+  prove every standing: Standing {
+    usage.is_judged(standing, other, viewer.merchant(), changed)
+      == usage.is_judged(standing, other, viewer.merchant(), retirement)
+  }
+
   proof usage.is_judged_by_own_rows(one, other, viewer.merchant(), retirement)
   proof_only(identical(before?.standing, after?.standing))
 }

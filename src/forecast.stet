@@ -45,16 +45,15 @@ pub data Forecast { earliest_finish: Date?, earliest_finish_if_filled: Date?, ou
 pub Forecast is Json { writes_null = true }
 
 // `now` is the assessment of these days.
-pub fn predict(now: Assessment, uses: Days, complete: Days, retires_on: Date) -> Forecast {
+pub fn predict(now: Assessment, uses: Days, complete: Days, due_on: Date) -> Forecast {
   require not uses.is_empty()
   claim (result.earliest_finish is none) == (now.status is :finished)
   claim (result.earliest_finish_if_filled is none) == (now.status is :finished)
   claim match result.outlook {
     :ready => now.status is :finished
-    :overdue => now.status is not :finished and now.last_used >= retires_on
-    :at_risk => result.earliest_finish is some(day) and now.last_used < retires_on <= day
-    :has_time =>
-      result.earliest_finish is some(day) and now.last_used < retires_on and day < retires_on
+    :overdue => now.status is not :finished and now.last_used >= due_on
+    :at_risk => result.earliest_finish is some(day) and now.last_used < due_on <= day
+    :has_time => result.earliest_finish is some(day) and now.last_used < due_on and day < due_on
   }
 
   if now.status is :finished {
@@ -66,9 +65,9 @@ pub fn predict(now: Assessment, uses: Days, complete: Days, retires_on: Date) ->
   // With no complete days, every day since the last use is still to come, and so none is lost.
   if_filled = Date.from_day_number(finish_day(rhythm.assess(uses, []), []))
 
-  outlook: Outlook = if now.last_used >= retires_on {
+  outlook: Outlook = if now.last_used >= due_on {
     :overdue
-  } else if finish >= retires_on {
+  } else if finish >= due_on {
     :at_risk
   } else {
     :has_time
@@ -113,13 +112,13 @@ pub spec fn adds_days(later: [DayNumber], complete: [DayNumber], first: Int, las
 pub proof fn finishes_as_forecast(
   uses: Days,
   complete: Days,
-  retires_on: Date,
+  due_on: Date,
   later: Days,
   today: DayNumber,
 ) {
   require not uses.is_empty(), is_before_year_4000(uses), is_before_year_4000(complete)
   require adds_days(later, complete, (complete.last() else uses[uses.size - 1]) + 1, today)
-  claim if predict(rhythm.assess(uses, complete), uses, complete, retires_on).earliest_finish
+  claim if predict(rhythm.assess(uses, complete), uses, complete, due_on).earliest_finish
       is some(finish) {
     (rhythm.assess(uses, later).status is :finished) == (today >= finish.day_number())
   }
@@ -134,18 +133,14 @@ pub proof fn finishes_as_forecast(
 pub proof fn would_finish_if_filled(
   uses: Days,
   complete: Days,
-  retires_on: Date,
+  due_on: Date,
   unbroken: Days,
   today: DayNumber,
 ) {
   require not uses.is_empty(), is_before_year_4000(uses), is_before_year_4000(complete)
   require adds_days(unbroken, [], uses[uses.size - 1] + 1, today)
-  claim if predict(
-    rhythm.assess(uses, complete),
-    uses,
-    complete,
-    retires_on,
-  ).earliest_finish_if_filled is some(finish) {
+  claim if predict(rhythm.assess(uses, complete), uses, complete, due_on).earliest_finish_if_filled
+      is some(finish) {
     (rhythm.assess(uses, unbroken).status is :finished) == (today >= finish.day_number())
   }
 
@@ -155,23 +150,23 @@ pub proof fn would_finish_if_filled(
 }
 
 // An item isn't held up once each lost day of its span is complete, with no use.
-pub proof fn filling_frees(uses: Days, complete: Days, retires_on: Date, span: Span, filled: Days) {
+pub proof fn filling_frees(uses: Days, complete: Days, due_on: Date, span: Span, filled: Days) {
   require not uses.is_empty(), is_before_year_4000(uses), is_before_year_4000(complete)
 
   spec now = rhythm.assess(uses, complete)
 
-  require predict(now, uses, complete, retires_on).span_to_fill(now.last_used) == span
+  require predict(now, uses, complete, due_on).span_to_fill(now.last_used) == span
 
   spec latest = complete.last() else span.after
 
   require adds_days(filled, complete, span.after + 1, min(span.through, latest))
 
-  claim predict(rhythm.assess(uses, filled), uses, filled, retires_on).span_to_fill(now.last_used)
+  claim predict(rhythm.assess(uses, filled), uses, filled, due_on).span_to_fill(now.last_used)
     is none
 
   prove every day in complete { day <= latest }
   prove every day in filled { day <= latest }
-  span_in_days(uses, complete, retires_on)
-  span_in_days(uses, filled, retires_on)
+  span_in_days(uses, complete, due_on)
+  span_in_days(uses, filled, due_on)
   unbroken_is_on_time(uses, filled, max(span.after, min(span.through, latest)))
 }

@@ -1640,8 +1640,12 @@ test "a correction with bad alternatives changes nothing" with scenarios {
 
     five = features_named(["a", "b", "c", "d", "e"])
     expect team().patch(path, postponed + json.encode(five) + "}").status() == 200
-    expect notice_at(path)
-      == retirements.Notice { ..earlier, retires_on: in_2026("06-01"), alternatives: five }
+    expect notice_at(path) == retirements.Notice {
+      ..earlier,
+      retires_on: in_2026("06-01"),
+      due_on: in_2026("06-01"),
+      alternatives: five,
+    }
   })
 }
 
@@ -1683,6 +1687,7 @@ test "a retirement that was saved before alternatives has none, and can be given
       id: "0664813ba3e338b99b9b35257278fe7d",
       feature: scenes.feature_named(charges),
       retires_on: in_2026("05-01"),
+      due_on: in_2026("05-01"),
       replacement: scenes.feature_named(intents),
       alternatives: [],
       guidance: "Move to intents",

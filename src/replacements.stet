@@ -1,4 +1,5 @@
-// What to recommend in place of a retired feature.
+// When a retired feature goes, and what to recommend in its place.
+import time { Date }
 import ./feature { Feature }
 import ./state { Retirement, Retirements }
 
@@ -29,6 +30,35 @@ pub fn retirement_of(retirements: Retirements, feature: Feature) -> (Text, Retir
 
   retirements.find(it => it.feature, feature.key())
     else retirements.find(it => it.feature, Feature { call: feature.call }.key())
+}
+
+// If this is a field's retirement and `id` is its whole call's, returns the call's date.
+pub spec fn date_of_call(retirements: Retirements, retirement: Retirement, id: Str) -> Date? {
+  whole = try retirements.row(id)
+  Feature { call, field } = retirement.feature
+  if field is not none and whole.feature == Feature { call } { whole.retires_on } else { none }
+}
+
+// The day is the retirement's own, or its whole call's if that's earlier.
+pub spec fn is_due_on(day: Date, retirements: Retirements, retirement: Retirement) -> Bool {
+  day <= retirement.retires_on
+    and every id: Text {
+      if date_of_call(retirements, retirement, id) is some(gone_on) { day <= gone_on }
+    }
+    and (day == retirement.retires_on
+      or any id: Text { date_of_call(retirements, retirement, id) == day })
+}
+
+// The day on which the retired feature is gone. It isn't saved, so it follows the call's at once.
+pub fn due_on(retirements: Retirements, retirement: Retirement) -> Date {
+  claim is_due_on(result, retirements, retirement)
+
+  Feature { call, field } = retirement.feature
+  if field is not none and retirement_of(retirements, Feature { call }) is some((_, whole)) {
+    return min(retirement.retires_on, whole.retires_on)
+  }
+
+  retirement.retires_on
 }
 
 spec fn is_retired_by_one_of(

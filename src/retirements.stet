@@ -25,6 +25,7 @@ pub data Notice is Json {
   id: Text,
   feature: Feature,
   retires_on: Date,
+  due_on: Date,
   replacement: Feature,
   alternatives: List<Feature>,
   guidance: Text,
@@ -38,6 +39,7 @@ pub fn notice_of(retirements: Retirements, id: Str, retirement: Retirement) -> N
   }
 
   claim result.retires_on == retirement.retires_on and result.guidance == retirement.guidance
+  claim replacements.is_due_on(result.due_on, retirements, retirement)
   claim result.is_guidance_withheld
     == (retirement.guidance != "" and not replacements.is_current(retirements, retirement))
 
@@ -46,13 +48,23 @@ pub fn notice_of(retirements: Retirements, id: Str, retirement: Retirement) -> N
   })
 
   Retirement { feature, retires_on, guidance, .. } = retirement
+  due_on = replacements.due_on(retirements, retirement)
   replacement = replacements.recommendation(retirements, retirement)
   retired = retired_alternatives(retirements, retirement)
   alternatives =
     retirement.alternatives.filter(offered => offered != replacement and not retired.has(offered))
   is_stale = replacement != retirement.replacement or not retired.is_empty()
   is_guidance_withheld = is_stale and not guidance.is_empty()
-  Notice { id, feature, retires_on, replacement, alternatives, guidance, is_guidance_withheld }
+  Notice {
+    id,
+    feature,
+    retires_on,
+    due_on,
+    replacement,
+    alternatives,
+    guidance,
+    is_guidance_withheld,
+  }
 }
 
 fn retired_alternatives(retirements: Retirements, retirement: Retirement) -> List<Feature> {

@@ -6,6 +6,7 @@ import server/private_rows
 import ./access { Team, Viewer }
 import ./feature { Feature, Name }
 import ./forecast { Forecast }
+import ./replacements
 import ./rhythm { Assessment, Days }
 import ./state { Count, DayUse, Retirement, State }
 
@@ -228,22 +229,25 @@ pub data Standing is Json {
 }
 
 // The merchant has used the feature, and this is what `assess` and `predict` say of all their days
-// of use and all the complete days.
+// of use, all the complete days and the day that the feature is gone.
 pub spec fn is_judged(
   standing: Standing,
   state: State,
   merchant: Str,
   retirement: Retirement,
 ) -> Bool {
-  Retirement { feature, retires_on, .. } = retirement
+  feature = retirement.feature
   has_used(state, merchant, feature) and any uses: Days {
     any complete: Days {
       are_days_of_use(uses, state, merchant, feature)
         and are_complete_days(complete, state)
         and not uses.is_empty()
         and standing.assessment.value == rhythm.assess(uses, complete)
-        and standing.forecast.value
-          == forecast.predict(standing.assessment.value, uses, complete, retires_on)
+        and (any due_on: Date {
+          replacements.is_due_on(due_on, state.retirements, retirement)
+            and standing.forecast.value
+              == forecast.predict(standing.assessment.value, uses, complete, due_on)
+        })
         and standing.last_count
           == uses_on(state, merchant, feature, standing.assessment.value.last_used)
         and standing.recent_count
@@ -346,11 +350,12 @@ pub fn Judge.standing(self, viewer: Viewer, retirement: Retirement) -> Standing?
   }
 
   now = rhythm.assess(days, @complete)
+  due_on = replacements.due_on(@state.retirements, retirement)
   Standing {
     assessment: format.Flat(now),
     last_count,
     recent_count,
-    forecast: format.Flat(forecast.predict(now, days, @complete, retirement.retires_on)),
+    forecast: format.Flat(forecast.predict(now, days, @complete, due_on)),
   }
 }
 
@@ -367,7 +372,8 @@ pub fn callers_of(state: State, _team: Team, call: Str, after: Str, limit: Size?
   merchants
 }
 
-// A merchant's own uses and the complete days leave only one way to judge their item.
+// A merchant's own uses, the complete days and the retirements' dates leave only one way to judge
+// their item.
 pub proof fn is_judged_by_own_rows(
   one: State,
   other: State,
@@ -377,6 +383,11 @@ pub proof fn is_judged_by_own_rows(
   spec feature = retirement.feature
 
   require identical(one.days, other.days)
+  require every id: Text {
+    replacements.date_of_call(one.retirements, retirement, id)
+      == replacements.date_of_call(other.retirements, retirement, id)
+  }
+
   require every day: Date {
     uses_on(one, merchant, feature, day) == uses_on(other, merchant, feature, day)
   }

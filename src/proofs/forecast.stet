@@ -201,12 +201,12 @@ proof fn run_is_silence(days: Days, last: DayNumber, through: DayNumber) {
   }
 }
 
-proof fn span_in_days(uses: Days, complete: Days, retires_on: Date) {
+proof fn span_in_days(uses: Days, complete: Days, due_on: Date) {
   require not uses.is_empty(), is_before_year_4000(uses), is_before_year_4000(complete)
 
   spec now = rhythm.assess(uses, complete)
   spec best = finish_day(rhythm.assess(uses, []), [])
-  claim if predict(now, uses, complete, retires_on).span_to_fill(now.last_used) is some(span) {
+  claim if predict(now, uses, complete, due_on).span_to_fill(now.last_used) is some(span) {
     span.after == uses[uses.size - 1]
       and span.after < span.through
       and span.through == best
