@@ -1850,3 +1850,49 @@ test "a field that goes before its call keeps its date, and so does the call" wi
     expect dates_at(call) == ("2026-09-01", "2026-09-01")
   })
 }
+
+fn days_in_gaps(path: Str, limit: Int = 50) -> List<(Date, Int)> {
+  listed = team().get("{path}/readiness?limit={limit}").json_at("days_in_gaps")
+  json.decode<List<model.DayToFill>>(listed).map(entry => (entry.day, entry.merchants))
+}
+
+test "a report names the lost days in a gap, which help if they held a use" with scenarios {
+  had_calls = each(true, false)
+  with_server(() => {
+    path = "/retirements/{retire(charges, intents, "2026-06-01").text_at("id")}"
+    calls = [Calls { merchant: "acme", count: 1, first: "01-01", last: "04-10" }]
+    upload_calls(calls, "01-01", "01-14")
+    upload_calls(calls, "03-16", "05-10")
+    item = item_of("acme", path)
+    expect item.outlook == "at_risk" and dates_of(item) == ["2026-06-16", "2026-06-16"]
+    expect days_to_fill(path).is_empty()
+
+    lost = in_2026("01-15").through(in_2026("03-15")).map(day => (day, 1))
+    expect days_in_gaps(path) == lost[..50] and days_in_gaps(path, limit: 200) == lost
+
+    upload_calls(if had_calls { calls } else { [] }, "01-15", "03-15")
+    filled = item_of("acme", path)
+    expect days_in_gaps(path).is_empty()
+    expect filled.outlook == if had_calls { "ready" } else { "at_risk" }
+    expect dates_of(filled) == if had_calls { [] } else { dates_of(item) }
+  })
+}
+
+test "every gap that ties for longest counts, but no shorter one, and none of a finished item"
+    with scenarios {
+  calls = [
+    Calls { merchant: "bob", count: 1, first: "01-15", last: "01-15" },
+    Calls { merchant: "bob", count: 1, first: "03-15", last: "03-15" },
+    Calls { merchant: "bob", count: 1, first: "04-15", last: "04-15" },
+    Calls { merchant: "cat", count: 1, first: "01-01", last: "04-30" },
+    Calls { merchant: "dan", count: 1, first: "02-14", last: "02-16" },
+  ]
+
+  with_server(() => {
+    path = "/retirements/{retire(charges, intents, "2026-06-01").text_at("id")}"
+    upload_calls(calls, "01-01", "04-30", lost: ["02-15", "03-20"])
+    expect item_of("dan", path).status == "finished"
+    expect days_in_gaps(path) == [(in_2026("02-15"), 2), (in_2026("03-20"), 1)]
+    expect days_in_gaps(path, limit: 1) == [(in_2026("02-15"), 2)]
+  })
+}
