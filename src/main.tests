@@ -1181,6 +1181,29 @@ test "each kind of late change moves an item just as the model says" with scenar
   })
 }
 
+// Drawn steps seldom leave lost days between a merchant's uses, so these always do. Short outages
+// make gaps tie.
+test "the lost days in gaps are those that the model finds" (
+  spells: [(Who, Sent, SmallPage, SmallPage); 6],
+  limit: SmallPage,
+) with scenarios {
+  set_time_limit(5m)
+  with_server(() => {
+    var today = Date { year: 2025, month: 1, day: 20 }, expected = model.Model {}
+    for (who, sent, daily, lost) in spells {
+      take_step(:daily(who, :charges, sent, daily), edit today, edit expected)
+      take_step(:outage(lost), edit today, edit expected)
+    }
+
+    for name in ["charges.source", "charges"] {
+      path = "/retirements/{retire(name, "intents", on: today.text()).text_at("id")}"
+      for size in [Size(limit), 200] {
+        expect report_at(path, size) == expected.report(name, today, size)
+      }
+    }
+  })
+}
+
 // A merchant makes the call `count` times on each day from `first` through `last`. Here and in the
 // helpers below, a day is a month and a day of 2026, as in "03-10".
 data Calls { merchant: Text, count: Int, first: Text, last: Text }
@@ -1396,6 +1419,7 @@ test "a report counts everyone, and lists whom to contact first" with scenarios 
       ..report,
       to_contact: report.to_contact[..1],
       days_to_fill: report.days_to_fill[..1],
+      days_in_gaps: report.days_in_gaps[..1],
     }
   })
 }
@@ -1852,8 +1876,7 @@ test "a field that goes before its call keeps its date, and so does the call" wi
 }
 
 fn days_in_gaps(path: Str, limit: Int = 50) -> List<(Date, Int)> {
-  listed = team().get("{path}/readiness?limit={limit}").json_at("days_in_gaps")
-  json.decode<List<model.DayToFill>>(listed).map(entry => (entry.day, entry.merchants))
+  report_at(path, limit).days_in_gaps.map(entry => (entry.day, entry.merchants))
 }
 
 test "a report names the lost days in a gap, which help if they held a use" with scenarios {

@@ -60,8 +60,8 @@ fn day_of_finish(last: Date, gap: Int, needs_month_end: Bool, lost: [Date]) -> D
   day
 }
 
-// Returns none if the merchant should have no item. `name` is "call" or "call.field".
-pub fn Model.item(self, merchant: Str, name: Str, due_on: Date) -> Item? {
+// The merchant's count on each day of use. `name` is "call" or "call.field".
+fn Model.counts_of(self, merchant: Str, name: Str) -> Map<Date, Int> {
   (call, field) = name.cut('.')
   var counts = Map<Date, Int>()
   for (_, _, day), row in @sent {
@@ -69,6 +69,21 @@ pub fn Model.item(self, merchant: Str, name: Str, due_on: Date) -> Item? {
     if row.merchant == merchant and row.call == call and count > 0 { counts[day] = count }
   }
 
+  counts
+}
+
+// The lost days that lie between two uses with a gap of this many days.
+fn Model.lost_days_in_gaps(self, uses: [Date], gap: Int) -> List<Date> {
+  @lost_days_after(uses[0]).filter(day => {
+    previous = uses.last_where(used => used <= day) else return false
+    next = uses.first_where(used => used >= day) else return false
+    later(previous, gap + 1) == next
+  })
+}
+
+// Returns none if the merchant should have no item.
+pub fn Model.item(self, merchant: Str, name: Str, due_on: Date) -> Item? {
+  counts = @counts_of(merchant, name)
   uses = counts.keys().sorted()
   last = try uses.last()
   var longest = 0, recent = 0
@@ -137,6 +152,14 @@ pub data Report is Json {
   earliest_finish: Date? = none,
   to_contact: List<Contact> = [],
   days_to_fill: List<DayToFill> = [],
+  days_in_gaps: List<DayToFill> = [],
+}
+
+fn listed(merchants_by_day: Map<Date, Int>, limit: Size) -> List<DayToFill> {
+  merchants_by_day
+    .map((day, merchants) => DayToFill { day, merchants })
+    .sorted_by(entry => (-entry.merchants, entry.day))
+    .first_items(limit)
 }
 
 pub fn Model.report(self, name: Str, due_on: Date, limit: Size) -> Report {
@@ -146,7 +169,7 @@ pub fn Model.report(self, name: Str, due_on: Date, limit: Size) -> Report {
     by_outlook: Map.of_pairs([("ready", 0), ("overdue", 0), ("at_risk", 0), ("has_time", 0)]),
   }
 
-  var needs = Map<Date, Int>()
+  var needs = Map<Date, Int>(), in_gaps = Map<Date, Int>()
   for merchant in Set.of(@sent.keys().map(key => key.0)) {
     item = @item(merchant, name, due_on) else continue
     report.merchants += 1
@@ -155,6 +178,8 @@ pub fn Model.report(self, name: Str, due_on: Date, limit: Size) -> Report {
     finish = item.earliest_finish else continue
     report.earliest_finish = max(finish, report.earliest_finish else finish)
     report.to_contact.push(Contact { merchant, item: format.Flat(item) })
+    uses = @counts_of(merchant, name).keys().sorted()
+    for day in @lost_days_in_gaps(uses, item.longest_gap_days) { in_gaps.increment(day) }
     if item.earliest_finish_if_filled is some(if_filled) and if_filled < finish {
       for day in @lost_days_after(item.last_used) {
         if day <= if_filled { needs.increment(day) }
@@ -166,9 +191,8 @@ pub fn Model.report(self, name: Str, due_on: Date, limit: Size) -> Report {
     (contact.item.value.status != "open", -contact.item.value.recent_count, contact.merchant)
   })
 
-  report.days_to_fill = needs.map((day, merchants) => DayToFill { day, merchants })
-  report.days_to_fill.sort_by(entry => (-entry.merchants, entry.day))
   report.to_contact.truncate(limit)
-  report.days_to_fill.truncate(limit)
+  report.days_to_fill = listed(needs, limit)
+  report.days_in_gaps = listed(in_gaps, limit)
   report
 }
