@@ -22,6 +22,7 @@
 ## Other rules
 - A gap is every calendar day between two uses, even one with no uploaded data. So a long outage makes items close later.
 - A silence has to beat the longest gap by a week, because months, quarters and working days drift by a few days.
+- `days_in_gaps` goes by an item's real longest gap, even where a short history has that taken as 30 days. A partial day on which the merchant made a use is in none of their gaps.
 - A job that isn't at a month's end isn't waited for if daily calls hid it. Daily calls that stop on 25 March finish on 3 April, before a job on the 15th.
 - A day that the collector has marked complete is silence for every merchant with no rows in it.
 - A use that's reported late counts on the day that it happened, so the order of uploads never matters. It leaves an item finished if the item would have finished had the report come on time.

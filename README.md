@@ -106,11 +106,14 @@ The readiness report covers every merchant with an item, as of one moment. Say t
      "earliest_finish": "2026-05-03",
      "to_contact": [{"merchant": "acme", "status": "fading", …, "recent_count": 50,
        "earliest_finish": "2026-05-03", "earliest_finish_if_filled": "2026-04-03", "outlook": "at_risk"}],
-     "days_to_fill": [{"day": "2026-03-30", "merchants": 1}]}
+     "days_to_fill": [{"day": "2026-03-30", "merchants": 1}],
+     "days_in_gaps": []}
 
 So have the collector upload and complete 30 March. If `acme` made no call that day, they're then `ready`.
 
-The report's `earliest_finish` is the latest among the items. `to_contact` has the unfinished merchants: open before fading, then the highest `recent_count` first, then by id. `days_to_fill` has each day that some item needs, most needed first and then oldest first. `limit` (1 to 200, default 50) cuts just those two lists, and never a count.
+The report's `earliest_finish` is the latest among the items. `to_contact` has the unfinished merchants: open before fading, then the highest `recent_count` first, then by id. `days_to_fill` has each day that some item needs, most needed first and then oldest first. `limit` (1 to 200, default 50) cuts just those two lists and `days_in_gaps`, and never a count.
+
+A lost day before a merchant's last use can hold them up too, by making a gap look longer than it was. `days_in_gaps` has each lost day inside the longest gap of some unfinished item, with how many such `merchants` it has, in the same order as `days_to_fill`. If several of an item's gaps tie for longest, all of them count. **Filling such a day helps only if it held a use.**
 
 **A report can cover 50,000 merchants** who have called daily for a year with 10 fields in each row, and that took 16 s. For 5,000 it took 0.6 s with no fields, 1.3 s with 10 and 9 s with 100. Its time grows with all the rows that were ever uploaded for the call, even if just a field is retired. With short histories it covered 200,000 merchants, but not a million. One that needs over 30 s or 256 MiB fails with a 5xx, and never gives part. Uploads go on meanwhile, and the slowest took 0.12 s.
 
@@ -132,7 +135,7 @@ The proofs trust the store, the calendar in the standard library, sign-in to say
 - Both dates are null just when it's finished, and its `outlook` is as described above.
 - Once the days that it needs are complete, with no use, it's no longer held up.
 
-**Proved of a report:** it goes through the call's merchants, counts just those who have used the feature, and judges each as their own feed does. `merchants`, `by_status`, `by_outlook` and `earliest_finish` are true of those items, whatever the `limit`. That it finds each of the call's merchants, and just once, is only tested. So are `to_contact`, `days_to_fill` and `latest_complete_day`, and that it sees one moment.
+**Proved of a report:** it goes through the call's merchants, counts just those who have used the feature, and judges each as their own feed does. `merchants`, `by_status`, `by_outlook` and `earliest_finish` are true of those items, whatever the `limit`. That it finds each of the call's merchants, and just once, is only tested. So are `to_contact`, `days_to_fill`, `days_in_gaps` and `latest_complete_day`, and that it sees one moment.
 
 **Proved of what's shown,** for each retirement or merchant that a page visits. That the pages visit them all, once each and in order, is only tested.
 - There's an item just if the merchant has used the feature, and it has any `status` and `outlook` that were asked for.

@@ -1,7 +1,7 @@
 // The team's report on one retirement: who will be ready by its date, and what holds the rest up.
 import error
 import json { Json }
-import time { Date }
+import time { Date, DayNumber }
 import server/http { Request }
 import server/verbs { Verbs }
 import ./access { Team }
@@ -34,6 +34,7 @@ data Report {
   earliest_finish: Date?,
   to_contact: List<Progress>,
   days_to_fill: List<DayToFill>,
+  days_in_gaps: List<DayToFill>,
 }
 
 Report is Json { writes_null = true }
@@ -42,15 +43,25 @@ fn show(team: Team, request: Request, id: Str, size: ListSize) -> Report {
   database.read(request, state => {
     retirement = error.found(state.retirements.get(id))
     notice = retirements.notice_of(state.retirements, id, retirement)
-    judge = Judge(state)
+    var judge = Judge(state), gaps = Cover {}
     merchants = usage.callers_of(state, team, retirement.feature.call, after: "", limit: none)
-    report_on(notice, items_of(judge, team, retirement, merchants), judge.complete, size.limit)
+    items = items_of(edit judge, team, retirement, merchants, edit gaps)
+    report_on(notice, items, gaps, judge.complete, size.limit)
   })
 }
 
+// Adds each unfinished item's longest gaps to `gaps`, while its history is at hand.
+//
 // A proof doesn't know which row a walk with a limit finds, so only tests show that `merchants` has
 // each of the call's merchants once.
-fn items_of(judge: Judge, team: Team, retirement: Retirement, merchants: [Text]) -> List<Progress> {
+fn items_of(
+  edit judge: Judge,
+  team: Team,
+  retirement: Retirement,
+  merchants: [Text],
+  edit gaps: Cover,
+) -> List<Progress> {
+  claim identical(judge.state, old judge.state)
   claim if succeeds {
     result.map(item => item.merchant)
       == merchants.filter(merchant => usage.has_used(judge.state, merchant, retirement.feature))
@@ -64,13 +75,21 @@ fn items_of(judge: Judge, team: Team, retirement: Retirement, merchants: [Text])
 
   unfiltered = Wanted { status: none, outlook: none }
   merchants.filter_map(merchant => {
-    feed.progress_of(judge, access.viewer_for(team.caller, merchant), unfiltered, retirement)
+    viewer = access.viewer_for(team.caller, merchant)
+    uses = judge.turn_to(viewer, retirement.feature)
+    item = try feed.progress_of(judge, viewer, unfiltered, retirement)
+    if item.status() is not :finished {
+      gaps.add_gaps(uses, item.standing.value.assessment.value.longest_gap_days)
+    }
+
+    item
   })
 }
 
 fn report_on(
   take retirement: Notice,
   items: [Progress],
+  gaps: Cover,
   complete: Days,
   limit: PageSize,
 ) -> Report {
@@ -93,6 +112,8 @@ fn report_on(
   claim result.earliest_finish is none
     or any item in items { item.forecast().earliest_finish == result.earliest_finish }
 
+  var to_fill = Cover {}
+  for span in items.filter_map(item => item.span_to_fill()) { to_fill.add(span) }
   Report {
     retirement,
     latest_complete_day: complete.last().map(day => Date.from_day_number(day)),
@@ -107,8 +128,8 @@ fn report_on(
     ),
     earliest_finish: items.filter_map(item => item.forecast().earliest_finish).max(),
     to_contact: in_order_of_contact(items).first_items(limit),
-    days_to_fill: days_to_fill(items.filter_map(item => item.span_to_fill()), complete)
-      .first_items(limit),
+    days_to_fill: to_fill.lost_days(complete).first_items(limit),
+    days_in_gaps: gaps.lost_days(complete).first_items(limit),
   }
 }
 
@@ -119,23 +140,36 @@ fn in_order_of_contact(items: [Progress]) -> List<Progress> {
   unfinished
 }
 
-// The lost days that these spans cover, most needed first and then oldest first. A span can be
-// centuries long, so this goes through the days once, and not once for each merchant.
-fn days_to_fill(spans: [Span], complete: Days) -> List<DayToFill> {
-  latest = complete.last() else return []
-  earliest = spans.map(span => span.after).min() else return []
-
+// How many spans cover each day. There can be millions of spans, so they aren't kept.
+type Cover {
   // How many more spans cover the next day than this one.
-  var changes = Map<Int, Int>()
-  for span in spans {
-    changes.get_or_insert(span.after, 0) += 1
-    changes.get_or_insert(span.through, 0) -= 1
-  }
+  changes: Map<DayNumber, Int> = Map(),
+}
 
+fn Cover.add(edit self, span: Span) {
+  @changes.get_or_insert(span.after, 0) += 1
+  @changes.get_or_insert(span.through, 0) -= 1
+}
+
+// Adds each gap between these uses that has this many days.
+fn Cover.add_gaps(edit self, uses: [DayNumber], length: Int) {
+  if length == 0 { return }
+  for i in 1..uses.size {
+    if uses[i] - uses[i - 1] - 1 == length {
+      @add(Span { after: uses[i - 1], through: uses[i] - 1 })
+    }
+  }
+}
+
+// The lost days that are covered, by the most spans first and then oldest first. A span can be
+// centuries long, so this goes through the days once, and not once for each merchant.
+fn Cover.lost_days(self, complete: Days) -> List<DayToFill> {
+  latest = complete.last() else return []
+  earliest = @changes.keys().min() else return []
   completed = Set.of(complete)
   var needed = List<DayToFill>(), merchants = 0
   for day in earliest + 1..latest {
-    merchants += (changes.get(day - 1) else 0)
+    merchants += (@changes.get(day - 1) else 0)
     if merchants > 0 and not completed.has(day) {
       needed.push(DayToFill { day: Date.from_day_number(day), merchants })
     }

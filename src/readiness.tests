@@ -16,5 +16,7 @@ test "the days to fill are counted as if each span were asked about each lost da
     }
   }
 
-  expect days_to_fill(spans, complete) == expected.sorted_by(entry => (-entry.merchants, entry.day))
+  var cover = Cover {}
+  for span in spans { cover.add(span) }
+  expect cover.lost_days(complete) == expected.sorted_by(entry => (-entry.merchants, entry.day))
 }

@@ -287,6 +287,18 @@ pub fn Judge.read_ahead(edit self, viewer: Viewer, feature: Feature) {
   }
 }
 
+// Like `read_ahead`, for a read that goes through many merchants, so it forgets the one before.
+// Returns the days on which this one used the feature.
+pub fn Judge.turn_to(edit self, viewer: Viewer, feature: Feature) -> List<DayNumber> {
+  claim identical(@state, old @state)
+  claim are_days_of_use(result, @state, viewer.merchant(), feature)
+
+  history = @history(viewer, feature)
+  @known.clear()
+  @known[(viewer.merchant(), feature)] = history
+  history.days
+}
+
 fn Judge.history(self, viewer: Viewer, feature: Feature) -> History {
   claim is_history(result, @complete, @state, viewer.merchant(), feature)
 

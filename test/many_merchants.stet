@@ -12,7 +12,13 @@ const lost_day = Date { year: 2026, month: 1, day: 30 }
 
 data Contact is Json { merchant: Text, recent_count: Int }
 data DayToFill is Json { day: Date, merchants: Int }
-data Report is Json { merchants: Int, to_contact: List<Contact>, days_to_fill: List<DayToFill> }
+
+data Report is Json {
+  merchants: Int,
+  to_contact: List<Contact>,
+  days_to_fill: List<DayToFill>,
+  days_in_gaps: List<DayToFill>,
+}
 
 fn row_of(merchant: Int, count: Int = 1) -> Row {
   Row { merchant: merchant.zero_pad(4), call: "charges", count }
@@ -60,7 +66,11 @@ fn read_with_ancient_uses(id: Str) {
   built.upload_day(Date { year: 1, month: 1, day: 1 }, copy rows)
   built.upload_day(Date { year: 1_000, month: 1, day: 1 }, rows)
   oldest = DayToFill { day: Date { year: 1_000, month: 1, day: 2 }, merchants: merchant_count }
-  if read_report(id).days_to_fill[0] != oldest { panic("the oldest lost day isn't first") }
+  in_gap = DayToFill { day: Date { year: 1, month: 1, day: 2 }, merchants: merchant_count }
+  report = read_report(id)
+  if report.days_to_fill[0] != oldest or report.days_in_gaps[0] != in_gap {
+    panic("the oldest lost day isn't first")
+  }
 }
 
 fn main() {
