@@ -1919,3 +1919,33 @@ test "every gap that ties for longest counts, but no shorter one, and none of a 
     expect days_in_gaps(path, limit: 1) == [(in_2026("02-15"), 2)]
   })
 }
+
+fn saved_in(reply: Reply, at: Str = "saved_alternatives") -> List<Feature> {
+  json.decode<List<Feature>>(reply.json_at(at))
+}
+
+test "the team is shown every saved alternative, and a feed never is" with scenarios {
+  second = each(checkout, "POST /v1/checkout.mode")
+  with_checkout_retired(second, (path, _) => {
+    saved = features_named([links, second])
+    expect saved_in(team().get(path)) == saved
+    expect saved_in(team().get("/retirements"), "items.0.saved_alternatives") == saved
+    expect saved_in(team().get("{path}/readiness"), "retirement.saved_alternatives") == saved
+    expect saved_in(retire("tokens", intents, alternatives: [links, second])) == saved
+    expect saved_in(offer(path, [intents, links])) == features_named([intents, links])
+    for reader in [merchant("acme"), team()] {
+      expect not reader.get("/merchants/acme/feed").contains("saved_alternatives")
+    }
+  })
+}
+
+test "adding an alternative to those that were read keeps one that's being retired" with scenarios {
+  with_checkout_retired(checkout, (path, later) => {
+    longer = saved_in(team().get(path)) + features_named([invoices])
+    added = team().patch(path, json.object().put("alternatives", longer).finish())
+    expect saved_in(added) == features_named([links, checkout, invoices])
+
+    _ = team().delete(later)
+    expect alternatives_in_feed() == features_named([links, checkout, invoices])
+  })
+}
