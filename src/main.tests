@@ -1949,3 +1949,33 @@ test "adding an alternative to those that were read keeps one that's being retir
     expect alternatives_in_feed() == features_named([links, checkout, invoices])
   })
 }
+
+type Offer = charges_x | intents | intents_x | links | links_x | orders
+
+fn Offer.text(self) -> Text { @name.replace("_", ".") }
+
+// Alternatives may be hidden for being the replacement, a later one, or retired in any way.
+test "sending back the saved alternatives changes nothing, whichever of them are hidden" (
+  offered: Set<Offer>,
+  retired: List<Offer>,
+) with scenarios {
+  set_time_limit(5m)
+  names = offered.keys().first_items(5).map(offer => offer.text())
+  with_server(() => {
+    posted =
+      retire("charges", "intents", guidance: "Move on", alternatives: names.map(it => it[..]))
+    path = "/retirements/{posted.text_at("id")}"
+    later = Set.of(retired).keys().map(offer => retire(offer.text(), "orders"))
+
+    shown = team().get(path)
+    expect saved_in(shown) == names.map(name => scenes.feature_named(name))
+    sent_back = `{"alternatives":` + shown.json_at("saved_alternatives") + "}"
+    expect team().patch(path, sent_back).body == shown.body
+
+    for reply in later {
+      if reply.status() == 201 { _ = team().delete("/retirements/{reply.text_at("id")}") }
+    }
+
+    expect team().get(path).body == posted.body
+  })
+}

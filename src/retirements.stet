@@ -171,6 +171,16 @@ fn corrected(retirements: Retirements, saved: Retirement, correction: Correction
         == saved
   }
 
+  // Sending the saved list back changes nothing.
+  claim if correction is Correction {
+    retires_on: none,
+    replacement: none,
+    guidance: none,
+    alternatives: some(sent),
+  } and sent == saved.alternatives {
+    succeeds and result == saved
+  }
+
   is_guidance_alone = correction.guidance is not none and correction.replacement is none
   if is_guidance_alone and replacements.retirement_of(retirements, saved.replacement) is not none {
     fail error.conflict(
