@@ -1,7 +1,7 @@
 # Notes
 
 ## Open questions about the spec
-- Should the team be refused an alternative that's already being retired? The ticket on alternatives shows every one but the replacement, and rule 4 forbids showing one that's being retired. Rule 4 is kept, by leaving it out. The ticket gives no refusal for it, so the request is accepted, and only the reply's list tells the team.
+None.
 
 ## Rules that must always hold
 1. I'm never told that I've finished until I've been seen silent for more days in a row than my longest earlier gap. If I've ever used the retired call or field at a month's end, I'm not told until a whole later month's end has been uploaded without a use. Once those have happened and my silence is long enough, I am told.
@@ -18,6 +18,7 @@
 12. Alternatives never change which items I have, or how they're judged.
 13. A correction that doesn't send `alternatives` never loses the saved ones.
 14. A field's outlook never goes by a later date than its whole call's.
+15. Sending `saved_alternatives` back as `alternatives` changes nothing.
 
 ## Other rules
 - A gap is every calendar day between two uses, even one with no uploaded data. So a long outage makes items close later.
@@ -34,7 +35,7 @@
 - Passing a retirement's date changes nothing about its items. An outlook goes by the days that were uploaded, so an item can still be `has_time` after that date if uploads are behind.
 - A feature has one retirement at most, but a call and its fields may each have their own. Retiring a call retires its fields, and retiring a field leaves its call.
 - A replacement that's already being retired is refused. If it's retired later, notices recommend its replacement instead, and so on.
-- An alternative that's being retired, by name or with its whole call, stays saved but is left out, for the team too. Nothing takes its place, and it shows again if that retirement is withdrawn.
+- An alternative that's being retired, by name or with its whole call, is accepted and stays saved, but is left out of `alternatives`, for the team too. Nothing takes its place, and it shows again if that retirement is withdrawn.
 - A correction that changes the replacement and sends no `guidance` empties the guidance. It's compared with the replacement that was posted or last corrected, and not with one that's recommended in its place.
 - Guidance is withheld for any saved alternative that's being retired, even one that its words don't name, or that goes with this very retirement.
 - While a replacement is being retired, a correction with `guidance` alone is refused even if the saved text or the new one is empty. So is one that sends that replacement again.

@@ -62,11 +62,12 @@ A retirement's `alternatives` are up to five other features that a merchant may 
      "retires_on": "2027-09-01", "due_on": "2027-09-01",
      "replacement": {"call": "POST /v1/charges", "field": "payment_method"},
      "alternatives": [{"call": "POST /v1/checkout"}],
-     "guidance": "", "is_guidance_withheld": false}
+     "guidance": "", "is_guidance_withheld": false,
+     "saved_alternatives": [{"call": "POST /v1/checkout"}]}
 
-**An alternative is left out while it's the replacement that's shown, or is itself being retired,** by name or with its whole call. That's so for merchants and the team alike. It's still accepted and saved, and shows again when neither is so.
+**An alternative is left out while it's the replacement that's shown, or is itself being retired,** by name or with its whole call. That's so for merchants and the team alike. It's still accepted and saved, and shows again when neither is so. The routes under `/retirements` also show `saved_alternatives`, the whole saved list in order. A feed never has that, whoever reads it.
 
-A correction that sends `alternatives` replaces the whole list, including any that are left out, and `[]` clears it. Any other correction keeps the list. A request gets 400 if its `alternatives` is null or otherwise not a list of features, has more than five, names one twice, or has a name that a replacement couldn't have.
+A correction that sends `alternatives` replaces the whole list, including any that are left out, and `[]` clears it. **So to edit the list, start from `saved_alternatives`.** Any other correction keeps the list. A request gets 400 if its `alternatives` is null or otherwise not a list of features, has more than five, names one twice, or has a name that a replacement couldn't have.
 
 ## How an item is judged
 Its *silence* is the number of complete days since the merchant last used the feature. A *run* is complete days in a row since then, so a missing or partial day ends one. A *gap* is the calendar days between two of their uses of it. A *month's end* is a month's last four days and the next one's first three.
@@ -141,7 +142,7 @@ The proofs trust the store, the calendar in the standard library, sign-in to say
 - There's an item just if the merchant has used the feature, and it has any `status` and `outlook` that were asked for.
 - Another merchant's usage makes no difference to a feed's item, or to whether there is one.
 - The replacement that a notice shows is never being retired, by name or with its whole call. It's the one that was posted or last corrected, unless that's now being retired. There's always one to show, unless replacements lead round in a circle.
-- A notice's alternatives are the saved ones, in order, without the replacement that it shows or any that are being retired.
+- A notice's alternatives are the saved ones, in order, without the replacement that it shows or any that are being retired. `saved_alternatives` is all of them, in order.
 - No retirement's alternatives make a difference to whether a feed has an item, or to how it's judged.
 - A feed shows the saved guidance just while neither the replacement that it goes with nor any saved alternative is being retired, and otherwise none. `is_guidance_withheld` is true just when that hides some text.
 
@@ -157,7 +158,7 @@ The proofs trust the store, the calendar in the standard library, sign-in to say
 
 **Proved of a correction:**
 - If it sends no `guidance`, it empties the text when it changes the replacement or drops an alternative that's being retired, and otherwise keeps it. So it never lets withheld words into a feed.
-- It keeps all the saved alternatives unless it sends a list, which then replaces them. A list that's sent alone is never refused for what's being retired, and changes nothing else but the guidance.
+- It keeps all the saved alternatives unless it sends a list, which then replaces them. A list that's sent alone is never refused for what's being retired, and changes nothing else but the guidance. If it's the saved list, nothing changes at all.
 
 **Proved of a batch:** it's refused if it names a merchant's call twice, or has a used field on a call whose count is 0. Saving a batch makes its counts the ones that items are judged by, and changes no other usage. It can also be refused for other reasons, such as an odd name or too many rows.
 

@@ -1498,7 +1498,7 @@ fn with_alternatives(scene: fn(Str)) {
 }
 
 // The notice at this path, which has to be the same in the team's list and the report, and in
-// Acme's feed apart from any guidance that's withheld.
+// Acme's feed apart from the saved alternatives and any guidance that's withheld.
 fn notice_at(path: Str) -> retirements.Notice {
   notice = team().get(path).body
   expect team().get("/retirements").json_at("items.0") == notice

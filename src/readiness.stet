@@ -8,7 +8,7 @@ import ./access { Team }
 import ./feed { Progress, Wanted }
 import ./forecast { Outlook, Span }
 import ./paging { PageSize }
-import ./retirements { Notice }
+import ./retirements { TeamNotice }
 import ./rhythm { Days, Status }
 import ./state { database, Retirement }
 import ./usage { Judge }
@@ -26,7 +26,7 @@ data ListSize is http.Query { limit: PageSize = 50 }
 data DayToFill is Json { day: Date, merchants: Int }
 
 data Report {
-  retirement: Notice,
+  retirement: TeamNotice,
   latest_complete_day: Date?,
   merchants: Int,
   by_status: Map<Text, Int>,
@@ -42,7 +42,7 @@ Report is Json { writes_null = true }
 fn show(team: Team, request: Request, id: Str, size: ListSize) -> Report {
   database.read(request, state => {
     retirement = error.found(state.retirements.get(id))
-    notice = retirements.notice_of(state.retirements, id, retirement)
+    notice = retirements.team_notice_of(state.retirements, id, retirement)
     var judge = Judge(state), gaps = Cover {}
     merchants = usage.callers_of(state, team, retirement.feature.call, after: "", limit: none)
     items = items_of(edit judge, team, retirement, merchants, edit gaps)
@@ -87,7 +87,7 @@ fn items_of(
 }
 
 fn report_on(
-  take retirement: Notice,
+  take retirement: TeamNotice,
   items: [Progress],
   gaps: Cover,
   complete: Days,

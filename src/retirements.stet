@@ -1,5 +1,6 @@
 // The migration team's routes for retirements.
 import error
+import format
 import json { Json }
 import time { Date }
 import server/http { Created, Reply, Request, Response }
@@ -67,6 +68,20 @@ pub fn notice_of(retirements: Retirements, id: Str, retirement: Retirement) -> N
   }
 }
 
+// A retirement as the routes under /retirements show it. The whole saved list isn't part of a
+// Notice, so that no feed can have it.
+pub data TeamNotice is Json { notice: format.Flat<Notice>, saved_alternatives: List<Feature> }
+
+pub fn team_notice_of(retirements: Retirements, id: Str, retirement: Retirement) -> TeamNotice {
+  claim result.notice.value == notice_of(retirements, id, retirement)
+  claim result.saved_alternatives == retirement.alternatives
+
+  TeamNotice {
+    notice: format.Flat(notice_of(retirements, id, retirement)),
+    saved_alternatives: retirement.alternatives,
+  }
+}
+
 fn retired_alternatives(retirements: Retirements, retirement: Retirement) -> List<Feature> {
   claim result
     == retirement.alternatives.filter(offered => not replacements.is_staying(retirements, offered))
@@ -106,22 +121,22 @@ fn create(team: Team, request: Request, new: NewRetirement) -> Response {
 
     state.retirements.insert(id, retirement)
     check_replacement(state.retirements, retirement.replacement)
-    Created(notice_of(state.retirements, id, retirement)).respond()
+    Created(team_notice_of(state.retirements, id, retirement)).respond()
   })
 }
 
-fn list(_: Team, request: Request, paging: Paging) -> Paged<Notice> {
+fn list(_: Team, request: Request, paging: Paging) -> Paged<TeamNotice> {
   database.read(request, state => {
     soonest_first = state.retirements.all_by(it => it.date)
-    Paged(soonest_first.page<Notice>(paging.from, paging.limit, (id, retirement) => {
-      notice_of(state.retirements, id, retirement)
+    Paged(soonest_first.page<TeamNotice>(paging.from, paging.limit, (id, retirement) => {
+      team_notice_of(state.retirements, id, retirement)
     }))
   })
 }
 
-fn show(_: Team, request: Request, id: Str) -> Notice {
+fn show(_: Team, request: Request, id: Str) -> TeamNotice {
   database.read(request, state => {
-    notice_of(state.retirements, id, error.found(state.retirements.get(id)))
+    team_notice_of(state.retirements, id, error.found(state.retirements.get(id)))
   })
 }
 
@@ -212,7 +227,7 @@ fn correct(team: Team, request: Request, id: Str, correction: Correction) -> Res
     access.permit(tx, :team)
     retirement = corrected(state.retirements, error.found(state.retirements.get(id)), correction)
     state.retirements.put(id, retirement)
-    http.json_of(200, notice_of(state.retirements, id, retirement))
+    http.json_of(200, team_notice_of(state.retirements, id, retirement))
   })
 }
 
