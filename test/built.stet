@@ -9,7 +9,7 @@ const team_token: Literal = "team-token-for-this-script"
 const collector_token: Literal = "collector-token-for-this-script"
 
 pub data Row is Json { merchant: Text, call: Text, count: Int = 1, fields: Map<Text, Int> = Map() }
-data Batch is Json { counts: List<Row> }
+pub data Batch is Json { counts: List<Row> }
 data Feature is Json { call: Text, field: Text? = none }
 data Retirement is Json { feature: Feature, replacement: Feature, retires_on: Text }
 data Posted is Json { id: Text }

@@ -1,0 +1,82 @@
+// Runs the built server at the size that README.md promises for a report: 50,000 merchants who have
+// called daily for a year, with 10 fields in each row. It takes many minutes and 1 GB of disk.
+import exec
+import json { Json }
+import tasks
+import time { Date }
+import web
+import /test/built { Batch, Row }
+
+const merchant_count = 50_000
+const batch_size = 5_000
+
+data Report is Json { merchants: Int }
+
+fn upload_year() {
+  fields = Map.of_pairs(List.filled_by(10, i => ("field{i}", 1)))
+  batches = List.filled_by(merchant_count / batch_size, batch => {
+    counts = List.filled_by(batch_size, i => {
+      Row { merchant: "m{(batch * batch_size + i).zero_pad(5)}", call: "charges", fields }
+    })
+
+    json.encode(Batch { counts })
+  })
+
+  for day in Date { year: 2025, month: 1, day: 1 }.through(Date {
+    year: 2025,
+    month: 12,
+    day: 31,
+  }) {
+    for batch in batches {
+      began = Clock.monotonic()
+      _ = built.collector().post_json<json.Tree>("/days/{day.text()}/counts", batch)
+      if Clock.monotonic() - began > 3s { panic("an upload was held up") }
+    }
+
+    _ = built.collector().request("/days/{day.text()}/complete", web.Request { method: "PUT" })
+  }
+}
+
+fn read_report(id: Str) {
+  began = Clock.monotonic()
+  report = built.team().get_json<Report>("/retirements/{id}/readiness")
+  if report.merchants != merchant_count { panic("the report is wrong") }
+  Log.line("a report took {Clock.monotonic() - began}")
+}
+
+// The last report is canceled when the uploads end.
+fn read_while_year_is_sent(id: Str) {
+  _ = tasks.race(
+    () => upload_year() catch e { panic("an upload failed: {e}") },
+    () => {
+      while not tasks.is_canceled() {
+        read_report(id) catch e {
+          if not tasks.is_canceled() { panic("a report failed: {e}") }
+        }
+      }
+    },
+  )
+}
+
+// The store compacts its files a minute after it starts, if anything has been saved.
+fn read_a_minute_after_start(id: Str) {
+  server = built.start()
+  started = Clock.monotonic()
+  built.upload_day(Date { year: 2025, month: 12, day: 31 }, [Row { merchant: "ann", call: "ping" }])
+  _ = tasks.sleep(60.3s - (Clock.monotonic() - started))
+  read_report(id)
+  stop(server)
+}
+
+fn stop(take server: exec.Child) {
+  if exec.stop(server, :term, 10s) is not :exited(0) { panic("the server didn't stop cleanly") }
+}
+
+fn main() {
+  server = built.start()
+  upload_year()
+  id = built.retire("charges")
+  read_while_year_is_sent(id)
+  stop(server)
+  read_a_minute_after_start(id)
+}
