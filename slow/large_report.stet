@@ -12,11 +12,11 @@ const batch_size = 5_000
 
 data Report is Json { merchants: Int }
 
-fn upload_year() {
-  fields = Map.of_pairs(List.filled_by(10, i => ("field{i}", 1)))
+fn upload_year(count: Int) {
+  fields = Map.of_pairs(List.filled_by(10, i => ("field{i}", count)))
   batches = List.filled_by(merchant_count / batch_size, batch => {
     counts = List.filled_by(batch_size, i => {
-      Row { merchant: "m{(batch * batch_size + i).zero_pad(5)}", call: "charges", fields }
+      Row { merchant: "m{(batch * batch_size + i).zero_pad(5)}", call: "charges", count, fields }
     })
 
     json.encode(Batch { counts })
@@ -45,13 +45,16 @@ fn read_report(id: Str) {
 }
 
 // The last report is canceled when the uploads end.
-fn read_while_year_is_sent(id: Str) {
+fn read_while_year_is_sent(ids: [Text], count: Int) {
   _ = tasks.race(
-    () => upload_year() catch e { panic("an upload failed: {e}") },
+    () => upload_year(count) catch e { panic("an upload failed: {e}") },
     () => {
-      while not tasks.is_canceled() {
-        read_report(id) catch e {
-          if not tasks.is_canceled() { panic("a report failed: {e}") }
+      loop {
+        for id in ids {
+          read_report(id) catch e {
+            if tasks.is_canceled() { return }
+            panic("a report failed: {e}")
+          }
         }
       }
     },
@@ -74,9 +77,13 @@ fn stop(take server: exec.Child) {
 
 fn main() {
   server = built.start()
-  upload_year()
-  id = built.retire("charges")
-  read_while_year_is_sent(id)
+  upload_year(count: 1)
+
+  // A report on a field has to look inside each row.
+  ids = [built.retire("charges"), built.retire("charges", "field9")]
+
+  // The same year is sent again, and then one in which every count has changed.
+  for count in [1, 2] { read_while_year_is_sent(ids, count) }
   stop(server)
-  read_a_minute_after_start(id)
+  for id in ids { read_a_minute_after_start(id) }
 }
