@@ -9,6 +9,7 @@ import /test/built { Batch, Row }
 
 const merchant_count = 50_000
 const batch_size = 5_000
+const last_day = Date { year: 2025, month: 12, day: 31 }
 
 data Report is Json { merchants: Int }
 
@@ -22,11 +23,7 @@ fn upload_year(count: Int) {
     json.encode(Batch { counts })
   })
 
-  for day in Date { year: 2025, month: 1, day: 1 }.through(Date {
-    year: 2025,
-    month: 12,
-    day: 31,
-  }) {
+  for day in Date { year: 2025, month: 1, day: 1 }.through(last_day) {
     for batch in batches {
       began = Clock.monotonic()
       _ = built.collector().post_json<json.Tree>("/days/{day.text()}/counts", batch)
@@ -65,7 +62,7 @@ fn read_while_year_is_sent(ids: [Text], count: Int) {
 fn read_a_minute_after_start(id: Str) {
   server = built.start()
   started = Clock.monotonic()
-  built.upload_day(Date { year: 2025, month: 12, day: 31 }, [Row { merchant: "ann", call: "ping" }])
+  built.upload_day(last_day, [Row { merchant: "ann", call: "ping" }])
   _ = tasks.sleep(60.3s - (Clock.monotonic() - started))
   read_report(id)
   stop(server)

@@ -14,7 +14,8 @@ import ./paging { Paged, PageSize }
 import ./replacements
 import ./retirements { Notice }
 import ./rhythm { Status }
-import ./state { database, DayUse, Retirement, State }
+import ./day_use { DayUse }
+import ./state { database, Retirement, State }
 import ./usage { Judge, Standing }
 
 pub fn add_routes(edit router: http.Router<Text>) {

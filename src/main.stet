@@ -17,7 +17,8 @@ import ./merchant_keys
 import ./readiness
 import ./retirements
 import ./rhythm
-import ./state { database, DayUse }
+import ./day_use { DayUse }
+import ./state { database }
 import ./threads
 import ./uploads
 import ./usage

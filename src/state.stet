@@ -6,7 +6,8 @@ import server/private_rows { Private }
 import server/saved_state { Tx }
 import server/store
 import ./access { Role }
-import ./feature { Feature, FeatureKey, Name }
+import ./day_use { DayUse }
+import ./feature { Feature, FeatureKey }
 import ./replacements
 
 pub type Guidance = Text where it.char_count() <= 4_000
@@ -30,11 +31,6 @@ pub RetirementIndexes is store.Indexes<Text, Retirement> {
 }
 
 pub type Retirements = store.Table<Text, Retirement, store.InMemory, RetirementIndexes>
-
-pub type Count = Int where it >= 0
-
-// One merchant's use of one call on one day. There's no row if they didn't call it.
-pub data DayUse { count: Count, fields: Map<Name, Count> }
 
 // Whether some or all of a day's usage has been uploaded.
 pub type Coverage = partial | complete
@@ -90,8 +86,8 @@ pub type Threads = store.Table<(Text, Text), Private<Thread>, store.InMemory, Th
 pub type State {
   pub retirements: Retirements = store.Table(),
 
-  // By call, merchant and day. This has the calls that aren't being retired too, since a rhythm
-  // has to be known on the day that a retirement is posted.
+  // By call, merchant and day, with no row if they didn't call it. This has the calls that aren't
+  // being retired too, since a rhythm has to be known on the day that a retirement is posted.
   pub usage: store.Table<(Text, Text, Date), Private<DayUse>, store.OnDisk> = store.Table(),
   pub days: store.Table<Date, Coverage> = store.Table(),
 

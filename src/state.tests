@@ -65,7 +65,7 @@ test "guidance is only written for a replacement that's staying" {
 }
 
 fn add_use(edit state: State, day: Date, owner: Str = "ann") {
-  state.usage.put(("charges", "ann", day), Private(owner, DayUse { count: 1, fields: Map() }))
+  state.usage.put(("charges", "ann", day), Private(owner, DayUse(1, Map())))
 }
 
 test "only the collector changes usage, of days that have begun" {

@@ -9,7 +9,8 @@ import server/verbs { Verbs }
 import ./access { Collector, MerchantId, Staff }
 import ./feature { Feature, Name }
 import ./paging { Paged, Paging }
-import ./state { Count, Coverage, database, DayUse, State }
+import ./day_use { Count, DayUse }
+import ./state { Coverage, database, State }
 import ./usage
 
 pub fn add_routes(edit router: http.Router<Text>) {
@@ -89,7 +90,7 @@ spec fn is_counted(row: CallCount, state: State, day: Date) -> Bool {
 
 spec fn is_stored(row: CallCount, state: State, day: Date) -> Bool {
   stored = state.usage.row((row.call, row.merchant, day)) else return row.count == 0
-  identical(stored, Private(row.merchant, DayUse { count: row.count, fields: row.fields }))
+  identical(stored, Private(row.merchant, DayUse(row.count, row.fields)))
 }
 
 // A row replaces any earlier one for its merchant, call and day, so a batch can be sent twice, and
@@ -113,7 +114,7 @@ fn save_counts(edit state: State, day: Date, counts: [CallCount]) {
     if row.count == 0 {
       state.usage.remove(key)
     } else {
-      state.usage.put(key, Private(row.merchant, DayUse { count: row.count, fields: row.fields }))
+      state.usage.put(key, Private(row.merchant, DayUse(row.count, row.fields)))
     }
   }
 }

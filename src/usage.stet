@@ -8,7 +8,8 @@ import ./feature { Feature, Name }
 import ./forecast { Forecast }
 import ./replacements
 import ./rhythm { Assessment, Days }
-import ./state { Count, DayUse, Retirement, State }
+import ./day_use { Count, DayUse }
+import ./state { Retirement, State }
 
 // `days` has every day that's marked complete, and no other.
 pub spec fn are_complete_days(days: [DayNumber], state: State) -> Bool {
@@ -36,7 +37,11 @@ fn complete_days(state: State) -> Days {
 pub spec fn uses_on(state: State, merchant: Str, feature: Feature, day: Date) -> Int {
   stored = state.usage.row((feature.call, merchant, day)) else return 0
   day_use = stored.read(private_rows.read_as(merchant)) else return 0
-  if feature.field is some(field) { day_use.fields.get(field) else 0 } else { day_use.count }
+  uses_in(day_use, feature.field)
+}
+
+spec fn uses_in(day_use: DayUse, field: Name?) -> Int {
+  if field is some(name) { day_use.uses_of(name) } else { day_use.count }
 }
 
 pub spec fn has_used(state: State, merchant: Str, feature: Feature) -> Bool {
@@ -56,8 +61,10 @@ pub spec fn are_days_of_use(
 }
 
 fn count_of(field: Name?, day_use: DayUse) -> Count {
+  claim result == uses_in(day_use, field)
+
   name = field else return day_use.count
-  day_use.fields.get(name) else 0
+  day_use.count_of(name)
 }
 
 // A use is recent from the earliest of this many latest complete days on.
@@ -154,7 +161,39 @@ fn histories(
       has_recent_count(found[i], complete, state, merchant, Feature { call, field: fields[i] })
     }
 
-    add_day(edit found, fields, complete, row.key().2.day_number(), viewer.open(row.value()))
+    date = row.key().2
+    row.read(stored => {
+      day_use = viewer.open(stored)
+      prove row.key() == (call, merchant, date)
+      prove state.usage.row((call, merchant, date)) is some(saved) and identical(saved, stored)
+      prove every i in 0..fields.size {
+        uses_on(state, merchant, Feature { call, field: fields[i] }, date)
+          == uses_in(day_use, fields[i])
+      }
+
+      prove Date.from_day_number(date.day_number()) == date
+      prove every day: Date { (day.day_number() == date.day_number()) == (day == date) }
+      spec was = found
+      add_day(edit found, fields, complete, date.day_number(), day_use)
+      prove every i in 0..fields.size {
+        is_extended(
+          found[i],
+          was[i],
+          complete,
+          date.day_number(),
+          uses_on(state, merchant, Feature { call, field: fields[i] }, date),
+        )
+      }
+
+      prove every i in 0..fields.size {
+        every day: Date {
+          found[i].days.has(day.day_number())
+            == (was[i].days.has(day.day_number())
+              or (day == date
+                and uses_on(state, merchant, Feature { call, field: fields[i] }, date) > 0))
+        }
+      }
+    })
   }
 
   found
@@ -170,7 +209,7 @@ fn add_day(
   require found.size == fields.size
   claim found.size == fields.size
   claim every i in 0..fields.size {
-    is_extended(found[i], (old found)[i], complete, day, count_of(fields[i], day_use))
+    is_extended(found[i], (old found)[i], complete, day, uses_in(day_use, fields[i]))
   }
 
   for at, field in fields {
