@@ -33,6 +33,7 @@ None.
 - One odd row refuses its whole batch, even if a merchant caused it, since dropping the row would turn a use into silence.
 - Usage is kept for every call, retired or not, and is never pruned. So a merchant who stopped long before a retirement was posted gets it as a finished item.
 - Passing a retirement's date changes nothing about its items. An outlook goes by the days that were uploaded, so an item can still be `has_time` after that date if uploads are behind.
+- A report that the store interrupts starts again, so its moment may be some seconds after it was asked for.
 - A feature has one retirement at most, but a call and its fields may each have their own. Retiring a call retires its fields, and retiring a field leaves its call.
 - A replacement that's already being retired is refused. If it's retired later, notices recommend its replacement instead, and so on.
 - An alternative that's being retired, by name or with its whole call, is accepted and stays saved, but is left out of `alternatives`, for the team too. Nothing takes its place, and it shows again if that retirement is withdrawn.

@@ -116,7 +116,13 @@ The report's `earliest_finish` is the latest among the items. `to_contact` has t
 
 A lost day before a merchant's last use can hold them up too, by making a gap look longer than it was. `days_in_gaps` has each lost day inside the longest gap of some unfinished item, with how many such `merchants` it has, in the same order as `days_to_fill`. If several of an item's gaps tie for longest, all of them count. **Filling such a day helps only if it held a use.**
 
-**A report can cover 50,000 merchants** who have called daily for a year with 10 fields in each row, and that took 16 s. For 5,000 it took 0.6 s with no fields, 1.3 s with 10 and 9 s with 100. Its time grows with all the rows that were ever uploaded for the call, even if just a field is retired. With short histories it covered 200,000 merchants, but not a million. One that needs over 30 s or 256 MiB fails with a 5xx, and never gives part. Uploads go on meanwhile, and the slowest took 0.12 s.
+**A report can cover 50,000 merchants** who have called daily for a year with 10 fields in each row. That typically took 8 to 12 s, even while the year was being uploaded again. For 5,000 it took about 1 s, or about 10 s with 100 fields. Its time grows with all the rows that were ever uploaded for the call, even if just a field is retired. With short histories it covered 200,000 merchants, but not a million. One that needs over 30 s or 256 MiB fails with a 5xx, and never gives part. Uploads go on meanwhile.
+
+**If a report gets 429, 503 or 504, ask again.** That's rare, and happens in these ways:
+- The store compacts its files a minute after a start, every few hours, and about once a minute during heavy uploads. It then ends a read that's still going 10 s later, or now and then sooner. A report starts again by itself, as of a new moment, but both tries have to fit in the 30 s. So one that takes over 15 s can fail. Rows that were saved by a build without `due_on` are slower to read until they're uploaded again, and a report on 50,000 such merchants took 14 to 19 s.
+- Several large reports at once can run out of time, or be refused. One is refused too if the server is shutting down.
+
+A feed or a page of the team's view doesn't start again, so one that runs for 10 s, as with the widest rows, can get 503 from a compaction. Ask again for that too.
 
 ## What's proved, and what isn't
 The proofs trust the store, the calendar in the standard library, sign-in to say who is calling, and the collector to say which days are complete. They don't rule out that a request fails. It's only tested that each route passes on the caller, merchant, retirement, day and batch that it was given, and then saves and sends what was worked out.
@@ -170,6 +176,7 @@ The proofs trust the store, the calendar in the standard library, sign-in to say
 - That a retired replacement gives way to the one at the end of its own chain, and not just to any that isn't being retired.
 - When a thread may start, which names and lists of alternatives are refused, keys and sign-in, who may read the team's lists, and that valid requests are accepted.
 - That retiring more of a call's fields hardly slows a read.
+- That a report at the promised size gets 200 during uploads and after a restart. That takes about ten minutes, so it's in slow/large_report.stet, which is run by hand. That a report starts again when the store ends its read was only tried by hand.
 - What survives races, crashes and disk faults.
 
 With 2.2 million rows over three years, uploads took about 110,000 rows a second, a page of 50 items took 65 ms, and the server stayed under 150 MB. A feed that was filtered through 500 such histories took a second. Time also grows with the fields in each row: three years of one merchant's call took 0.03 s with 100 fields a day, 0.4 s with 1,000, and 2 s if their names were the longest allowed. A read is stopped after 30 s, so with rows that wide, give the team's view a small `limit`.

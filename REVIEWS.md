@@ -1,4 +1,5 @@
 # Reviews
+A later ticket dealt with gaps 1, 5, 6, 11, 15 and 16. README.md says what holds today.
 
 ## 7 January 2027, of 6420406
 **No bug was found.** All of this was tried on the built server:

@@ -1,5 +1,10 @@
 // Runs the built server at the size that README.md promises for a report: 50,000 merchants who have
 // called daily for a year, with 10 fields in each row. It takes many minutes and 1 GB of disk.
+//
+// After `stet build`, run this from an empty folder, with PROJECT set to the project's top:
+//
+//     stet build $PROJECT/slow/large_report.stet -o script
+//     PROGRAM=$PROJECT/tmp/main PORT=8140 URL=http://127.0.0.1:8140 ./script
 import exec
 import json { Json }
 import tasks

@@ -32,7 +32,7 @@ claim never uses rhythm.assess except [usage.Judge.standing]
 
 // Usage is never pruned, and every other writer waits for a change, so no change walks through it.
 type UsageTable = store.Table<(Text, Text, time.Date), private_rows.Private<DayUse>, store.OnDisk>
-claim before UsageTable.all(_) inside saved_state.Database.read { true }
+claim before UsageTable.all(_) inside saved_state.Database.read, store.read_state { true }
 
 fn add_routes(edit router: http.Router<Text>) {
   retirements.add_routes(edit router)

@@ -1,8 +1,10 @@
 // The team's report on one retirement: who will be ready by its date, and what holds the rest up.
+import backoff
 import error
 import json { Json }
 import time { Date, DayNumber }
-import server/http { Request }
+import server/http
+import server/store
 import server/verbs { Verbs }
 import ./access { Team }
 import ./feed { Progress, Wanted }
@@ -14,9 +16,9 @@ import ./state { database, Retirement }
 import ./usage { Judge }
 
 pub fn add_routes(edit router: http.Router<Text>) {
-  // A report reads every caller's whole history. It's one read, so it sees one moment, uploads go
-  // on beside it, and it fails whole if it's stopped.
-  router.with(http.Options { slow: :cut }, group => {
+  // A report reads every caller's whole history, in time slices, so uploads go on beside it. Such
+  // work may take 40 times `cpu` in all, which lets it use the request's 30 s.
+  router.with(http.Options { cpu: 1s }, group => {
     group.read("GET /retirements/:id/readiness", show)
   })
 }
@@ -39,14 +41,21 @@ data Report {
 
 Report is Json { writes_null = true }
 
-fn show(team: Team, request: Request, id: Str, size: ListSize) -> Report {
-  database.read(request, state => {
+// A report is one read, so it sees one moment. The store ends a long read when it compacts its
+// files, and the report then starts again from a new moment. `database.read` would end the whole
+// request instead.
+fn show(team: Team, id: Str, size: ListSize) -> Report {
+  backoff.retry(() => read_report(team, id, size.limit))
+}
+
+fn read_report(team: Team, id: Str, limit: PageSize) -> Report {
+  store.read_state(database.state(), state => {
     retirement = error.found(state.retirements.get(id))
     notice = retirements.team_notice_of(state.retirements, id, retirement)
     var judge = Judge(state), gaps = Cover {}
     merchants = usage.callers_of(state, team, retirement.feature.call, after: "", limit: none)
     items = items_of(edit judge, team, retirement, merchants, edit gaps)
-    report_on(notice, items, gaps, judge.complete, size.limit)
+    report_on(notice, items, gaps, judge.complete, limit)
   })
 }
 
