@@ -220,11 +220,6 @@ pub fn ignores_alternatives(
       == replacements.is_due_on(day, other.retirements, retirement)
   }
 
-  prove every standing: Standing {
-    usage.is_judged(standing, other, viewer.merchant(), changed)
-      == usage.is_judged(standing, other, viewer.merchant(), retirement)
-  }
-
   proof usage.is_judged_by_own_rows(one, other, viewer.merchant(), retirement)
   proof_only(identical(before?.standing, after?.standing))
 }

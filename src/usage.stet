@@ -171,28 +171,7 @@ fn histories(
           == uses_in(day_use, fields[i])
       }
 
-      prove Date.from_day_number(date.day_number()) == date
-      prove every day: Date { (day.day_number() == date.day_number()) == (day == date) }
-      spec was = found
       add_day(edit found, fields, complete, date.day_number(), day_use)
-      prove every i in 0..fields.size {
-        is_extended(
-          found[i],
-          was[i],
-          complete,
-          date.day_number(),
-          uses_on(state, merchant, Feature { call, field: fields[i] }, date),
-        )
-      }
-
-      prove every i in 0..fields.size {
-        every day: Date {
-          found[i].days.has(day.day_number())
-            == (was[i].days.has(day.day_number())
-              or (day == date
-                and uses_on(state, merchant, Feature { call, field: fields[i] }, date) > 0))
-        }
-      }
     })
   }
 
