@@ -8,17 +8,15 @@ None.
 2. If I use a retired call or field again, my item reopens.
 3. A day whose usage wasn't uploaded never counts as my silence.
 4. I'm never told to move to something that's itself being retired, whether as a replacement or as an alternative. My feed never shows guidance while the replacement, or any alternative that's saved with it, is being retired.
-5. My feed has the retirements that my own traffic runs into, and no others.
+5. My feed has the retirements that my own traffic runs into, and no others. Their alternatives make no difference to which items I have, or to how they're judged.
 6. No other merchant can see my feed or my threads, or write in them.
 7. Only the migration team changes retirements, and only the collector changes usage.
 8. Writing again never costs me my place in the queue.
 9. If I make no more use, each coming day is completed in turn and no earlier day changes, I finish exactly on my `earliest_finish`, and never before.
 10. Once the days that my item needs are filled in with no use by me, it's no longer held up.
 11. A readiness report counts each affected merchant once, just as their own feed shows them. One that can't cover everyone fails.
-12. Alternatives never change which items I have, or how they're judged.
-13. A correction that doesn't send `alternatives` never loses the saved ones.
-14. A field's outlook never goes by a later date than its whole call's.
-15. Sending `saved_alternatives` back as `alternatives` changes nothing.
+12. A correction loses no saved alternative unless it sends a list without it, and sending `saved_alternatives` back as `alternatives` changes nothing.
+13. A field's outlook never goes by a later date than its whole call's.
 
 ## Other rules
 - A gap is every calendar day between two uses, even one with no uploaded data. So a long outage makes items close later.
@@ -29,14 +27,12 @@ None.
 - A use that's reported late counts on the day that it happened, so the order of uploads never matters. It leaves an item finished if the item would have finished had the report come on time.
 - Days are UTC. Counts for today are taken, and reopen an item at once. Those for a later day are refused.
 - An uploaded row is a merchant's whole total for that call and day. It replaces any earlier row, with all its fields, even on a complete day. A count of 0 takes the use back.
-- A batch is refused whole if it's empty, names a merchant's call twice, or has a used field on a call whose count is 0.
-- One odd row refuses its whole batch, even if a merchant caused it, since dropping the row would turn a use into silence.
+- A batch is refused whole if it's empty, names a merchant's call twice, or has any odd row, such as one with a used field on a call whose count is 0.
 - Usage is kept for every call, retired or not, and is never pruned. So a merchant who stopped long before a retirement was posted gets it as a finished item.
 - Passing a retirement's date changes nothing about its items. An outlook goes by the days that were uploaded, so an item can still be `has_time` after that date if uploads are behind.
 - A report that the store interrupts starts again, so its moment may be some seconds after it was asked for.
 - A feature has one retirement at most, but a call and its fields may each have their own. Retiring a call retires its fields, and retiring a field leaves its call.
 - A replacement that's already being retired is refused. If it's retired later, notices recommend its replacement instead, and so on.
-- An alternative that's being retired, by name or with its whole call, is accepted and stays saved, but is left out of `alternatives`, for the team too. Nothing takes its place, and it shows again if that retirement is withdrawn.
 - A correction that changes the replacement and sends no `guidance` empties the guidance. It's compared with the replacement that was posted or last corrected, and not with one that's recommended in its place.
 - Guidance is withheld for any saved alternative that's being retired, even one that its words don't name, or that goes with this very retirement.
 - While a replacement is being retired, a correction with `guidance` alone is refused even if the saved text or the new one is empty. So is one that sends that replacement again.

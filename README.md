@@ -65,7 +65,7 @@ A retirement's `alternatives` are up to five other features that a merchant may 
      "guidance": "", "is_guidance_withheld": false,
      "saved_alternatives": [{"call": "POST /v1/checkout"}]}
 
-**An alternative is left out while it's the replacement that's shown, or is itself being retired,** by name or with its whole call. That's so for merchants and the team alike. It's still accepted and saved, and shows again when neither is so. The routes under `/retirements` also show `saved_alternatives`, the whole saved list in order. A feed never has that, whoever reads it.
+**An alternative is left out while it's the replacement that's shown, or is itself being retired,** by name or with its whole call. That's so for merchants and the team alike, and nothing takes its place. It's still accepted and saved, and shows again when neither is so. The routes under `/retirements` also show `saved_alternatives`, the whole saved list in order. A feed never has that, whoever reads it.
 
 A correction that sends `alternatives` replaces the whole list, including any that are left out, and `[]` clears it. **So to edit the list, start from `saved_alternatives`.** Any other correction keeps the list. A request gets 400 if its `alternatives` is null or otherwise not a list of features, has more than five, names one twice, or has a name that a replacement couldn't have.
 
