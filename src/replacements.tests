@@ -1,6 +1,6 @@
 import time { Date }
 import server/store
-import ./scenes { feature_named }
+import ./scenes/requests { feature_named }
 
 fn post(edit retirements: Retirements, name: Str, replacement: Str) {
   retirements.put(name, Retirement {

@@ -1,6 +1,6 @@
 // These tests break each rule in `State.rules` on purpose. The routes never do, so nothing else
 // would notice if a rule were weakened or removed.
-import ./scenes { feature_named }
+import ./scenes/requests { feature_named }
 
 const today = Date { year: 2027, month: 3, day: 1 }
 const yesterday = Date { year: 2027, month: 2, day: 28 }

@@ -2,7 +2,7 @@
 import json
 import time { Date }
 import server/scenarios { Reply, TestClient, as_user }
-import ./feature { Feature }
+import ../feature { Feature }
 
 pub const settings: List<Str> = [
   "TEAM_TOKENS=tess:team-token-for-tests",
