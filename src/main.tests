@@ -2,42 +2,16 @@
 import json { Json }
 import tasks
 import time { Date }
-import server/access_test { Customer }
-import server/request_search
 import server/scenarios { Reply, TestClient, anonymous, kill, start }
-import server/two_worlds
 import ./feature { Feature }
 import ./model
 import ./scenes/requests {
   collector, complete, features_named, merchant, retire, team, upload, upload_days,
 }
+import ./scenes/setups { Who, charges, checkout, intents, invoices, links, orders }
+import ./scenes/views { SmallPage }
 
 pub fn with_server(scene: fn()) { scenarios.run(main, settings: requests.settings, scene) }
-
-test "the team and the collector can't do each other's jobs" with scenarios {
-  with_server(() => {
-    expect collector().post("/retirements", `{}`).status() == 403
-    expect team().post("/days/2027-02-01/counts", `{}`).status() == 403
-    expect team().put("/days/2027-02-01/complete", "").status() == 403
-  })
-}
-
-// Merchants may not list retirements, so 403 shows that the key signed them in.
-test "each of a merchant's keys works until the team revokes it" with scenarios {
-  with_server(() => {
-    (first, second) = (merchant("ann"), merchant("ann"))
-    path = "/merchants/ann/keys/{team().get("/merchants/ann/keys").text_at("items.0.id")}"
-    for outsider in [first, collector()] {
-      expect outsider.post("/merchants/bo/keys", "").status() == 403
-      expect outsider.delete(path).status() == 403
-    }
-
-    expect first.get("/retirements").status() == 403
-    expect team().delete(path).status() == 204
-    expect first.get("/retirements").status() == 401
-    expect second.get("/retirements").status() == 403
-  })
-}
 
 fn status_of(id: Str) -> Text { team().get("/merchants/{id}/feed").text_at("items.0.status") }
 
@@ -152,8 +126,6 @@ fn acme_item() -> Standing {
 
   item
 }
-
-const charges = "POST /v1/charges"
 
 // Acme calls every day through 10 March, so a month-end job wouldn't show in their days of use.
 fn with_daily_calls_stopped(scene: fn()) {
@@ -380,15 +352,6 @@ test "the team sees who still has to move, a page at a time" with scenarios {
   })
 }
 
-// Puts an item in Ann's and Bo's feeds, and returns its retirement's id.
-fn shared_item() -> Text {
-  _ = upload("2027-02-10", [("ann", "charges"), ("bo", "charges")])
-  retire("charges", "intents").text_at("id")
-}
-
-const intents = "POST /v1/intents"
-const orders = "POST /v1/orders"
-
 // Ann uses charges, which was retired in favor of intents with the guidance "Move to intents".
 // Then intents was retired too. The scene is given the paths of those two retirements.
 fn with_replacement_retired(scene: fn(Str, Str)) {
@@ -532,277 +495,6 @@ test "empty guidance isn't withheld, but still can't be written alone" with scen
   })
 }
 
-test "a question waits for the team's answer, and only its merchant sees either" with scenarios {
-  with_server(() => {
-    (ann, bo, id) = (merchant("ann"), merchant("bo"), shared_item())
-    thread = "/merchants/ann/threads/{id}"
-    expect ann.post(thread, `{"text":" "}`).status() == 400
-    expect ann.post(thread, `{"text":"Do refunds change?"}`).status() == 201
-    expect team().get("/unanswered").text_at("items.0.merchant") == "ann"
-
-    expect team().post(thread, `{"text":"No."}`).status() == 201
-    expect team().get("/unanswered").int_at("items.size") == 0
-    expect ann.get("/merchants/ann/threads").text_at("items.0.last_from") == "team"
-    expect ann.get(thread).text_at("items.0.from") == "merchant"
-    expect ann.get(thread).text_at("items.1.text") == "No."
-
-    expect bo.get("/merchants/bo/threads/{id}").int_at("items.size") == 0
-    for outsider in [bo, collector()] {
-      expect outsider.get(thread).status() == 403
-      expect outsider.post(thread, `{"text":"Hello"}`).status() == 403
-      expect outsider.get("/merchants/ann/threads").status() == 403
-      expect outsider.get("/unanswered").status() == 403
-    }
-  })
-}
-
-// Moves the clock, writes in the merchant's thread, and returns the message's time.
-fn write(sender: TestClient, merchant_id: Str, id: Str, after: Duration = 1s) -> Moment {
-  scenarios.move_clock(after)
-  sent = sender.post("/merchants/{merchant_id}/threads/{id}", `{"text":"Any news?"}`)
-  json.decode<Moment>(sent.json_at("sent_at"))
-}
-
-data Waiting is Json { merchant: Text, retirement_id: Text, waiting_since: Moment }
-
-fn queue(limit: Int) -> List<Waiting> {
-  var rows = List<Waiting>(), from = ""
-  loop {
-    page = team().get("/unanswered?limit={limit}&from={from.percent_encode()}")
-    rows.append(json.decode<List<Waiting>>(page.json_at("items")))
-    if page.json_at("next") == "null" { return rows }
-    from = page.text_at("next")
-  }
-}
-
-test "a merchant who asks again keeps their place in the queue" with scenarios {
-  with_server(() => {
-    (ann, bob) = (merchant("ann"), merchant("bob"))
-    _ = upload("2026-02-10", [("ann", charges), ("bob", charges)])
-    id = retire(charges, intents).text_at("id")
-    anns = Waiting { merchant: "ann", retirement_id: id, waiting_since: write(ann, "ann", id) }
-    bobs = Waiting { merchant: "bob", retirement_id: id, waiting_since: write(bob, "bob", id) }
-    _ = write(ann, "ann", id)
-    expect queue(limit: 50) == [anns, bobs] and queue(limit: 1) == [anns, bobs]
-
-    kill()
-    start([])
-    expect queue(limit: 50) == [anns, bobs] and queue(limit: 1) == [anns, bobs]
-
-    _ = write(team(), "ann", id)
-    expect queue(limit: 50) == [bobs]
-    asked_again = write(ann, "ann", id)
-    expect queue(limit: 50) == [bobs, Waiting { ..anns, waiting_since: asked_again }]
-  })
-}
-
-type ItemIndex = Int where 0 <= it < 2
-
-// The clock may stand still between two messages, or be set back.
-type Seconds = Int where -1 <= it <= 2
-
-// After each question the team may write in some thread, or the server may crash.
-data Turn { who: Who, item: ItemIndex, after: Seconds, then: Event }
-type Event = nothing | answer(Who, ItemIndex) | crash
-
-test "the queue goes by each thread's first unanswered message, and then by merchant and item" (
-  turns: [Turn; 12],
-  limit: SmallPage,
-) with scenarios {
-  set_time_limit(5m)
-  with_server(() => {
-    merchants = Who.all.map(who => merchant(who.name))
-    _ = upload("2027-02-10", Who.all.map(who => (who.name, "charges.source")))
-    ids = ["charges", "charges.source"].map(name => retire(name, "intents").text_at("id"))
-
-    // When each question that has no answer yet was sent, by merchant and retirement.
-    var questions = Map<(Text, Text), List<Moment>>()
-    for turn in turns {
-      (asker, id) = (turn.who.name, ids[turn.item])
-      sent_at = write(merchants[Int(turn.who)], asker, id, after: 1s * turn.after)
-      questions.get_or_insert((asker, id), []).push(sent_at)
-      match turn.then {
-        :nothing => {}
-        :answer(who, item) => {
-          _ = write(team(), who.name, ids[item])
-          _ = questions.swap_remove((who.name, ids[item]))
-        }
-        :crash => {
-          kill()
-          start([])
-        }
-      }
-
-      in_order = questions.map((thread, times) => (times[0], thread)).sorted()
-      expect queue(limit) == in_order.map(((waiting_since, thread)) => Waiting {
-        merchant: thread.0,
-        retirement_id: thread.1,
-        waiting_since,
-      })
-    }
-  })
-}
-
-test "a thread needs an item to start, and outlasts its withdrawal" with scenarios {
-  with_server(() => {
-    (ann, cy, id) = (merchant("ann"), merchant("cy"), shared_item())
-    question = `{"text":"When?"}`
-    expect cy.post("/merchants/cy/threads/{id}", question).status() == 404
-    expect cy.get("/merchants/cy/threads/{id}").body == cy.get("/merchants/cy/threads/none").body
-    expect ann.post("/merchants/ann/threads/{id}", question).status() == 201
-
-    _ = team().delete("/retirements/{id}")
-    expect ann.get("/merchants/ann/feed").int_at("items.size") == 0
-    expect team().post("/merchants/ann/threads/{id}", `{"text":"It's off."}`).status() == 201
-    expect ann.get("/merchants/ann/threads/{id}").int_at("items.size") == 2
-  })
-}
-
-test "a merchant can't add to a thread of 1,000 messages, but the team can" with scenarios {
-  set_time_limit(120s)
-  with_server(() => {
-    (ann, thread) = (merchant("ann"), "/merchants/ann/threads/{shared_item()}")
-    for _ in 0..1_000 { expect ann.post(thread, `{"text":"Well?"}`).status() == 201 }
-    expect ann.post(thread, `{"text":"Well?"}`).text_at("error") == "thread_full"
-    expect team().post(thread, `{"text":"Yes."}`).status() == 201
-  })
-}
-
-// Until the revocation reaches the disk, the key still signs in.
-test "a key can't write once its revocation is being saved" with scenarios {
-  with_server(() => {
-    (ann, thread) = (merchant("ann"), "/merchants/ann/threads/{shared_item()}")
-    key = "/merchants/ann/keys/{team().get("/merchants/ann/keys").text_at("items.0.id")}"
-    scenarios.set_disk_fault(:slow(2s))
-    replies = tasks.map_index(2, i => {
-      if i == 0 { return team().delete(key) }
-      scenarios.wait(1s)
-      ann.post(thread, `{"text":"Still here"}`)
-    })
-
-    expect replies[0].status() == 204 and replies[1].text_at("error") == "key_revoked"
-    expect team().get(thread).int_at("items.size") == 0
-  })
-}
-
-// Until the withdrawal reaches the disk, the item is still found.
-test "a thread can't start once its retirement's withdrawal is being saved" with scenarios {
-  with_server(() => {
-    (ann, id) = (merchant("ann"), shared_item())
-    scenarios.set_disk_fault(:slow(2s))
-    statuses = tasks.map_index(2, i => {
-      if i == 0 { return team().delete("/retirements/{id}").status() }
-      scenarios.wait(1s)
-      ann.post("/merchants/ann/threads/{id}", `{"text":"When?"}`).status()
-    })
-
-    expect statuses == [204, 404]
-    expect ann.get("/merchants/ann/threads").int_at("items.size") == 0
-  })
-}
-
-fn with_charges_retired(scene: fn()) {
-  with_server(() => {
-    _ = retire("charges", "intents")
-    scene()
-  })
-}
-
-// A customer is one merchant, with an item and a thread. Every merchant uses the same call.
-fn set_up_customer(name: Str) -> Customer {
-  owner = merchant(name)
-  issued = team().post("/merchants/{name}/keys", "")
-  spare = requests.with_token("{name}_spare", issued.text_at("key"))
-  revocation = team().new_request("DELETE", "/merchants/{name}/keys/{issued.text_at("id")}", "")
-  upload_days("2027-02-10", "2027-02-11", [(name, "charges"), (name, "{name}_only.source")])
-  id = retire("{name}_only.source", "orders").text_at("id")
-  _ = team().patch("/retirements/{id}", `{"guidance":"Use orders."}`)
-  question = json.object().put("text", "A question from {name}").finish()
-  _ = owner.post("/merchants/{name}/threads/{id}", question)
-  Customer {
-    people: [owner],
-    staff: [team(), collector()],
-    staff_only: ["/retirements/*", "/days/*", "/unanswered", "/merchants/:merchant/keys/*"],
-    leavers: [(spare, revocation)],
-  }
-}
-
-test "each route keeps merchants apart" with scenarios {
-  set_time_limit(5m)
-  access_test.run(with_charges_retired, set_up_customer)
-}
-
-test "no sequence of requests breaks a rule" (seed: request_search.Seed) with scenarios {
-  set_time_limit(5m)
-  request_search.run(with_charges_retired, seed, set_up_customer)
-}
-
-test "no other merchant can tell that Ann has asked a question" with scenarios {
-  two_worlds.run(with_server, worlds => {
-    (ann, bo, id) = (merchant("ann"), merchant("bo"), shared_item())
-    _ = worlds.secretly(
-      owner: ann,
-      outsiders: [bo, anonymous()],
-      () => ann.post("/merchants/ann/threads/{id}", `{"text":"Why?"}`),
-    )
-  })
-}
-
-// Ann's call is one that Bo makes too, or one that only she makes.
-// "an" sorts just before "ann", and has no usage.
-test "no other merchant can tell what Ann has used" with scenarios {
-  set_time_limit(5m)
-  name = each("charges.source", "tokens")
-  two_worlds.run(with_server, worlds => {
-    (ann, bo, an) = (merchant("ann"), merchant("bo"), merchant("an"))
-    upload_days("2027-02-10", "2027-02-12", [("bo", "charges")])
-    ids = ["charges", "charges.source", "tokens"].map(
-      retired => retire(retired, "intents").text_at("id")
-    )
-    _ = worlds.secretly(
-      owner: ann,
-      outsiders: [bo, an, anonymous()],
-      () => upload("2027-02-11", [("ann", name)], count: 12),
-    )
-
-    for id in ids {
-      _ = an.post("/merchants/an/threads/{id}", `{"text":"Who uses this?"}`)
-      _ = bo.post("/merchants/ann/threads/{id}", `{"text":"Do you use this?"}`)
-    }
-
-    worlds.also_get(["/merchants/bo/feed?limit=1", "/merchants/bo/feed?status=fading"])
-  })
-}
-
-fn send_message(sender: TestClient, thread: Str, i: Int) -> Reply {
-  body = json.object().put("text", "message {i}").finish()
-  sender.with_header("idempotency-key", "key-{i}").post(thread, body)
-}
-
-data SavedMessage is Json { from: Text, sent_at: Moment }
-
-test "whatever fails, messages that are sent together are each saved once" with scenarios {
-  set_time_limit(5m)
-  with_server(() => {
-    (ann, thread) = (merchant("ann"), "/merchants/ann/threads/{shared_item()}")
-    senders = [ann, team(), ann]
-    replies = simulate(() => tasks.map_index(3, i => send_message(senders[i], thread, i)))
-    for i, reply in replies {
-      if reply.end is :status(201) { expect ann.get(thread).contains("message {i}") }
-    }
-
-    for i, sender in senders { expect send_message(sender, thread, i).status() == 201 }
-    expect ann.get(thread).int_at("items.size") == 3
-    expect ann.get("/merchants/ann/threads").int_at("items.0.message_count") == 3
-
-    // In whichever order they were saved, Ann waits from her first message after the team's.
-    saved = json.decode<List<SavedMessage>>(ann.get(thread).json_at("items"))
-    answer = saved.find_where(message => message.from == "team") else panic("it was saved")
-    expect queue(limit: 50).map(row => row.waiting_since)
-      == saved[answer + 1..].first_items(1).map(message => message.sent_at)
-  })
-}
-
 test "whatever fails, a day is never complete without the batch that came with it" with scenarios {
   set_time_limit(5m)
   with_server(() => {
@@ -821,8 +513,6 @@ test "whatever fails, a day is never complete without the batch that came with i
   })
 }
 
-// Some names begin with others, so that a walk which runs past its own rows is noticed.
-type Who = an | ann | bo
 type Call = charges | charges2
 
 // Each field has a count of its own, which differs from the call's.
@@ -971,8 +661,6 @@ fn report_at(path: Str, limit: Int = 50) -> model.Report {
   expect reply.json_at("retirement") == team().get(path).body
   json.decode<model.Report>(reply.body)
 }
-
-type SmallPage = Int where 1 <= it <= 4
 
 // Returns the statuses that Ann's item for charges.source went through.
 fn play_against_model(steps: [Step], limit: SmallPage) -> List<Text> {
@@ -1332,9 +1020,6 @@ test "whatever fails, a report has all of an upload that races with it, or none"
   })
 }
 
-const checkout = "POST /v1/checkout"
-const links = "POST /v1/links"
-
 // Charges is retired in favor of intents, or else links or checkout. Acme moved from charges to
 // checkout after 10 March, and Bob only ever called checkout. The scene is given the retirement's
 // path.
@@ -1583,7 +1268,6 @@ test "a retirement that was saved before alternatives has none, and can be given
   })
 }
 
-const invoices = "POST /v1/invoices"
 const small_shops = "Small shops should move to checkout"
 
 // Acme uses charges, which was retired in favor of intents, or else links or `second`. Then
