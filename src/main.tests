@@ -6,10 +6,12 @@ import server/scenarios { Reply, TestClient, anonymous, kill, start }
 import ./feature { Feature }
 import ./model
 import ./scenes/requests {
-  collector, complete, features_named, merchant, retire, team, upload, upload_days,
+  collector, complete, features_named, merchant, offer, retire, team, upload, upload_days,
 }
-import ./scenes/setups { Who, charges, checkout, intents, invoices, links, orders }
-import ./scenes/views { SmallPage }
+import ./scenes/setups {
+  Who, charges, checkout, intents, invoices, links, orders, to_orders, with_checkout_retired,
+}
+import ./scenes/views { Notice, SmallPage, notice_at }
 
 pub fn with_server(scene: fn()) { scenarios.run(main, settings: requests.settings, scene) }
 
@@ -349,149 +351,6 @@ test "the team sees who still has to move, a page at a time" with scenarios {
     still_open = team().get("/retirements/{id}/merchants?status=open")
     expect still_open.int_at("items.size") == 1 and still_open.text_at("items.0.merchant") == "cy"
     expect merchant("ann").get("/retirements/{id}/merchants").status() == 403
-  })
-}
-
-// Ann uses charges, which was retired in favor of intents with the guidance "Move to intents".
-// Then intents was retired too. The scene is given the paths of those two retirements.
-fn with_replacement_retired(scene: fn(Str, Str)) {
-  with_server(() => {
-    _ = upload("2026-02-10", [("ann", charges)])
-    first = retire(charges, intents, guidance: "Move to intents").text_at("id")
-    second = retire(intents, orders).text_at("id")
-    scene("/retirements/{first}", "/retirements/{second}")
-  })
-}
-
-// The call that a notice recommends, its guidance, and whether that's withheld.
-type Advice = (Text, Text, Bool)
-
-fn advice_in(notice_json: Str) -> Advice {
-  notice = json.decode<retirements.Notice>(notice_json)
-  (notice.replacement.call, notice.guidance, notice.is_guidance_withheld)
-}
-
-// A feed has to be the same whoever reads it.
-fn advice_in_feed(name: Str = "ann") -> Advice {
-  feed = merchant(name).get("/merchants/{name}/feed")
-  expect team().get("/merchants/{name}/feed").body == feed.body
-  advice_in(feed.json_at("items.0.retirement"))
-}
-
-// The team's list has to have the same notice.
-fn advice_at(path: Str) -> Advice {
-  notice = team().get(path).body
-  expect team().get("/retirements").body.contains(notice)
-  advice_in(notice)
-}
-
-const to_orders = `{"replacement":{"call":"POST /v1/orders"}}`
-
-test "a feed doesn't send a merchant to a replacement that has since been retired" with scenarios {
-  with_replacement_retired((first, second) => {
-    expect advice_in_feed() == (orders, "", true)
-    expect advice_at(first) == (orders, "Move to intents", true)
-
-    expect team().delete(second).status() == 204
-    expect advice_in_feed() == (intents, "Move to intents", false)
-    expect advice_at(first) == advice_in_feed()
-  })
-}
-
-test "guidance is withheld if its replacement goes with its call, but not if it just loses a field"
-    with scenarios {
-  (replacement, retired, advice): (Str, Str, Advice) = each(
-    ("intents.method", "intents", ("orders", "", true)),
-    ("intents", "intents.method", ("intents", "Move on", false)),
-  )
-
-  with_server(() => {
-    _ = upload("2026-02-10", [("ann", "charges")])
-    _ = retire("charges", replacement, guidance: "Move on")
-    expect retire(retired, "orders").status() == 201
-    expect advice_in_feed() == advice
-  })
-}
-
-test "withheld guidance can't be rewritten alone, and a new replacement empties it" with scenarios {
-  with_replacement_retired((first, _) => {
-    refused = team().patch(first, `{"guidance":"Move to orders"}`)
-    expect refused.status() == 409 and refused.text_at("error") == "replacement_retired"
-    expect refused.text_at("message").contains("send both")
-    expect advice_at(first) == (orders, "Move to intents", true)
-
-    postponed = team().patch(first, `{"retires_on":"2028-01-01"}`)
-    expect postponed.status() == 200 and postponed.text_at("retires_on") == "2028-01-01"
-    expect advice_in(postponed.body) == (orders, "Move to intents", true)
-    expect advice_in_feed() == (orders, "", true)
-
-    expect team().patch(first, to_orders).status() == 200
-    expect advice_in_feed() == (orders, "", false) and advice_at(first) == (orders, "", false)
-
-    expect team().patch(first, `{"guidance":"Move to orders"}`).status() == 200
-    expect advice_in_feed() == (orders, "Move to orders", false)
-  })
-}
-
-test "a refused correction of withheld guidance changes nothing" with scenarios {
-  correction = each(
-    `{"guidance":""}`,
-    `{"guidance":"Move to intents"}`,
-    `{"guidance":"Move to orders","retires_on":"2028-01-01"}`,
-    `{"replacement":{"call":"POST /v1/intents"}}`,
-    `{"replacement":{"call":"POST /v1/intents"},"guidance":"Move now"}`,
-  )
-
-  with_replacement_retired((first, _) => {
-    earlier = team().get(first).body
-    expect team().patch(first, correction).text_at("error") == "replacement_retired"
-    expect team().get(first).body == earlier
-  })
-}
-
-test "a replacement and guidance are saved together, and outlast the later retirement"
-    with scenarios {
-  with_replacement_retired((first, second) => {
-    both = `{"replacement":{"call":"POST /v1/orders"},"guidance":"Move to orders"}`
-    expect team().patch(first, both).status() == 200
-    expect advice_in_feed() == (orders, "Move to orders", false)
-    expect team().delete(second).status() == 204
-    expect advice_in_feed() == (orders, "Move to orders", false)
-  })
-}
-
-test "a replacement that's staying keeps its guidance if it's sent again, but not if it's changed"
-    with scenarios {
-  with_replacement_retired((first, second) => {
-    _ = team().delete(second)
-    expect team().patch(first, `{"replacement":{"call":"POST /v1/intents"}}`).status() == 200
-    expect advice_in_feed() == (intents, "Move to intents", false)
-
-    expect team().patch(first, to_orders).status() == 200
-    expect advice_in_feed() == (orders, "", false) and advice_at(first) == (orders, "", false)
-  })
-}
-
-test "changing just a replacement's field empties its guidance, unless that's sent too"
-    with scenarios {
-  (correction, guidance): (Str, Text) = each(
-    (`{"replacement":{"call":"intents","field":"method"}}`, ""),
-    (`{"replacement":{"call":"intents","field":"method"},"guidance":"Move on"}`, "Move on"),
-  )
-
-  with_server(() => {
-    path = "/retirements/{retire("charges", "intents", guidance: "Move on").text_at("id")}"
-    expect team().patch(path, correction).status() == 200
-    expect advice_at(path) == ("intents", guidance, false)
-  })
-}
-
-test "empty guidance isn't withheld, but still can't be written alone" with scenarios {
-  with_replacement_retired((first, _) => {
-    _ = team().patch(first, to_orders)
-    _ = retire(orders, "carts")
-    expect advice_in_feed() == ("carts", "", false) and advice_at(first) == ("carts", "", false)
-    expect team().patch(first, `{"guidance":"Move to carts"}`).status() == 409
   })
 }
 
@@ -1038,19 +897,6 @@ fn with_alternatives(scene: fn(Str)) {
   })
 }
 
-// The notice at this path, which has to be the same in the team's list and the report, and in
-// Acme's feed apart from the saved alternatives and any guidance that's withheld.
-fn notice_at(path: Str) -> retirements.Notice {
-  notice = team().get(path).body
-  expect team().get("/retirements").json_at("items.0") == notice
-  expect team().get("{path}/readiness").json_at("retirement") == notice
-  shown = json.decode<retirements.Notice>(notice)
-  guidance = if shown.is_guidance_withheld { "" } else { shown.guidance }
-  expect merchant("acme").get("/merchants/acme/feed").json_at("items.0.retirement")
-    == json.encode(retirements.Notice { ..shown, guidance })
-  shown
-}
-
 test "alternatives are shown everywhere in the team's order, and outlast a crash" with scenarios {
   with_alternatives(path => {
     expect team().get(path).json_at("alternatives")
@@ -1081,11 +927,8 @@ test "an alternative is left out while it's being retired, and nothing takes its
   with_alternatives(path => {
     earlier = notice_at(path)
     id = retire(links, orders).text_at("id")
-    expect notice_at(path) == retirements.Notice {
-      ..earlier,
-      alternatives: features_named([checkout]),
-      is_guidance_withheld: true,
-    }
+    expect notice_at(path)
+      == Notice { ..earlier, alternatives: features_named([checkout]), is_guidance_withheld: true }
 
     _ = team().delete("/retirements/{id}")
     expect notice_at(path) == earlier
@@ -1132,10 +975,6 @@ test "a retirement is refused unless its alternatives are up to five different f
   })
 }
 
-fn offer(path: Str, names: [Str]) -> Reply {
-  team().patch(path, json.object().put("alternatives", features_named(names)).finish())
-}
-
 const to_checkout = `{"replacement":{"call":"POST /v1/checkout"}}`
 const to_intents = `{"replacement":{"call":"POST /v1/intents"}}`
 
@@ -1150,7 +989,7 @@ test "alternatives give nobody an item, and clearing them changes nothing else" 
     expect report.merchants == 1
 
     expect offer(path, []).status() == 200
-    expect notice_at(path) == retirements.Notice { ..notice, alternatives: [] }
+    expect notice_at(path) == Notice { ..notice, alternatives: [] }
     expect item_of("acme", path) == item and report_at(path) == report
   })
 }
@@ -1162,14 +1001,14 @@ test "a new date keeps the alternatives, and new alternatives keep the guidance"
 
     expect offer(path, [checkout]).status() == 200
     expect notice_at(path).alternatives == features_named([checkout])
-    expect advice_at(path) == (intents, "Move to intents", false)
+    expect notice_at(path).advice() == (intents, "Move to intents", false)
   })
 }
 
 test "an alternative that was made the replacement comes back when that changes" with scenarios {
   with_alternatives(path => {
     expect team().patch(path, to_checkout).status() == 200
-    expect advice_at(path) == (checkout, "", false)
+    expect notice_at(path).advice() == (checkout, "", false)
     expect notice_at(path).alternatives == features_named([links])
 
     expect team().patch(path, to_intents).status() == 200
@@ -1186,13 +1025,6 @@ test "a correction keeps an alternative that's left out for being retired" with 
   })
 }
 
-test "alternatives can be corrected while the guidance is withheld, which keeps it" with scenarios {
-  with_replacement_retired((first, _) => {
-    expect offer(first, [intents, links]).json_at("alternatives") == `[{"call":"POST /v1/links"}]`
-    expect advice_at(first) == (orders, "Move to intents", true)
-  })
-}
-
 test "a correction with bad alternatives changes nothing" with scenarios {
   with_alternatives(path => {
     earlier = notice_at(path)
@@ -1205,7 +1037,7 @@ test "a correction with bad alternatives changes nothing" with scenarios {
 
     five = features_named(["a", "b", "c", "d", "e"])
     expect team().patch(path, postponed + json.encode(five) + "}").status() == 200
-    expect notice_at(path) == retirements.Notice {
+    expect notice_at(path) == Notice {
       ..earlier,
       retires_on: in_2026("06-01"),
       due_on: in_2026("06-01"),
@@ -1234,7 +1066,7 @@ test "whatever fails, a correction doesn't undo the alternatives that race with 
       if i == 0 { offer(path, [checkout]) } else { team().patch(path, to_orders) }
     }))
 
-    notice = json.decode<retirements.Notice>(team().get(path).body)
+    notice = json.decode<Notice>(team().get(path).body)
     is_new = notice.alternatives == features_named([checkout])
     expect is_new or notice.alternatives == features_named([links])
     if replies[0].end is :status(200) { expect is_new }
@@ -1248,7 +1080,7 @@ const old_journal: [u8] = embed "before_alternatives.journal"
 test "a retirement that was saved before alternatives has none, and can be given some"
     with scenarios {
   scenarios.run(main, settings: requests.settings, files: [("data/state.1", old_journal)], () => {
-    saved = retirements.Notice {
+    saved = Notice {
       id: "0664813ba3e338b99b9b35257278fe7d",
       feature: requests.feature_named(charges),
       retires_on: in_2026("05-01"),
@@ -1263,89 +1095,7 @@ test "a retirement that was saved before alternatives has none, and can be given
     _ = upload("2026-03-10", [("acme", charges)])
     expect team().get(path).json_at("alternatives") == "[]" and notice_at(path) == saved
     expect offer(path, [checkout]).status() == 200
-    expect notice_at(path)
-      == retirements.Notice { ..saved, alternatives: features_named([checkout]) }
-  })
-}
-
-const small_shops = "Small shops should move to checkout"
-
-// Acme uses charges, which was retired in favor of intents, or else links or `second`. Then
-// checkout was retired too. The scene is given the paths of those two retirements.
-fn with_checkout_retired(second: Str = checkout, scene: fn(Str, Str)) {
-  with_server(() => {
-    _ = upload("2026-02-10", [("acme", charges)])
-    first = retire(charges, intents, "2026-05-01", small_shops, [links, second]).text_at("id")
-    later = retire(checkout, "POST /v1/pages").text_at("id")
-    scene("/retirements/{first}", "/retirements/{later}")
-  })
-}
-
-fn alternatives_in_feed() -> List<Feature> {
-  feed = merchant("acme").get("/merchants/acme/feed")
-  json.decode<List<Feature>>(feed.json_at("items.0.retirement.alternatives"))
-}
-
-test "guidance is withheld while an alternative is being retired, by name or with its call"
-    with scenarios {
-  second = each(checkout, "POST /v1/checkout.mode")
-  with_checkout_retired(second, (path, later) => {
-    expect advice_in_feed("acme") == (intents, "", true)
-    expect alternatives_in_feed() == features_named([links])
-    expect advice_at(path) == (intents, small_shops, true)
-    expect team().get("{path}/readiness").json_at("retirement") == team().get(path).body
-
-    _ = team().delete(later)
-    expect advice_in_feed("acme") == (intents, small_shops, false)
-    expect alternatives_in_feed() == features_named([links, second])
-    expect advice_at(path) == (intents, small_shops, false)
-  })
-}
-
-test "dropping an alternative that's being retired empties the guidance, unless that's sent too"
-    with scenarios {
-  to_links = "Small shops should move to links"
-  is_sent = each(false, true)
-  with_checkout_retired(checkout, (path, later) => {
-    expect team().patch(path, json.object().put("guidance", to_links).finish()).status() == 200
-    expect advice_in_feed("acme") == (intents, "", true)
-    expect advice_at(path) == (intents, to_links, true)
-
-    var correction = json.object().put("alternatives", features_named([links]))
-    if is_sent { correction = correction.put("guidance", to_links) }
-    expect team().patch(path, correction.finish()).status() == 200
-    advice: Advice = (intents, if is_sent { to_links } else { "" }, false)
-    expect advice_in_feed("acme") == advice and advice_at(path) == advice
-
-    _ = team().delete(later)
-    expect advice_in_feed("acme") == advice
-  })
-}
-
-test "it empties the guidance even while the replacement is being retired too" with scenarios {
-  with_checkout_retired(checkout, (path, _) => {
-    id = retire(intents, orders).text_at("id")
-    expect offer(path, [links]).status() == 200
-    expect advice_at(path) == (orders, "", false)
-
-    _ = team().delete("/retirements/{id}")
-    expect advice_in_feed("acme") == (intents, "", false)
-  })
-}
-
-test "any other change of alternatives keeps the guidance" with scenarios {
-  with_checkout_retired(checkout, (path, later) => {
-    added = offer(path, [links, checkout, invoices])
-    expect added.json_at("alternatives") == json.encode(features_named([links, invoices]))
-    expect advice_in(added.body) == (intents, small_shops, true)
-
-    _ = team().delete(later)
-    expect alternatives_in_feed() == features_named([links, checkout, invoices])
-    expect advice_in_feed("acme") == (intents, small_shops, false)
-
-    dropped = offer(path, [intents, links])
-    expect dropped.json_at("alternatives") == json.encode(features_named([links]))
-    expect advice_in_feed("acme") == (intents, small_shops, false)
+    expect notice_at(path) == Notice { ..saved, alternatives: features_named([checkout]) }
   })
 }
 
@@ -1486,7 +1236,7 @@ test "adding an alternative to those that were read keeps one that's being retir
     expect saved_in(added) == features_named([links, checkout, invoices])
 
     _ = team().delete(later)
-    expect alternatives_in_feed() == features_named([links, checkout, invoices])
+    expect notice_at(path).alternatives == features_named([links, checkout, invoices])
   })
 }
 

@@ -1,4 +1,4 @@
-// Helpers for the tests that run the real server on a simulated network, disk and clock.
+// The clients that scenes use, and the changes that they ask for.
 import json
 import time { Date }
 import server/scenarios { Reply, TestClient, as_user }
@@ -43,6 +43,14 @@ pub fn retire(
   }
 
   team().post("/retirements", body.finish())
+}
+
+// The path of the retirement that was just posted.
+pub fn path_of(posted: Reply) -> Text { "/retirements/{posted.text_at("id")}" }
+
+// Corrects the retirement's alternatives.
+pub fn offer(path: Str, names: [Str]) -> Reply {
+  team().patch(path, json.object().put("alternatives", features_named(names)).finish())
 }
 
 // Uploads one count for each pair of a merchant and a feature's name.

@@ -1,7 +1,12 @@
 // Helpers that read what the server shows. Where several routes show the same thing, its helper
 // reads them all, and expects them to agree.
+import format
 import json { Json }
+import time { Date }
 import server/scenarios { TestClient }
+import ../feature { Feature }
+import ../model
+import ./requests { merchant, team }
 
 // A page size that makes even a short list take several pages.
 pub type SmallPage = Int where 1 <= it <= 4
@@ -16,3 +21,44 @@ pub fn every_page<T: Json + Owned>(reader: TestClient, path: Str) -> List<T> {
     from = page.text_at("next")
   }
 }
+
+pub data FeedItem is Json { retirement: json.RawJson, item: format.Flat<model.Item> }
+
+// A feed has to be the same whoever reads it.
+fn feed_of(name: Str) -> List<FeedItem> {
+  path = "/merchants/{name}/feed"
+  feed = merchant(name).get(path)
+  expect team().get(path).body == feed.body
+  json.decode<List<FeedItem>>(feed.json_at("items"))
+}
+
+// All that a feed shows of a retirement, in order.
+pub data Notice is Json {
+  id: Text,
+  feature: Feature,
+  retires_on: Date,
+  due_on: Date,
+  replacement: Feature,
+  alternatives: List<Feature>,
+  guidance: Text,
+  is_guidance_withheld: Bool,
+}
+
+// The retirement at this path, as the team sees it. It has to be the same in their list and its
+// report, and in Acme's feed apart from the saved alternatives and any guidance that's withheld.
+pub fn notice_at(path: Str) -> Notice {
+  shown = team().get(path).body
+  expect team().get("/retirements").body.contains(shown)
+  expect team().get("{path}/readiness").json_at("retirement") == shown
+
+  notice = json.decode<Notice>(shown)
+  guidance = if notice.is_guidance_withheld { "" } else { notice.guidance }
+  in_feed = json.encode(Notice { ..notice, guidance })
+  expect feed_of("acme").map(entry => Text(entry.retirement.text())).has(in_feed)
+  notice
+}
+
+// The call that a notice recommends, its guidance, and whether that's withheld from feeds.
+pub type Advice = (Text, Text, Bool)
+
+pub fn Notice.advice(self) -> Advice { (@replacement.call, @guidance, @is_guidance_withheld) }
