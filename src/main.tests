@@ -11,7 +11,7 @@ import ./scenes/requests {
 import ./scenes/setups {
   Who, charges, checkout, intents, invoices, links, orders, to_orders, with_checkout_retired,
 }
-import ./scenes/views { Notice, SmallPage, notice_at }
+import ./scenes/views { Notice, item_of, notice_at, report_at }
 
 pub fn with_server(scene: fn()) { scenarios.run(main, settings: requests.settings, scene) }
 
@@ -372,241 +372,6 @@ test "whatever fails, a day is never complete without the batch that came with i
   })
 }
 
-type Call = charges | charges2
-
-// Each field has a count of its own, which differs from the call's.
-table Sent    | source_count: Int? | amount_count: Int? {
-  source      | 2                  | none
-  amount      | none               | 3
-  both        | 4                  | 5
-  zero_source | 0                  | none
-}
-
-type DayCount = Int where 1 <= it <= 40
-type DaysAgo = Int where 0 <= it <= 40
-
-// `quiet`, `daily` and `outage` let days pass. The steps that have a DaysAgo come late.
-type Step =
-  | quiet(DayCount)
-  | daily(Who, Call, Sent, DayCount)
-  | outage(DayCount)
-  | uses(Who, Call, Sent, DaysAgo)
-  | retracts(Who, Call, DaysAgo)
-  | completes(DaysAgo)
-  | takes_back(DaysAgo)
-  | crash
-
-type Steps = List<Step> where it.size <= 12
-
-fn row_of(who: Who, call: Call, sent: Sent) -> model.Row {
-  var fields = Map<Text, Int>()
-  if sent.source_count is some(count) { fields["source"] = count }
-  if sent.amount_count is some(count) { fields["amount"] = count }
-  model.Row { merchant: who.name, call: call.name, count: 9, fields }
-}
-
-fn send_row(day: Date, row: model.Row, edit expected: model.Model) {
-  body = json.object().put("counts", [row]).finish()
-  expect collector().post("/days/{day}/counts", body).status() == 200
-  expected.add(day, row)
-}
-
-fn send_complete(day: Date, edit expected: model.Model) {
-  has_data = expected.with_data.has(day)
-  expect complete("{day}").status() == if has_data { 200 } else { 409 }
-  if has_data { expected.complete.add(day) }
-}
-
-fn send_daily(row: model.Row, days: DayCount, edit today: Date, edit expected: model.Model) {
-  for _ in 0..days {
-    send_row(today, row, edit expected)
-    send_complete(today, edit expected)
-    today = model.later(today, 1)
-  }
-}
-
-fn take_step(step: Step, edit today: Date, edit expected: model.Model) {
-  match step {
-    :quiet(days) => {
-      ping = model.Row { merchant: "someone_else", call: "ping", count: 1 }
-      send_daily(ping, days, edit today, edit expected)
-    }
-    :daily(who, call, sent, days) =>
-      send_daily(row_of(who, call, sent), days, edit today, edit expected)
-    :outage(days) => today = model.later(today, days)
-    :uses(who, call, sent, ago) =>
-      send_row(model.later(today, -ago), row_of(who, call, sent), edit expected)
-    :retracts(who, call, ago) => {
-      row = model.Row { merchant: who.name, call: call.name, count: 0 }
-      send_row(model.later(today, -ago), row, edit expected)
-    }
-    :completes(ago) => send_complete(model.later(today, -ago), edit expected)
-    :takes_back(ago) => {
-      day = model.later(today, -ago)
-      status = collector().delete("/days/{day}/complete").status()
-      expect status == if expected.with_data.has(day) { 200 } else { 404 }
-      _ = expected.complete.swap_remove(day)
-    }
-    :crash => {
-      kill()
-      start([])
-    }
-  }
-}
-
-// Follows a list to its end. Each item comes with the text at `label`, which says whose it is.
-fn every_page(reader: TestClient, path: Str, label: Str) -> List<(Text, model.Item)> {
-  var items = List<(Text, model.Item)>(), from = ""
-  loop {
-    page = reader.get("{path}&from={from.percent_encode()}")
-    for at, item in json.decode<List<model.Item>>(page.json_at("items")) {
-      items.push((page.text_at("items.{at}.{label}"), item))
-    }
-
-    if page.json_at("next") == "null" { return items }
-    from = page.text_at("next")
-  }
-}
-
-// Soonest first, which isn't the order that they're posted in. One field goes before its call, and
-// one after.
-const retired_names: List<Str> = ["charges.source", "charges2.source", "charges", "charges.amount"]
-
-// They fall among the days that the steps go through.
-fn retirement_date(at: Int) -> Date { model.later(Date { year: 2025, month: 2, day: 15 }, 40 * at) }
-
-// The date of the first retirement that takes this feature away.
-fn due_date(name: Str) -> Date {
-  first = retired_names.find_where(retired => retired == name or retired == name.cut('.').0)
-  retirement_date(first else panic("that isn't retired"))
-}
-
-// Compares each merchant's feed, and the team's view of each retirement, with the model. An empty
-// `status` or `outlook` asks for them all.
-fn expect_views(
-  expected: model.Model,
-  merchants: [TestClient],
-  ids: [Text],
-  status: Str,
-  outlook: Str,
-  limit: Int,
-) {
-  query = "?status={status}&outlook={outlook}&limit={limit}"
-  var listed = List<(Who, Text, model.Item)>()
-  for who in Who.all {
-    for at, name in retired_names {
-      item = expected.item(who.name, name, due_date(name)) else continue
-      if (status.is_empty() or item.status == status)
-          and (outlook.is_empty() or item.outlook == outlook) {
-        listed.push((who, ids[at], item))
-      }
-    }
-  }
-
-  for who in Who.all {
-    feed = every_page(merchants[Int(who)], "/merchants/{who.name}/feed{query}", "retirement.id")
-    expect feed == listed.filter(row => row.0 == who).map(row => (row.1, row.2))
-  }
-
-  for id in ids {
-    view = every_page(team(), "/retirements/{id}/merchants{query}", "merchant")
-    expect view == listed.filter(row => row.1 == id).map(row => (Text(row.0.name), row.2))
-  }
-}
-
-// `path` is a retirement's.
-fn report_at(path: Str, limit: Int = 50) -> model.Report {
-  reply = team().get("{path}/readiness?limit={limit}")
-  expect reply.json_at("retirement") == team().get(path).body
-  json.decode<model.Report>(reply.body)
-}
-
-// Returns the statuses that Ann's item for charges.source went through.
-fn play_against_model(steps: [Step], limit: SmallPage) -> List<Text> {
-  merchants = Who.all.map(who => merchant(who.name))
-  var ids = List<Text>()
-  for at, name in reverse retired_names {
-    ids.insert(0, retire(name, "intents", on: retirement_date(at).text()).text_at("id"))
-  }
-
-  var today = Date { year: 2025, month: 1, day: 20 }, expected = model.Model {}
-  var statuses = List<Text>()
-  for at, step in steps {
-    take_step(step, edit today, edit expected)
-    for status in ["", ["open", "fading", "finished"][at % 3]] {
-      for outlook in ["", ["ready", "overdue", "at_risk", "has_time"][at % 4]] {
-        expect_views(expected, merchants, ids, status, outlook, limit)
-      }
-    }
-
-    for which, name in retired_names {
-      expect report_at("/retirements/{ids[which]}", limit)
-        == expected.report(name, due_date(name), limit)
-    }
-
-    statuses.push(expected.item("ann", "charges.source", retirement_date(0))?.status else "unused")
-  }
-
-  statuses
-}
-
-test "feeds and the team's view agree with a plain model" (steps: Steps, limit: SmallPage)
-    with scenarios {
-  set_time_limit(5m)
-  with_server(() => {
-    _ = play_against_model(steps + [:quiet(20), :quiet(20)], limit)
-  })
-}
-
-// Drawn steps seldom land on the day that decides an item, so these are aimed.
-test "each kind of late change moves an item just as the model says" with scenarios {
-  story: List<(Step, Str)> = [
-    (:uses(:an, :charges, :both, 3), "unused"),
-    (:uses(:bo, :charges, :source, 0), "unused"),
-    (:uses(:ann, :charges2, :source, 5), "unused"),
-    (:uses(:ann, :charges, :zero_source, 1), "unused"),
-    (:daily(:ann, :charges, :source, 40), "open"),
-    (:quiet(33), "fading"),
-    (:quiet(1), "finished"),
-    (:takes_back(3), "fading"),
-    (:crash, "fading"),
-    (:completes(3), "finished"),
-    (:uses(:ann, :charges, :amount, 0), "finished"),
-    (:uses(:ann, :charges, :both, 0), "open"),
-    (:outage(40), "open"),
-    (:completes(1), "open"),
-    (:retracts(:ann, :charges, 40), "finished"),
-  ]
-
-  limit = each(1, 2)
-  with_server(() => {
-    expect play_against_model(story.map(line => line.0), limit) == story.map(line => Text(line.1))
-  })
-}
-
-// Drawn steps seldom leave lost days between a merchant's uses, so these always do. Short outages
-// make gaps tie.
-test "the lost days in gaps are those that the model finds" (
-  spells: [(Who, Sent, SmallPage, SmallPage); 6],
-  limit: SmallPage,
-) with scenarios {
-  set_time_limit(5m)
-  with_server(() => {
-    var today = Date { year: 2025, month: 1, day: 20 }, expected = model.Model {}
-    for (who, sent, daily, lost) in spells {
-      take_step(:daily(who, :charges, sent, daily), edit today, edit expected)
-      take_step(:outage(lost), edit today, edit expected)
-    }
-
-    for name in ["charges.source", "charges"] {
-      path = "/retirements/{retire(name, "intents", on: today.text()).text_at("id")}"
-      for size in [Size(limit), 200] {
-        expect report_at(path, size) == expected.report(name, today, size)
-      }
-    }
-  })
-}
-
 // A merchant makes the call `count` times on each day from `first` through `last`. Here and in the
 // helpers below, a day is a month and a day of 2026, as in "03-10".
 data Calls { merchant: Text, count: Int, first: Text, last: Text }
@@ -642,15 +407,6 @@ fn with_retirement_on_1_may(scene: fn(Str)) {
   with_server(
     () => scene("/retirements/{retire(charges, intents, on: "2026-05-01").text_at("id")}")
   )
-}
-
-// The merchant's item for the retirement at this path, which has to be the same in their feed and
-// in the team's view.
-fn item_of(name: Str, path: Str) -> model.Item {
-  feed = every_page(merchant(name), "/merchants/{name}/feed?limit=50", "retirement.id")
-  (_, item) = feed.first_where(row => path.ends_with(row.0)) else panic("there's no such item")
-  expect every_page(team(), "{path}/merchants?limit=50", "merchant").has((name, item))
-  item
 }
 
 fn dates_of(item: model.Item) -> List<Text> {

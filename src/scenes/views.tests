@@ -22,7 +22,7 @@ pub fn every_page<T: Json + Owned>(reader: TestClient, path: Str) -> List<T> {
   }
 }
 
-pub data FeedItem is Json { retirement: json.RawJson, item: format.Flat<model.Item> }
+data FeedItem is Json { retirement: json.RawJson, item: format.Flat<model.Item> }
 
 // A feed has to be the same whoever reads it.
 fn feed_of(name: Str) -> List<FeedItem> {
@@ -62,3 +62,36 @@ pub fn notice_at(path: Str) -> Notice {
 pub type Advice = (Text, Text, Bool)
 
 pub fn Notice.advice(self) -> Advice { (@replacement.call, @guidance, @is_guidance_withheld) }
+
+// The items of the feed at this path, each with its retirement's id.
+pub fn items_in_feed(reader: TestClient, path: Str) -> List<(Text, model.Item)> {
+  every_page<FeedItem>(reader, path)
+    .map(entry => (entry.retirement.decode<Notice>().id, entry.item.value))
+}
+
+// The items of the team's view at this path, each with its merchant.
+pub fn items_in_view(path: Str) -> List<(Text, model.Item)> {
+  every_page<model.Contact>(team(), path).map(entry => (entry.merchant, entry.item.value))
+}
+
+// The merchant's item for the retirement at this path. It has to be the same in their feed and in
+// the team's view, and each has to list it under its own status, and under no other.
+pub fn item_of(name: Str, path: Str) -> model.Item {
+  (reader, feed) = (merchant(name), "/merchants/{name}/feed")
+  listed = items_in_feed(reader, "{feed}?limit=50")
+  (id, item) = listed.first_where(entry => path.ends_with(entry.0)) else panic("there's no item")
+  for status in ["", "open", "fading", "finished"] {
+    is_listed = status.is_empty() or status == item.status
+    expect items_in_feed(reader, "{feed}?status={status}").has((id, item)) == is_listed
+    expect items_in_view("{path}/merchants?status={status}").has((name, item)) == is_listed
+  }
+
+  item
+}
+
+// The report on the retirement at this path.
+pub fn report_at(path: Str, limit: Int = 50) -> model.Report {
+  reply = team().get("{path}/readiness?limit={limit}")
+  expect reply.json_at("retirement") == team().get(path).body
+  json.decode<model.Report>(reply.body)
+}
