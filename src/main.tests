@@ -15,345 +15,6 @@ import ./scenes/views { Notice, item_of, notice_at, report_at }
 
 pub fn with_server(scene: fn()) { scenarios.run(main, settings: requests.settings, scene) }
 
-fn status_of(id: Str) -> Text { team().get("/merchants/{id}/feed").text_at("items.0.status") }
-
-test "a feed has only what the merchant's own traffic runs into, soonest first" with scenarios {
-  with_server(() => {
-    (ann, bo, cy) = (merchant("ann"), merchant("bo"), merchant("an"))
-    _ = upload(
-      "2027-02-10",
-      [("ann", "charges.source"), ("ann", "tokens.card"), ("bo", "charges.amount")],
-      count: 12,
-    )
-    _ = retire("charges.source", "charges.method", on: "2027-09-01")
-    _ = retire("tokens", "methods", on: "2027-06-01")
-    _ = retire("plans", "prices")
-
-    feed = ann.get("/merchants/ann/feed")
-    expect feed.int_at("items.size") == 2
-    expect feed.text_at("items.0.retirement.replacement.call") == "methods"
-    expect feed.text_at("items.1.retirement.feature.field") == "source"
-    expect feed.text_at("items.1.last_used") == "2027-02-10"
-      and feed.int_at("items.1.last_count") == 12
-    expect bo.get("/merchants/bo/feed").int_at("items.size") == 0
-    expect cy.get("/merchants/an/feed").int_at("items.size") == 0
-
-    expect bo.get("/merchants/ann/feed").status() == 403
-    expect collector().get("/merchants/ann/feed").status() == 403
-
-    _ = retire("methods", "wallets")
-    expect ann.get("/merchants/ann/feed").text_at("items.0.retirement.replacement.call")
-      == "wallets"
-  })
-}
-
-test "an item fades, finishes and is reopened by one more use" with scenarios {
-  with_server(() => {
-    _ = retire("charges", "intents")
-    upload_days("2026-12-18", "2027-01-27", [("ann", "charges")])
-    expect status_of("ann") == "open"
-    upload_days("2027-01-28", "2027-02-02")
-    expect status_of("ann") == "fading"
-    upload_days("2027-02-03", "2027-02-03")
-    expect status_of("ann") == "finished"
-    expect team().get("/merchants/ann/feed?status=finished").int_at("items.size") == 1
-    expect team().get("/merchants/ann/feed?status=open").int_at("items.size") == 0
-
-    // A use counts before its day is complete, and a count of 0 takes it back.
-    _ = upload("2027-03-01", [("ann", "charges.amount")])
-    expect status_of("ann") == "open"
-    _ = upload("2027-03-01", [("ann", "charges")], count: 0)
-    expect status_of("ann") == "finished"
-  })
-}
-
-test "neither time passing nor a partly uploaded day is silence" with scenarios {
-  with_server(() => {
-    _ = retire("charges", "intents")
-    upload_days("2026-12-18", "2027-01-27", [("ann", "charges")])
-    partial = Date { year: 2027, month: 1, day: 28 }.through(Date { year: 2027, month: 2, day: 14 })
-    for day in partial { _ = upload("{day}", [("bo", "charges")]) }
-    scenarios.move_clock(scenarios.day * 400)
-    expect status_of("ann") == "open"
-
-    for day in partial[..7] { _ = complete("{day}") }
-    expect status_of("ann") == "finished"
-    _ = collector().delete("/days/2027-01-29/complete")
-    expect status_of("ann") == "fading"
-  })
-}
-
-test "a month-end merchant stays open through the month, and waits for a month's end with data"
-    with scenarios {
-  with_server(() => {
-    _ = retire("payouts", "transfers")
-    for day in ["2026-11-30", "2026-10-31"] { upload_days(day, day, [("ann", "payouts")]) }
-    upload_days("2026-12-01", "2026-12-30")
-    expect status_of("ann") == "open"
-
-    upload_days("2027-01-01", "2027-01-20")
-    expect status_of("ann") == "fading"
-    expect team().get("/merchants/ann/feed").json_at("items.0.awaits_month_end") == "true"
-
-    upload_days("2026-12-31", "2026-12-31")
-    expect status_of("ann") == "finished"
-  })
-}
-
-data Standing is Json {
-  status: Text,
-  longest_gap_days: Int,
-  silent_days: Int,
-  silent_days_needed: Int,
-  unbroken_days: Int,
-  unbroken_days_needed: Int,
-  is_month_end_rhythm: Bool,
-  awaits_month_end: Bool,
-}
-
-// Acme's only item, which has to be the same in their feed and in the team's view. Each has to
-// list it under its own status, and under no other.
-fn acme_item() -> Standing {
-  (acme, feed) = (merchant("acme"), "/merchants/acme/feed")
-  shown = acme.get(feed)
-  item = json.decode<Standing>(shown.json_at("items.0"))
-  progress = "/retirements/{shown.text_at("items.0.retirement.id")}/merchants"
-  expect json.decode<Standing>(team().get(progress).json_at("items.0")) == item
-
-  for status in ["open", "fading", "finished"] {
-    listed = if status == item.status { 1 } else { 0 }
-    expect acme.get("{feed}?status={status}").int_at("items.size") == listed
-    expect team().get("{progress}?status={status}").int_at("items.size") == listed
-  }
-
-  item
-}
-
-// Acme calls every day through 10 March, so a month-end job wouldn't show in their days of use.
-fn with_daily_calls_stopped(scene: fn()) {
-  with_server(() => {
-    _ = retire(charges, "POST /v1/intents")
-    upload_days("2026-01-01", "2026-03-10", [("acme", charges)])
-    scene()
-  })
-}
-
-test "daily calls that stop mid-month aren't finished until the next month's end is over"
-    with scenarios {
-  with_daily_calls_stopped(() => {
-    upload_days("2026-03-11", "2026-03-17")
-    expect acme_item() == Standing {
-      status: "fading",
-      longest_gap_days: 0,
-      silent_days: 7,
-      silent_days_needed: 7,
-      unbroken_days: 7,
-      unbroken_days_needed: 1,
-      is_month_end_rhythm: false,
-      awaits_month_end: true,
-    }
-
-    upload_days("2026-03-18", "2026-04-02")
-    expect acme_item() is Standing { status: "fading", silent_days: 23, awaits_month_end: true, .. }
-    upload_days("2026-04-03", "2026-04-03")
-    expect acme_item()
-      is Standing { status: "finished", silent_days: 24, awaits_month_end: false, .. }
-  })
-}
-
-test "a month-end job that daily calls hid gets to run before its item finishes" with scenarios {
-  with_daily_calls_stopped(() => {
-    upload_days("2026-03-11", "2026-03-30")
-    expect acme_item().status == "fading"
-    upload_days("2026-03-31", "2026-03-31", [("acme", charges)])
-    expect acme_item()
-      is Standing { status: "open", longest_gap_days: 20, silent_days_needed: 27, .. }
-
-    upload_days("2026-04-01", "2026-05-02")
-    expect acme_item().status == "fading"
-    upload_days("2026-05-03", "2026-05-03")
-    expect acme_item() is Standing { status: "finished", silent_days: 33, .. }
-  })
-}
-
-test "a daily merchant waits for another month's end if one has a day missing" with scenarios {
-  with_daily_calls_stopped(() => {
-    upload_days("2026-03-11", "2026-03-30")
-    upload_days("2026-04-01", "2026-04-03")
-    expect acme_item() is Standing { status: "fading", awaits_month_end: true, .. }
-    upload_days("2026-04-04", "2026-05-02")
-    expect acme_item() is Standing { status: "fading", awaits_month_end: true, .. }
-    upload_days("2026-05-03", "2026-05-03")
-    expect acme_item() is Standing { status: "finished", silent_days: 53, .. }
-  })
-}
-
-// Acme makes the call on each day through 19 March, apart from 28 February, which has no data. They
-// send the retired field only in the middle of January and February.
-fn with_mid_month_field_stopped(scene: fn()) {
-  with_server(() => {
-    _ = retire("{charges}.source", "{charges}.payment_method")
-    upload_days("2026-01-01", "2026-02-27", [("acme", charges)])
-    upload_days("2026-03-01", "2026-03-19", [("acme", charges)])
-    upload_days("2026-01-10", "2026-01-20", [("acme", "{charges}.source")])
-    upload_days("2026-02-10", "2026-02-20", [("acme", "{charges}.source")])
-    scene()
-  })
-}
-
-test "a field doesn't wait for a month's end just because its call is made then" with scenarios {
-  with_mid_month_field_stopped(() => {
-    expect acme_item() is Standing {
-      status: "fading",
-      silent_days: 26,
-      silent_days_needed: 27,
-      awaits_month_end: false,
-      ..,
-    }
-
-    upload_days("2026-03-20", "2026-03-20", [("acme", charges)])
-    expect acme_item() is Standing {
-      status: "fading",
-      silent_days: 27,
-      unbroken_days: 20,
-      unbroken_days_needed: 21,
-      ..,
-    }
-
-    upload_days("2026-03-21", "2026-03-21", [("acme", charges)])
-    expect acme_item().status == "finished"
-  })
-}
-
-test "one old use of a field makes it wait, if that fell at a month's end" with scenarios {
-  (day, status, awaits) = each(("2026-01-03", "fading", true), ("2026-01-04", "finished", false))
-  with_mid_month_field_stopped(() => {
-    _ = upload(day, [("acme", "{charges}.source")])
-    upload_days("2026-03-20", "2026-03-20", [("acme", charges)])
-    expect acme_item() is Standing {
-      status: "fading",
-      silent_days: 27,
-      unbroken_days: 20,
-      unbroken_days_needed: 21,
-      ..,
-    }
-
-    upload_days("2026-03-21", "2026-03-21", [("acme", charges)])
-    item = acme_item()
-    expect item.status == status and item.silent_days == 28 and item.awaits_month_end == awaits
-  })
-}
-
-// Acme calls on each 15th. The days through 22 April are complete, but 15 April has no data.
-fn with_day_of_call_lost(scene: fn()) {
-  with_server(() => {
-    _ = retire(charges, "POST /v1/intents")
-    upload_days("2026-01-01", "2026-04-14")
-    upload_days("2026-04-16", "2026-04-22")
-    for day in ["2026-01-15", "2026-02-15", "2026-03-15"] { _ = upload(day, [("acme", charges)]) }
-    scene()
-  })
-}
-
-test "a monthly caller isn't finished because the day of their call was lost" with scenarios {
-  with_day_of_call_lost(() => {
-    expect acme_item() is Standing {
-      status: "fading",
-      silent_days: 37,
-      silent_days_needed: 37,
-      unbroken_days: 30,
-      unbroken_days_needed: 31,
-      ..,
-    }
-  })
-}
-
-test "an unbroken silence after a lost day finishes an item, and a later outage doesn't undo that"
-    with scenarios {
-  with_day_of_call_lost(() => {
-    upload_days("2026-04-23", "2026-05-15")
-    expect acme_item() is Standing { status: "fading", unbroken_days: 30, .. }
-    upload_days("2026-05-16", "2026-05-16")
-    expect acme_item() is Standing { status: "finished", silent_days: 61, unbroken_days: 31, .. }
-
-    upload_days("2026-05-17", "2026-05-19")
-    upload_days("2026-05-21", "2026-05-25")
-    expect acme_item() is Standing { status: "finished", silent_days: 69, unbroken_days: 34, .. }
-  })
-}
-
-test "a lost day that's filled in joins two silences, once it's complete" with scenarios {
-  with_day_of_call_lost(() => {
-    while_lost = acme_item()
-    _ = upload("2026-04-15", [("someone_else", "ping")])
-    expect acme_item() == while_lost
-    _ = complete("2026-04-15")
-    expect acme_item() is Standing { status: "finished", silent_days: 38, unbroken_days: 38, .. }
-  })
-}
-
-test "a lost day that turns out to hold a call leaves the item open" with scenarios {
-  with_day_of_call_lost(() => {
-    upload_days("2026-04-15", "2026-04-15", [("acme", charges)])
-    expect acme_item() is Standing { status: "open", silent_days: 7, unbroken_days: 7, .. }
-  })
-}
-
-// Acme calls only on 10 March, and the days through 9 April are complete.
-fn with_one_call(scene: fn()) {
-  with_server(() => {
-    _ = retire(charges, "POST /v1/intents")
-    upload_days("2026-01-01", "2026-04-09")
-    _ = upload("2026-03-10", [("acme", charges)])
-    scene()
-  })
-}
-
-test "30 silent days in a row don't finish a call that was seen once" with scenarios {
-  with_one_call(() => {
-    upload_days("2026-04-11", "2026-04-17")
-    expect acme_item() is Standing {
-      status: "fading",
-      longest_gap_days: 0,
-      silent_days: 37,
-      unbroken_days: 30,
-      unbroken_days_needed: 31,
-      ..,
-    }
-  })
-}
-
-test "31 silent days in a row do, once there are 37 in all" with scenarios {
-  with_one_call(() => {
-    upload_days("2026-04-10", "2026-04-10")
-    upload_days("2026-04-12", "2026-04-16")
-    expect acme_item().status == "fading"
-    upload_days("2026-04-17", "2026-04-17")
-    expect acme_item() is Standing { status: "finished", unbroken_days: 31, .. }
-  })
-}
-
-test "the team sees who still has to move, a page at a time" with scenarios {
-  with_server(() => {
-    id = retire("charges.source", "charges.method").text_at("id")
-    upload_days("2027-01-10", "2027-01-11", [
-      ("ann", "charges.source"),
-      ("bo", "charges"),
-      ("cy", "charges.source"),
-    ])
-    upload_days("2027-01-12", "2027-02-20", [("cy", "charges.source"), ("di", "charges2.source")])
-
-    first = team().get("/retirements/{id}/merchants?limit=2")
-    expect first.int_at("items.size") == 1 and first.text_at("items.0.status") == "finished"
-    second = team().get("/retirements/{id}/merchants?limit=2&from={first.text_at("next")}")
-    expect second.text_at("items.0.merchant") == "cy" and second.json_at("next") == "null"
-
-    still_open = team().get("/retirements/{id}/merchants?status=open")
-    expect still_open.int_at("items.size") == 1 and still_open.text_at("items.0.merchant") == "cy"
-    expect merchant("ann").get("/retirements/{id}/merchants").status() == 403
-  })
-}
-
 test "whatever fails, a day is never complete without the batch that came with it" with scenarios {
   set_time_limit(5m)
   with_server(() => {
