@@ -4,7 +4,7 @@ import time { Date }
 import server/scenarios { kill, start, TestClient }
 import ../main { with_server }
 import ../model
-import ./requests { collector, complete, merchant, path_of, retire }
+import ./requests { collector, complete, merchant, path_of, retire, upload_rows }
 import ./setups { charges, Who }
 import ./views { items_in_feed, items_in_view, report_at, SmallPage }
 
@@ -44,8 +44,7 @@ fn row_of(who: Who, call: Call, sent: Sent) -> model.Row {
 }
 
 fn send_row(day: Date, row: model.Row, edit expected: model.Model) {
-  body = json.object().put("counts", [row]).finish()
-  expect collector().post("/days/{day}/counts", body).status() == 200
+  expect upload_rows("{day}", [row]).status() == 200
   expected.add(day, row)
 }
 

@@ -3,6 +3,7 @@ import json
 import time { Date }
 import server/scenarios { Reply, TestClient, as_user }
 import ../feature { Feature }
+import ../model { Row }
 
 pub const settings: List<Str> = [
   "TEAM_TOKENS=tess:team-token-for-tests",
@@ -53,20 +54,18 @@ pub fn offer(path: Str, names: [Str]) -> Reply {
   team().patch(path, json.object().put("alternatives", features_named(names)).finish())
 }
 
+pub fn upload_rows(day: Str, rows: [Row]) -> Reply {
+  collector().post("/days/{day}/counts", json.object().put("counts", rows).finish())
+}
+
 // Uploads one count for each pair of a merchant and a feature's name.
 pub fn upload(day: Str, uses: [(Str, Str)], count: Int = 1) -> Reply {
-  rows = uses.map(((merchant, name)) => {
-    Feature { call, field } = feature_named(name)
-    fields = if field is some(used) { json.object().put(used, count) } else { json.object() }
-    json.object()
-      .put("merchant", merchant)
-      .put("call", call)
-      .put("count", count)
-      .object("fields", fields)
-      .finish()
-  })
-
-  collector().post("/days/{day}/counts", `{"counts":[` + rows.join(",") + "]}")
+  upload_rows(day, uses.map(((merchant, name)) => {
+    (call, field) = name.cut('.')
+    var row = Row { merchant, call, count }
+    if field is some(used) { row.fields[used] = count }
+    row
+  }))
 }
 
 pub fn complete(day: Str) -> Reply { collector().put("/days/{day}/complete", "") }
@@ -76,11 +75,20 @@ pub fn merchant(id: Str) -> TestClient {
   with_token(id, team().post("/merchants/{id}/keys", "").text_at("key"))
 }
 
-// Uploads and completes each day from `first` through `last`. Someone else has traffic too.
-pub fn upload_days(first: Str, last: Str, uses: [(Str, Str)] = []) {
-  (some(from), some(to)) = (Date.parse(first), Date.parse(last)) else panic("that's no date")
-  for day in from.through(to) {
-    expect upload("{day}", uses + [("someone_else", "ping")]).status() == 200
+pub fn date(text: Str) -> Date { Date.parse(text) else panic("that's no date") }
+
+// Uploads and completes each day from `first` through `last`, apart from the lost ones. Someone
+// else has traffic too.
+pub fn upload_days(
+  first: Str,
+  last: Str,
+  uses: [(Str, Str)] = [],
+  count: Int = 1,
+  lost: [Str] = [],
+) {
+  for day in date(first).through(date(last)) {
+    if lost.any(missing => date(missing) == day) { continue }
+    expect upload("{day}", uses + [("someone_else", "ping")], count).status() == 200
     expect complete("{day}").status() == 200
   }
 }

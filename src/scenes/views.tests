@@ -95,3 +95,12 @@ pub fn report_at(path: Str, limit: Int = 50) -> model.Report {
   expect reply.json_at("retirement") == team().get(path).body
   json.decode<model.Report>(reply.body)
 }
+
+pub fn days_to_fill(path: Str) -> List<(Date, Int)> {
+  report_at(path).days_to_fill.map(entry => (entry.day, entry.merchants))
+}
+
+// The item's two forecast dates, or none once it's finished.
+pub fn dates_of(item: model.Item) -> List<Text> {
+  [item.earliest_finish, item.earliest_finish_if_filled].filter_map(date => date?.text())
+}
