@@ -1,11 +1,10 @@
 // Compares feeds, the team's view and reports with the plain model in src/model.tests.
-import json
 import time { Date }
 import server/scenarios { kill, start, TestClient }
 import ../main { with_server }
 import ../model
 import ./requests { collector, complete, merchant, path_of, retire, upload_rows }
-import ./setups { charges, Who }
+import ./setups { Who }
 import ./views { items_in_feed, items_in_view, report_at, SmallPage }
 
 with scenarios

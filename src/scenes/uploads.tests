@@ -1,8 +1,9 @@
 // The collector's batches and days.
 import json
+import tasks
 import server/scenarios
 import ../main { with_server }
-import ./requests { collector, complete, team, upload }
+import ./requests { collector, complete, retire, team, upload }
 
 with scenarios
 
@@ -48,5 +49,23 @@ test "one odd field refuses its whole batch" {
     batch = `{"counts":[{"merchant":"ann","call":"a","count":1},` + row.finish() + "]}"
     expect collector().post("/days/2027-02-01/counts", batch).status() == 400
     expect collector().get("/days").int_at("items.size") == 0
+  })
+}
+
+test "whatever fails, a day is never complete without the batch that came with it" {
+  set_time_limit(5m)
+  with_server(() => {
+    id = retire("charges", "intents").text_at("id")
+    replies = simulate(() => tasks.map_index(2, i => {
+      if i == 0 {
+        upload("2027-02-10", [("ann", "charges"), ("bo", "charges")])
+      } else {
+        complete("2027-02-10")
+      }
+    }))
+
+    users = team().get("/retirements/{id}/merchants").int_at("items.size")
+    expect users == 2 * team().get("/days").int_at("items.size")
+    if replies.any(reply => reply.end is :status(200)) { expect users == 2 }
   })
 }
