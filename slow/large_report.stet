@@ -5,7 +5,6 @@
 //
 //     stet build $PROJECT/slow/large_report.stet -o script
 //     PROGRAM=$PROJECT/tmp/main PORT=8140 URL=http://127.0.0.1:8140 ./script
-import exec
 import json { Json }
 import tasks
 import time { Date }
@@ -70,11 +69,7 @@ fn read_a_minute_after_start(id: Str) {
   built.upload_day(last_day, [Row { merchant: "ann", call: "ping" }])
   _ = tasks.sleep(60.3s - (Clock.monotonic() - started))
   read_report(id)
-  stop(server)
-}
-
-fn stop(take server: exec.Child) {
-  if exec.stop(server, :term, 10s) is not :exited(0) { panic("the server didn't stop cleanly") }
+  built.stop(server)
 }
 
 fn main() {
@@ -86,6 +81,6 @@ fn main() {
 
   // The same year is sent again, and then one in which every count has changed.
   for count in [1, 2] { read_while_year_is_sent(ids, count) }
-  stop(server)
+  built.stop(server)
   for id in ids { read_a_minute_after_start(id) }
 }

@@ -1,28 +1,28 @@
+import ./spells { Spells, is_in }
+
 const new_year = Date { year: 2024, month: 1, day: 1 }.day_number()
 
-type DayOfYear = Int where 0 <= it < 120
+type EarlyDay = Int where 0 <= it < 120
 type Length = Int where 1 <= it <= 40
 
-// Each is its first day, counted from 1 January of a leap year, and its length.
-type Spells = List<(DayOfYear, Length)> where it.size <= 3
+// These are few and early in the year, so that a long silence can follow them.
+type ShortSpells = List<(EarlyDay, Length)> where it.size <= 3
 
-fn is_in(spells: Spells, day_of_year: Int) -> Bool {
-  spells.any(((start, length)) => 0 <= day_of_year - start < length)
-}
+fn widened(short: ShortSpells) -> Spells { short.map(((start, length)) => (start, u8(length))) }
 
 // A use may fall on a day that's left partial, or after the latest complete one.
 data Past {
-  call: DayOfYear,
-  daily_calls: Spells,
+  call: EarlyDay,
+  daily_calls: ShortSpells,
   days_uploaded: u8,
-  outages: Spells,
+  outages: ShortSpells,
   lost_days: [u8; 3],
 }
 
 fn Past.uses(self) -> Days {
   var days = List<DayNumber>()
   for day in 0..160 {
-    if day == @call or is_in(@daily_calls, day) { days.push(new_year + day) }
+    if day == @call or is_in(widened(@daily_calls), day) { days.push(new_year + day) }
   }
 
   days
@@ -31,7 +31,7 @@ fn Past.uses(self) -> Days {
 fn Past.complete(self) -> Days {
   var days = List<DayNumber>()
   for day in u8(0)..@days_uploaded {
-    if not is_in(@outages, day) and not @lost_days.has(day) { days.push(new_year + day) }
+    if not is_in(widened(@outages), day) and not @lost_days.has(day) { days.push(new_year + day) }
   }
 
   days

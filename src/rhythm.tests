@@ -1,3 +1,5 @@
+import ./spells { Spells, is_in }
+
 fn day(text: Str) -> DayNumber { (Date.parse(text) else panic("that's no date")).day_number() }
 
 fn on(dates: [Str]) -> Days { dates.map(date => day(date)) }
@@ -126,14 +128,6 @@ test "a month-end job that's left when daily calls stop keeps the item from clos
 }
 
 type DayOfMonthEnd = Int where 0 <= it < 7
-type DayOfYear = Int where 0 <= it < 365
-
-// Each is its first day, counted from 1 January, and its length.
-type Spells = List<(DayOfYear, u8)>
-
-fn is_in(spells: Spells, day_of_year: Int) -> Bool {
-  spells.any(((start, length)) => 0 <= day_of_year - start < length)
-}
 
 // The merchant has spells of daily calls too. The collector misses some days, and with them any
 // call that was made then.

@@ -31,6 +31,10 @@ pub fn start() -> exec.Child {
   server
 }
 
+pub fn stop(take server: exec.Child) {
+  if exec.stop(server, :term, 10s) is not :exited(0) { panic("the server didn't stop cleanly") }
+}
+
 // It waits for longer than the server lets a request run.
 fn client(token: Str) -> web.Client {
   url = settings.url("URL") else panic("URL isn't set")

@@ -1,5 +1,4 @@
 // Runs the built server with three years of the largest rows, which take seconds to go through.
-import exec
 import json
 import time { Date }
 import web
@@ -34,5 +33,5 @@ fn main() {
   }
 
   if ask_about(ann, "unused") != 404 { panic("Ann isn't told that she has no such item") }
-  if exec.stop(server, :term, 10s) is not :exited(0) { panic("the server didn't stop cleanly") }
+  built.stop(server)
 }

@@ -1,6 +1,5 @@
 // Runs the built server with 5,000 merchants who have called daily for a year, and reads the
 // report.
-import exec
 import json { Json }
 import tasks
 import time { Date }
@@ -86,5 +85,5 @@ fn main() {
 
   read_during_uploads(id)
   read_with_ancient_uses(id)
-  if exec.stop(server, :term, 10s) is not :exited(0) { panic("the server didn't stop cleanly") }
+  built.stop(server)
 }

@@ -45,5 +45,5 @@ fn main() {
     panic("the feed is wrong")
   }
 
-  if exec.stop(server, :term, 10s) is not :exited(0) { panic("the server didn't stop cleanly") }
+  built.stop(server)
 }

@@ -1,5 +1,4 @@
 // Runs the built server with three years of the widest rows, which are the slowest to read.
-import exec
 import time { Date }
 import ./built { Item, Items, Row }
 
@@ -62,5 +61,5 @@ fn main() {
     panic("an item has finished")
   }
 
-  if exec.stop(server, :term, 10s) is not :exited(0) { panic("the server didn't stop cleanly") }
+  built.stop(server)
 }
