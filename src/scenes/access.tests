@@ -36,6 +36,21 @@ test "each of a merchant's keys works until the team revokes it" {
   })
 }
 
+test "a request for a key that's repeated issues one key, and shows it once" {
+  with_server(() => {
+    asker = team().with_header("idempotency-key", "first-key-for-acme")
+    issued = asker.post("/merchants/acme/keys", "")
+    expect issued.status() == 201
+    key = issued.text_at("key")
+
+    repeated = asker.post("/merchants/acme/keys", "")
+    expect repeated.status() == 409 and repeated.text_at("error") == "already_done"
+    expect not repeated.contains(key) and not repeated.body.contains(`"key":`)
+    expect team().get("/merchants/acme/keys").int_at("items.size") == 1
+    expect with_token("acme", key).get("/merchants/acme/feed").status() == 200
+  })
+}
+
 // Until the revocation reaches the disk, the key still signs in.
 test "a key can't write once its revocation is being saved" {
   with_server(() => {

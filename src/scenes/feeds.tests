@@ -1,7 +1,9 @@
 // Which items a feed and the team's view have.
 import server/scenarios
 import ../main { with_server }
-import ./requests { collector, merchant, retire, team, upload, upload_days }
+import ./requests { collector, merchant, path_of, retire, team, upload, upload_days }
+import ./setups { charges, intents }
+import ./views { items_in_feed, report_at }
 
 with scenarios
 
@@ -53,5 +55,18 @@ test "the team sees who still has to move, a page at a time" {
     still_open = team().get("/retirements/{id}/merchants?status=open")
     expect still_open.int_at("items.size") == 1 and still_open.text_at("items.0.merchant") == "cy"
     expect merchant("ann").get("/retirements/{id}/merchants").status() == 403
+  })
+}
+
+test "names are compared exactly, so a field doesn't cover those that begin with it" {
+  with_server(() => {
+    _ = upload("2026-03-10", [("acme", "{charges}.card.number")])
+    names = ["post /v1/charges", "POST /v1/charges.card", "POST /v1/charges.card.number"]
+    posts = names.map(name => retire(name, intents))
+    expect posts.all(posted => posted.status() == 201)
+    expect posts.map(posted => report_at(path_of(posted)).merchants) == [0, 0, 1]
+
+    feed = items_in_feed(merchant("acme"), "/merchants/acme/feed?limit=50")
+    expect feed.map(((id, _)) => id) == [posts[2].text_at("id")]
   })
 }

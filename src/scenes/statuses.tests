@@ -4,7 +4,7 @@ import server/scenarios
 import ../main { with_server }
 import ../model { Item }
 import ./requests { collector, complete, path_of, retire, team, upload, upload_days }
-import ./setups { charges }
+import ./setups { charges, with_retirement_on_1_may }
 import ./views { item_of, items_in_view }
 
 with scenarios
@@ -258,5 +258,21 @@ test "31 silent days in a row finish a call that was seen once, when there are 3
     expect only_item(path).status == "fading"
     upload_days("2026-04-17", "2026-04-17")
     expect only_item(path) is Item { status: "finished", unbroken_days: 31, .. }
+  })
+}
+
+// README.md gives this as a limit.
+test "a job on each last Friday is finished a day before it ends a five-week gap" {
+  with_retirement_on_1_may(path => {
+    upload_days("2026-01-01", "2026-05-27")
+    for day in ["2026-01-30", "2026-02-27", "2026-03-27", "2026-04-24"] {
+      _ = upload(day, [("acme", charges)])
+    }
+
+    expect only_item(path) is Item { status: "fading", silent_days: 33, silent_days_needed: 34, .. }
+    upload_days("2026-05-28", "2026-05-28")
+    expect only_item(path).status == "finished"
+    _ = upload("2026-05-29", [("acme", charges)])
+    expect only_item(path) is Item { status: "open", silent_days: 0, silent_days_needed: 41, .. }
   })
 }

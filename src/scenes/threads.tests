@@ -106,6 +106,46 @@ test "a merchant who asks again keeps their place in the queue" {
   })
 }
 
+// Acme asked about a retirement, which the team then withdrew and posted again. The scene is given
+// the old id and the new one.
+fn with_retirement_posted_again(scene: fn(Str, Str)) {
+  with_server(() => {
+    _ = upload("2026-03-10", [("acme", charges)])
+    old_id = retire(charges, intents).text_at("id")
+    _ = write(merchant("acme"), "acme", old_id)
+    _ = team().delete("/retirements/{old_id}")
+    scene(old_id, retire(charges, intents).text_at("id"))
+  })
+}
+
+test "a retirement that's posted again has a new thread, and the old one still waits" {
+  with_retirement_posted_again((old_id, new_id) => {
+    (acme, thread) = (merchant("acme"), "/merchants/acme/threads/{new_id}")
+    expect new_id != old_id and acme.get(thread).int_at("items.size") == 0
+    scenarios.move_clock(1s)
+    expect acme.post(thread, `{"text":"Is it on again?"}`).status() == 201
+
+    expect queue(limit: 50).map(row => row.retirement_id) == [Text(old_id), Text(new_id)]
+    for at in 0..2 {
+      expect team().get("/unanswered").int_at("items.{at}.message_count") == 1
+    }
+  })
+}
+
+test "guidance and a message may have 4,000 characters, however many bytes those take" {
+  longest = "💳".repeat(4_000)
+  with_retirement_posted_again((_, id) => {
+    acme = merchant("acme")
+    _ = write(acme, "acme", id)
+    for (text, status) in [(longest, [200, 201]), ("a".repeat(4_001), [400, 400])] {
+      corrected = team().patch("/retirements/{id}", json.object().put("guidance", text).finish())
+      sent = acme.post("/merchants/acme/threads/{id}", json.object().put("text", text).finish())
+      expect corrected.status() == status[0] and sent.status() == status[1]
+      expect acme.get("/merchants/acme/feed").text_at("items.0.retirement.guidance") == longest
+    }
+  })
+}
+
 type ItemIndex = Int where 0 <= it < 2
 
 // The clock may stand still between two messages, or be set back.

@@ -1,9 +1,11 @@
 // The collector's batches and days.
 import json
 import tasks
-import server/scenarios
+import server/scenarios { kill, start }
 import ../main { with_server }
-import ./requests { collector, complete, retire, team, upload }
+import ../model
+import ./requests { collector, complete, retire, team, upload, upload_rows }
+import ./setups { charges, intents }
 
 with scenarios
 
@@ -67,5 +69,39 @@ test "whatever fails, a day is never complete without the batch that came with i
     users = team().get("/retirements/{id}/merchants").int_at("items.size")
     expect users == 2 * team().get("/days").int_at("items.size")
     if replies.any(reply => reply.end is :status(200)) { expect users == 2 }
+  })
+}
+
+// Acme's row has this many fields, f1 and on, and each one's count is its number.
+fn upload_fields(width: Size) {
+  fields = Map.of_pairs(List.filled_by(width, i => ("f{i + 1}", i + 1)))
+  row = model.Row { merchant: "acme", call: charges, count: 40, fields }
+  expect upload_rows("2026-03-10", [row]).status() == 200
+}
+
+// Each retired field in Acme's feed, with its last count.
+fn last_counts() -> List<Text> {
+  feed = team().get("/merchants/acme/feed")
+  List.filled_by(feed.int_at("items.size"), i => {
+    "{feed.text_at("items.{i}.retirement.feature.field")}={feed.int_at("items.{i}.last_count")}"
+  })
+}
+
+test "a row replaces all of the earlier one's fields, whether or not either is packed" {
+  rows: List<(Size, List<Text>)> = [
+    (33, ["f3=3", "f32=32", "f33=33"]),
+    (32, ["f3=3", "f32=32"]),
+    (0, []),
+  ]
+  with_server(() => {
+    for field in ["f3", "f32", "f33"] { _ = retire("{charges}.{field}", intents) }
+    for (width, counts) in rows {
+      upload_fields(width)
+      expect last_counts() == counts
+
+      kill()
+      start([])
+      expect last_counts() == counts
+    }
   })
 }
