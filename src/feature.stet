@@ -3,6 +3,7 @@ import json { Json }
 import unicode
 
 // Names are compared exactly, so one with a stray space would silently match no traffic.
+// `DayUse` packs names one to a line, so none may ever have a newline.
 fn is_tidy(name: Str) -> Bool { name == name.trim() and name.bytes.all(byte => byte >= ' ') }
 
 pub type Name = Text

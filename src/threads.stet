@@ -29,7 +29,7 @@ fn subject_of(state: State, viewer: Viewer, id: Str) -> Feature {
   }
 
   feature = error.found(state.retirements.get(id)).feature
-  if not usage.uses(state, viewer, feature) { fail error.not_found() }
+  if not usage.has_any_use(state, viewer, feature) { fail error.not_found() }
   feature
 }
 

@@ -81,9 +81,9 @@ data DayReply is Json { day: Date, coverage: Coverage }
 
 // The row's counts, for the call and for each field, are the ones that feeds are judged by.
 spec fn is_counted(row: CallCount, state: State, day: Date) -> Bool {
-  usage.uses_on(state, row.merchant, Feature { call: row.call }, day) == row.count
+  usage.count_on(state, row.merchant, Feature { call: row.call }, day) == row.count
     and every field: Name {
-      usage.uses_on(state, row.merchant, Feature { call: row.call, field }, day)
+      usage.count_on(state, row.merchant, Feature { call: row.call, field }, day)
         == (row.fields.get(field) else 0)
     }
 }

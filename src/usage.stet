@@ -34,18 +34,14 @@ fn complete_days(state: State) -> Days {
 }
 
 // How often the merchant used the feature on that day, by what has been uploaded.
-pub spec fn uses_on(state: State, merchant: Str, feature: Feature, day: Date) -> Int {
+pub spec fn count_on(state: State, merchant: Str, feature: Feature, day: Date) -> Int {
   stored = state.usage.row((feature.call, merchant, day)) else return 0
   day_use = stored.read(private_rows.read_as(merchant)) else return 0
-  uses_in(day_use, feature.field)
-}
-
-spec fn uses_in(day_use: DayUse, field: Name?) -> Int {
-  if field is some(name) { day_use.uses_of(name) } else { day_use.count }
+  day_use.saved_count(feature.field)
 }
 
 pub spec fn has_used(state: State, merchant: Str, feature: Feature) -> Bool {
-  any day: Date { uses_on(state, merchant, feature, day) > 0 }
+  any day: Date { count_on(state, merchant, feature, day) > 0 }
 }
 
 // `days` has every day on which the merchant used the feature, and no other.
@@ -56,15 +52,8 @@ pub spec fn are_days_of_use(
   feature: Feature,
 ) -> Bool {
   every day: Date {
-    days.has(day.day_number()) == (uses_on(state, merchant, feature, day) > 0)
+    days.has(day.day_number()) == (count_on(state, merchant, feature, day) > 0)
   }
-}
-
-fn count_of(field: Name?, day_use: DayUse) -> Count {
-  claim result == uses_in(day_use, field)
-
-  name = field else return day_use.count
-  day_use.count_of(name)
 }
 
 // A use is recent from the earliest of this many latest complete days on.
@@ -80,10 +69,10 @@ data History { days: List<DayNumber> = [], last_count: Count = 0, recent_count: 
 
 spec fn has_last_count(history: History, state: State, merchant: Str, feature: Feature) -> Bool {
   last = history.days.last() else return true
-  history.last_count == uses_on(state, merchant, feature, Date.from_day_number(last))
+  history.last_count == count_on(state, merchant, feature, Date.from_day_number(last))
 }
 
-spec fn recent_uses(
+spec fn recent_total(
   days: [DayNumber],
   complete: [DayNumber],
   state: State,
@@ -92,7 +81,7 @@ spec fn recent_uses(
 ) -> Int {
   days.sum(day => {
     if counts_as_recent(day, complete) {
-      uses_on(state, merchant, feature, Date.from_day_number(day))
+      count_on(state, merchant, feature, Date.from_day_number(day))
     } else {
       0
     }
@@ -112,7 +101,7 @@ spec fn has_recent_count(
   feature: Feature,
 ) -> Bool {
   history.recent_count
-    == min(recent_uses(history.days, complete, state, merchant, feature), 9_223_372_036_854_775_807)
+    == min(recent_total(history.days, complete, state, merchant, feature), Int.max_value())
 }
 
 spec fn is_history(
@@ -148,7 +137,7 @@ fn histories(
     invariant every i in 0..fields.size {
       every day: Date {
         found[i].days.has(day.day_number())
-          == (uses_on(state, merchant, Feature { call, field: fields[i] }, day) > 0
+          == (count_on(state, merchant, Feature { call, field: fields[i] }, day) > 0
             and not _rest.rows_left().has((call, merchant, day)))
       }
     }
@@ -167,8 +156,8 @@ fn histories(
       prove row.key() == (call, merchant, date)
       prove state.usage.row((call, merchant, date)) is some(saved) and identical(saved, stored)
       prove every i in 0..fields.size {
-        uses_on(state, merchant, Feature { call, field: fields[i] }, date)
-          == uses_in(day_use, fields[i])
+        count_on(state, merchant, Feature { call, field: fields[i] }, date)
+          == day_use.saved_count(fields[i])
       }
 
       add_day(edit found, fields, complete, date.day_number(), day_use)
@@ -188,11 +177,11 @@ fn add_day(
   require found.size == fields.size
   claim found.size == fields.size
   claim every i in 0..fields.size {
-    is_extended(found[i], (old found)[i], complete, day, uses_in(day_use, fields[i]))
+    is_extended(found[i], (old found)[i], complete, day, day_use.saved_count(fields[i]))
   }
 
   for at, field in fields {
-    count = count_of(field, day_use)
+    count = day_use.count_of(field)
     if count == 0 { continue }
     found[at].days.push(day)
     found[at].last_count = count
@@ -222,17 +211,17 @@ spec fn is_extended(
 }
 
 // This stops at the latest use, so it's quick for a feature that's still in use.
-pub fn uses(state: State, viewer: Viewer, feature: Feature) -> Bool {
+pub fn has_any_use(state: State, viewer: Viewer, feature: Feature) -> Bool {
   spec merchant = viewer.merchant()
   claim result == has_used(state, merchant, feature)
 
   for row in state.usage.all().under((feature.call, viewer.merchant())).reversed() {
     invariant every day: Date {
-      uses_on(state, merchant, feature, day) == 0
+      count_on(state, merchant, feature, day) == 0
         or _rest.rows_left().has((feature.call, merchant, day))
     }
 
-    if count_of(feature.field, viewer.open(row.value())) > 0 { return true }
+    if viewer.open(row.value()).count_of(feature.field) > 0 { return true }
   }
 
   false
@@ -267,9 +256,9 @@ pub spec fn is_judged(
               == forecast.predict(standing.assessment.value, uses, complete, due_on)
         })
         and standing.last_count
-          == uses_on(state, merchant, feature, standing.assessment.value.last_used)
+          == count_on(state, merchant, feature, standing.assessment.value.last_used)
         and standing.recent_count
-          == min(recent_uses(uses, complete, state, merchant, feature), 9_223_372_036_854_775_807)
+          == min(recent_total(uses, complete, state, merchant, feature), Int.max_value())
     }
   }
 }
@@ -347,7 +336,7 @@ pub fn Judge.standing(self, viewer: Viewer, retirement: Retirement) -> Standing?
 
   // Whatever came before it, a use leaves the item open until a later day is complete.
   claim every used: Date {
-    if uses_on(@state, merchant, feature, used) > 0 and not has_complete_day_after(@state, used) {
+    if count_on(@state, merchant, feature, used) > 0 and not has_complete_day_after(@state, used) {
       result is some(found) and found.assessment.value.status is :open
     }
   }
@@ -367,7 +356,7 @@ pub fn Judge.standing(self, viewer: Viewer, retirement: Retirement) -> Standing?
   days: Days = history.days
   (last_count, recent_count) = (history.last_count, history.recent_count)
   prove every used: Date {
-    if uses_on(@state, merchant, feature, used) > 0 and not has_complete_day_after(@state, used) {
+    if count_on(@state, merchant, feature, used) > 0 and not has_complete_day_after(@state, used) {
       every number in @complete { number <= days[days.size - 1] }
     }
   } by {
@@ -419,7 +408,7 @@ pub proof fn is_judged_by_own_rows(
   }
 
   require every day: Date {
-    uses_on(one, merchant, feature, day) == uses_on(other, merchant, feature, day)
+    count_on(one, merchant, feature, day) == count_on(other, merchant, feature, day)
   }
 
   claim every a: Standing {
