@@ -8,15 +8,17 @@ import server/http { Request, SignedIn }
 import server/private_rows { Private }
 import server/verbs { Verbs }
 import ./access { MerchantId, Team, Viewer }
+import ./day_use { DayUse }
 import ./feature { Feature }
 import ./forecast { Forecast, Outlook, Span }
+import ./histories
+import ./judge { Standing }
 import ./paging { Paged, PageSize }
 import ./replacements
 import ./retirements { Notice }
 import ./rhythm { Status }
-import ./day_use { DayUse }
 import ./state { database, Retirement, State }
-import ./usage { Judge, Standing }
+import ./usage { Snapshot }
 
 pub fn add_routes(edit router: http.Router<Text>) {
   // These read whole histories, which for years of traffic can take more than a request's usual
@@ -27,7 +29,7 @@ pub fn add_routes(edit router: http.Router<Text>) {
   })
 }
 
-pub data Wanted is http.Query {
+data Wanted is http.Query {
   status: Status?,
   outlook: Outlook?,
   from: Text = "",
@@ -48,7 +50,7 @@ spec fn is_listed(
   merchant: Str,
   retirement: Retirement,
 ) -> Bool {
-  usage.is_judged(standing, state, merchant, retirement)
+  judge.is_judged(standing, state, merchant, retirement)
     and (if wanted.status is some(status) { standing.assessment.value.status == status })
     and (if wanted.outlook is some(outlook) { standing.forecast.value.outlook == outlook })
 }
@@ -57,7 +59,7 @@ spec fn is_listed(
 // for another status or outlook.
 spec fn is_left_out(wanted: Wanted, state: State, merchant: Str, retirement: Retirement) -> Bool {
   not usage.has_used(state, merchant, retirement.feature) or any standing: Standing {
-    usage.is_judged(standing, state, merchant, retirement)
+    judge.is_judged(standing, state, merchant, retirement)
       and ((wanted.status is some(status) and standing.assessment.value.status != status)
         or (wanted.outlook is some(outlook) and standing.forecast.value.outlook != outlook))
   }
@@ -74,25 +76,25 @@ fn show_feed(
 ) -> Paged<Item> {
   database.read(request, state => {
     viewer = access.viewer_for(caller, merchant)
-    var judge = Judge(state)
+    var cache = histories.Cache(state)
     soonest_first = state.retirements.all_by(it => it.date)
     Paged(soonest_first.page<Item>(wanted.from, wanted.limit, (id, retirement) => {
-      judge.read_ahead(viewer, retirement.feature)
-      item_for(judge, viewer, wanted, id, retirement)
+      item_for(edit cache, viewer, wanted, id, retirement)
     }))
   })
 }
 
 // Returns none if this retirement doesn't belong in the feed.
 fn item_for(
-  judge: Judge,
+  edit cache: histories.Cache,
   viewer: Viewer,
   wanted: Wanted,
   id: Str,
   retirement: Retirement,
 ) -> Item? {
-  spec state = judge.state
+  spec state = (old cache).snapshot.state
   spec merchant = viewer.merchant()
+  claim identical(cache.snapshot, old cache.snapshot)
   claim if result is some(item) {
     Notice { ..item.retirement, guidance: retirement.guidance }
         == retirements.notice_of(state.retirements, id, retirement)
@@ -117,9 +119,10 @@ fn item_for(
     }
   }
 
-  standing = try judge.standing(viewer, retirement)
+  history = cache.history_of(viewer, retirement.feature)
+  standing = try judge.standing_of(cache.snapshot, viewer.merchant(), retirement, history)
   if not wanted.includes(standing) { return none }
-  var notice = retirements.notice_of(judge.state.retirements, id, retirement)
+  var notice = retirements.notice_of(cache.snapshot.state.retirements, id, retirement)
   if notice.is_guidance_withheld { notice.guidance = "" }
   Item { retirement: notice, standing: format.Flat(standing) }
 }
@@ -139,10 +142,10 @@ pub fn Progress.span_to_fill(self) -> Span? {
 fn show_progress(team: Team, request: Request, id: Str, wanted: Wanted) -> Paged<Progress> {
   database.read(request, state => {
     retirement = error.found(state.retirements.get(id))
-    judge = Judge(state)
+    snapshot = Snapshot(state)
     merchants = usage.callers_of(state, team, retirement.feature.call, wanted.from, wanted.limit)
     items = merchants.filter_map(merchant => {
-      progress_of(judge, access.viewer_for(team.caller, merchant), wanted, retirement)
+      progress_of(snapshot, access.viewer_for(team.caller, merchant), wanted, retirement)
     })
 
     Paged { items, next: if merchants.size == wanted.limit { merchants.last() } else { none } }
@@ -150,8 +153,8 @@ fn show_progress(team: Team, request: Request, id: Str, wanted: Wanted) -> Paged
 }
 
 // Returns none if this merchant doesn't belong in the team's view.
-pub fn progress_of(
-  judge: Judge,
+fn progress_of(
+  snapshot: Snapshot,
   viewer: Viewer,
   wanted: Wanted,
   retirement: Retirement,
@@ -159,12 +162,13 @@ pub fn progress_of(
   spec merchant = viewer.merchant()
   claim if result is some(progress) {
     progress.merchant == merchant
-      and is_listed(progress.standing.value, wanted, judge.state, merchant, retirement)
+      and is_listed(progress.standing.value, wanted, snapshot.state, merchant, retirement)
   } else {
-    is_left_out(wanted, judge.state, merchant, retirement)
+    is_left_out(wanted, snapshot.state, merchant, retirement)
   }
 
-  standing = try judge.standing(viewer, retirement)
+  history = histories.read_one(snapshot, viewer, retirement.feature)
+  standing = try judge.standing_of(snapshot, viewer.merchant(), retirement, history)
   if not wanted.includes(standing) { return none }
   Progress { merchant: viewer.merchant(), standing: format.Flat(standing) }
 }
@@ -184,11 +188,13 @@ pub fn hides_other_merchants(
   claim result
 
   if key.1 == viewer.merchant() { return proof_only(true) }
-  before = item_for(Judge(state), viewer, wanted, id, retirement)
+  var cache = histories.Cache(state)
+  before = item_for(edit cache, viewer, wanted, id, retirement)
   spec was = state
   if row is some(stored) { state.usage.put(key, stored) } else { state.usage.remove(key) }
-  after = item_for(Judge(state), viewer, wanted, id, retirement)
-  proof usage.is_judged_by_own_rows(was, state, viewer.merchant(), retirement)
+  var new_cache = histories.Cache(state)
+  after = item_for(edit new_cache, viewer, wanted, id, retirement)
+  proof judge.is_judged_by_own_rows(was, state, viewer.merchant(), retirement)
   proof_only(identical(before, after))
 }
 
@@ -212,14 +218,15 @@ pub fn ignores_alternatives(
 
   claim result
 
-  before = item_for(Judge(one), viewer, wanted, id, retirement)
+  var cache = histories.Cache(one), other_cache = histories.Cache(other)
+  before = item_for(edit cache, viewer, wanted, id, retirement)
   changed = Retirement { ..retirement, alternatives }
-  after = item_for(Judge(other), viewer, wanted, id, changed)
+  after = item_for(edit other_cache, viewer, wanted, id, changed)
   prove every day: Date {
     replacements.is_due_on(day, other.retirements, changed)
       == replacements.is_due_on(day, other.retirements, retirement)
   }
 
-  proof usage.is_judged_by_own_rows(one, other, viewer.merchant(), retirement)
+  proof judge.is_judged_by_own_rows(one, other, viewer.merchant(), retirement)
   proof_only(identical(before?.standing, after?.standing))
 }

@@ -12,23 +12,23 @@ import server/saved_state
 import server/saved_state_disk
 import server/store
 import ./access
+import ./day_use { DayUse }
 import ./feed
+import ./judge
 import ./merchant_keys
 import ./readiness
 import ./retirements
 import ./rhythm
-import ./day_use { DayUse }
 import ./state { database }
 import ./threads
 import ./uploads
-import ./usage
 
 // A merchant's rows can only be opened for a caller whom `viewer_for` lets in. That trusts sign-in,
 // and doesn't hide the rows' keys.
 claim never uses private_rows.read_as except [access.viewer_for]
 
-// Every status that's shown comes from `standing`, whose claims say which days it's judged by.
-claim never uses rhythm.assess except [usage.Judge.standing]
+// Every status that's shown comes from `standing_of`, whose claims say which days it goes by.
+claim never uses rhythm.assess except [judge.standing_of]
 
 // Usage is never pruned, and every other writer waits for a change, so no change walks through it.
 type UsageTable = store.Table<(Text, Text, time.Date), private_rows.Private<DayUse>, store.OnDisk>

@@ -1,19 +1,22 @@
 // The team's report on one retirement: who will be ready by its date, and what holds the rest up.
 import backoff
 import error
+import format
 import json { Json }
 import time { Date, DayNumber }
 import server/http
 import server/store
 import server/verbs { Verbs }
 import ./access { Team }
-import ./feed { Progress, Wanted }
+import ./feed { Progress }
 import ./forecast { Outlook, Span }
+import ./histories
+import ./judge
 import ./paging { PageSize }
 import ./retirements { TeamNotice }
 import ./rhythm { Days, Status }
 import ./state { database, Retirement }
-import ./usage { Judge }
+import ./usage { Snapshot }
 
 pub fn add_routes(edit router: http.Router<Text>) {
   // A report reads every caller's whole history, in time slices, so uploads go on beside it. Such
@@ -52,10 +55,11 @@ fn read_report(team: Team, id: Str, limit: PageSize) -> Report {
   store.read_state(database.state(), state => {
     retirement = error.found(state.retirements.get(id))
     notice = retirements.team_notice_of(state.retirements, id, retirement)
-    var judge = Judge(state), gaps = Cover {}
+    snapshot = Snapshot(state)
+    var gaps = Cover {}
     merchants = usage.callers_of(state, team, retirement.feature.call, after: "", limit: none)
-    items = items_of(edit judge, team, retirement, merchants, edit gaps)
-    report_on(notice, items, gaps, judge.complete, limit)
+    items = items_of(snapshot, team, retirement, merchants, edit gaps)
+    report_on(notice, items, gaps, snapshot.complete, limit)
   })
 }
 
@@ -64,31 +68,30 @@ fn read_report(team: Team, id: Str, limit: PageSize) -> Report {
 // A proof doesn't know which row a walk with a limit finds, so only tests show that `merchants` has
 // each of the call's merchants once.
 fn items_of(
-  edit judge: Judge,
+  snapshot: Snapshot,
   team: Team,
   retirement: Retirement,
   merchants: [Text],
   edit gaps: Cover,
 ) -> List<Progress> {
-  claim identical(judge.state, old judge.state)
   claim if succeeds {
     result.map(item => item.merchant)
-      == merchants.filter(merchant => usage.has_used(judge.state, merchant, retirement.feature))
+      == merchants.filter(merchant => usage.has_used(snapshot.state, merchant, retirement.feature))
   }
 
   claim if succeeds {
     every item in result {
-      usage.is_judged(item.standing.value, judge.state, item.merchant, retirement)
+      judge.is_judged(item.standing.value, snapshot.state, item.merchant, retirement)
     }
   }
 
-  unfiltered = Wanted { status: none, outlook: none }
   merchants.filter_map(merchant => {
     viewer = access.viewer_for(team.caller, merchant)
-    uses = judge.turn_to(viewer, retirement.feature)
-    item = try feed.progress_of(judge, viewer, unfiltered, retirement)
+    history = histories.read_one(snapshot, viewer, retirement.feature)
+    standing = try judge.standing_of(snapshot, merchant, retirement, history)
+    item = Progress { merchant, standing: format.Flat(standing) }
     if item.status() is not :finished {
-      gaps.add_gaps(uses, item.standing.value.assessment.value.longest_gap_days)
+      gaps.add_gaps(history.days, item.standing.value.assessment.value.longest_gap_days)
     }
 
     item
