@@ -10,7 +10,7 @@ import server/verbs { Verbs }
 import ./access { MerchantId, Team, Viewer }
 import ./day_use { DayUse }
 import ./feature { Feature }
-import ./forecast { Forecast, Outlook, Span }
+import ./forecast { Outlook }
 import ./histories
 import ./judge { Standing }
 import ./paging { Paged, PageSize }
@@ -37,8 +37,8 @@ data Wanted is http.Query {
 }
 
 fn Wanted.includes(self, standing: Standing) -> Bool {
-  (@status is none or @status == standing.assessment.value.status)
-    and (@outlook is none or @outlook == standing.forecast.value.outlook)
+  (@status is none or @status == standing.status())
+    and (@outlook is none or @outlook == standing.outlook())
 }
 
 // An item is judged by its merchant's own traffic, and has any status and outlook that the caller
@@ -51,8 +51,8 @@ spec fn is_listed(
   retirement: Retirement,
 ) -> Bool {
   judge.is_judged(standing, state, merchant, retirement)
-    and (if wanted.status is some(status) { standing.assessment.value.status == status })
-    and (if wanted.outlook is some(outlook) { standing.forecast.value.outlook == outlook })
+    and (if wanted.status is some(status) { standing.status() == status })
+    and (if wanted.outlook is some(outlook) { standing.outlook() == outlook })
 }
 
 // The only reasons to show no item: the merchant has never used the feature, or the caller asked
@@ -60,8 +60,8 @@ spec fn is_listed(
 spec fn is_left_out(wanted: Wanted, state: State, merchant: Str, retirement: Retirement) -> Bool {
   not usage.has_used(state, merchant, retirement.feature) or any standing: Standing {
     judge.is_judged(standing, state, merchant, retirement)
-      and ((wanted.status is some(status) and standing.assessment.value.status != status)
-        or (wanted.outlook is some(outlook) and standing.forecast.value.outlook != outlook))
+      and ((wanted.status is some(status) and standing.status() != status)
+        or (wanted.outlook is some(outlook) and standing.outlook() != outlook))
   }
 }
 
@@ -128,14 +128,6 @@ fn item_for(
 }
 
 pub data Progress is Json { merchant: Text, standing: format.Flat<Standing> }
-
-pub fn Progress.status(self) -> Status { @standing.value.assessment.value.status }
-
-pub fn Progress.forecast(self) -> Forecast { @standing.value.forecast.value }
-
-pub fn Progress.span_to_fill(self) -> Span? {
-  @forecast().span_to_fill(@standing.value.assessment.value.last_used)
-}
 
 // Each page looks at `limit` of the call's merchants, so that its cost is bounded. It's short if
 // some of them don't use the field, or have another status or outlook.

@@ -6,20 +6,28 @@ import json { Json }
 import time { Date, DayNumber }
 import ./day_use { Count }
 import ./feature { Feature }
-import ./forecast { Forecast }
+import ./forecast { Forecast, Outlook }
 import ./histories { History, recent_total }
 import ./replacements
-import ./rhythm { Assessment, Days }
+import ./rhythm { Assessment, Days, Status }
 import ./state { Retirement, State }
 import ./usage { are_complete_days, are_days_of_use, count_on, has_used, Snapshot }
 
-// An item's status, its evidence and its forecast, as they're shown.
+// An item's status, its evidence and its forecast, as they're shown in one JSON object.
 pub data Standing is Json {
-  assessment: format.Flat<Assessment>,
+  flat_assessment: format.Flat<Assessment>,
   last_count: Count,
   recent_count: Count,
-  forecast: format.Flat<Forecast>,
+  flat_forecast: format.Flat<Forecast>,
 }
+
+pub fn Standing.assessment(self) -> read Assessment { @flat_assessment.value }
+
+pub fn Standing.forecast(self) -> read Forecast { @flat_forecast.value }
+
+pub fn Standing.status(self) -> Status { @assessment().status }
+
+pub fn Standing.outlook(self) -> Outlook { @forecast().outlook }
 
 // The merchant has used the feature, and this is what `assess` and `predict` say of all their days
 // of use, all the complete days and the day that the feature is gone.
@@ -35,14 +43,14 @@ pub spec fn is_judged(
       are_days_of_use(uses, state, merchant, feature)
         and are_complete_days(complete, state)
         and not uses.is_empty()
-        and standing.assessment.value == rhythm.assess(uses, complete)
+        and standing.assessment() == rhythm.assess(uses, complete)
         and (any due_on: Date {
           replacements.is_due_on(due_on, state.retirements, retirement)
-            and standing.forecast.value
-              == forecast.predict(standing.assessment.value, uses, complete, due_on)
+            and standing.forecast()
+              == forecast.predict(standing.assessment(), uses, complete, due_on)
         })
         and standing.last_count
-          == count_on(state, merchant, feature, standing.assessment.value.last_used)
+          == count_on(state, merchant, feature, standing.assessment().last_used)
         and standing.recent_count
           == min(recent_total(uses, complete, state, merchant, feature), Int.max_value())
     }
@@ -55,10 +63,10 @@ spec fn has_complete_day_after(state: State, day: Date) -> Bool {
 
 // The outlook is no more hopeful than it should be for a feature that's gone on this day.
 spec fn is_fair_warning(standing: Standing, gone_on: Date) -> Bool {
-  Forecast { outlook, earliest_finish, .. } = standing.forecast.value
+  Forecast { outlook, earliest_finish, .. } = standing.forecast()
   match outlook {
     :ready | :overdue => true
-    :at_risk => standing.assessment.value.last_used < gone_on
+    :at_risk => standing.assessment().last_used < gone_on
     :has_time => earliest_finish is some(day) and day < gone_on
   }
 }
@@ -79,7 +87,7 @@ pub fn standing_of(
   // Whatever came before it, a use leaves the item open until a later day is complete.
   claim every used: Date {
     if count_on(state, merchant, feature, used) > 0 and not has_complete_day_after(state, used) {
-      result is some(found) and found.assessment.value.status is :open
+      result is some(found) and found.status() is :open
     }
   }
 
@@ -112,9 +120,9 @@ pub fn standing_of(
   now = rhythm.assess(days, snapshot.complete)
   due_on = replacements.due_on(snapshot.state.retirements, retirement)
   Standing {
-    assessment: format.Flat(now),
+    flat_assessment: format.Flat(now),
     last_count,
     recent_count,
-    forecast: format.Flat(forecast.predict(now, days, snapshot.complete, due_on)),
+    flat_forecast: format.Flat(forecast.predict(now, days, snapshot.complete, due_on)),
   }
 }

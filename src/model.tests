@@ -142,7 +142,7 @@ pub fn Model.item(self, merchant: Str, name: Str, due_on: Date) -> Item? {
 
 pub data Contact is Json { merchant: Text, item: format.Flat<Item> }
 
-pub data DayToFill is Json { day: Date, merchants: Int }
+pub data LostDay is Json { day: Date, merchants: Int }
 
 pub data Report is Json {
   latest_complete_day: Date?,
@@ -151,13 +151,13 @@ pub data Report is Json {
   by_outlook: Map<Text, Int>,
   earliest_finish: Date? = none,
   to_contact: List<Contact> = [],
-  days_to_fill: List<DayToFill> = [],
-  days_in_gaps: List<DayToFill> = [],
+  days_to_fill: List<LostDay> = [],
+  days_in_gaps: List<LostDay> = [],
 }
 
-fn listed(merchants_by_day: Map<Date, Int>, limit: Size) -> List<DayToFill> {
+fn listed(merchants_by_day: Map<Date, Int>, limit: Size) -> List<LostDay> {
   merchants_by_day
-    .map((day, merchants) => DayToFill { day, merchants })
+    .map((day, merchants) => LostDay { day, merchants })
     .sorted_by(entry => (-entry.merchants, entry.day))
     .first_items(limit)
 }

@@ -28,7 +28,7 @@ pub fn add_routes(edit router: http.Router<Text>) {
 
 data ListSize is http.Query { limit: PageSize = 50 }
 
-data DayToFill is Json { day: Date, merchants: Int }
+data LostDay is Json { day: Date, merchants: Int }
 
 data Report {
   retirement: TeamNotice,
@@ -38,8 +38,8 @@ data Report {
   by_outlook: Map<Text, Int>,
   earliest_finish: Date?,
   to_contact: List<Progress>,
-  days_to_fill: List<DayToFill>,
-  days_in_gaps: List<DayToFill>,
+  days_to_fill: List<LostDay>,
+  days_in_gaps: List<LostDay>,
 }
 
 Report is Json { writes_null = true }
@@ -56,100 +56,109 @@ fn read_report(team: Team, id: Str, limit: PageSize) -> Report {
     retirement = error.found(state.retirements.get(id))
     notice = retirements.team_notice_of(state.retirements, id, retirement)
     snapshot = Snapshot(state)
-    var gaps = Cover {}
     merchants = usage.callers_of(state, team, retirement.feature.call, after: "", limit: none)
-    items = items_of(snapshot, team, retirement, merchants, edit gaps)
-    report_on(notice, items, gaps, snapshot.complete, limit)
+    report_on(notice, survey_of(snapshot, team, retirement, merchants), snapshot.complete, limit)
   })
 }
 
-// Adds each unfinished item's longest gaps to `gaps`, while its history is at hand.
-//
+data Item { merchant: Text, standing: judge.Standing }
+
+// All that a report keeps of the histories, which are too large to keep themselves. `gaps` has the
+// longest gaps of each unfinished item.
+data Survey { items: List<Item> = [], gaps: Cover = Cover {} }
+
 // A proof doesn't know which row a walk with a limit finds, so only tests show that `merchants` has
 // each of the call's merchants once.
-fn items_of(
-  snapshot: Snapshot,
-  team: Team,
-  retirement: Retirement,
-  merchants: [Text],
-  edit gaps: Cover,
-) -> List<Progress> {
+fn survey_of(snapshot: Snapshot, team: Team, retirement: Retirement, merchants: [Text]) -> Survey {
   claim if succeeds {
-    result.map(item => item.merchant)
+    result.items.map(item => item.merchant)
       == merchants.filter(merchant => usage.has_used(snapshot.state, merchant, retirement.feature))
   }
 
   claim if succeeds {
-    every item in result {
-      judge.is_judged(item.standing.value, snapshot.state, item.merchant, retirement)
+    every item in result.items {
+      judge.is_judged(item.standing, snapshot.state, item.merchant, retirement)
     }
   }
 
-  merchants.filter_map(merchant => {
+  var survey = Survey {}
+  for merchant in merchants {
     viewer = access.viewer_for(team.caller, merchant)
     history = histories.read_one(snapshot, viewer, retirement.feature)
-    standing = try judge.standing_of(snapshot, merchant, retirement, history)
-    item = Progress { merchant, standing: format.Flat(standing) }
-    if item.status() is not :finished {
-      gaps.add_gaps(history.days, item.standing.value.assessment.value.longest_gap_days)
+    standing = judge.standing_of(snapshot, merchant, retirement, history) else continue
+    survey.items.push(Item { merchant, standing })
+    if standing.status() is not :finished {
+      survey.gaps.add_gaps(history.days, standing.assessment().longest_gap_days)
     }
+  }
 
-    item
-  })
+  survey
 }
 
 fn report_on(
   take retirement: TeamNotice,
-  items: [Progress],
-  gaps: Cover,
+  survey: Survey,
   complete: Days,
   limit: PageSize,
 ) -> Report {
   // The limit cuts no count.
-  claim result.merchants == items.size
+  claim result.merchants == survey.items.size
   claim every status: Status {
-    result.by_status.get(status.name) == items.count(item => item.status() == status)
+    result.by_status.get(status.name)
+      == survey.items.count(item => item.standing.status() == status)
   }
 
   claim every outlook: Outlook {
-    result.by_outlook.get(outlook.name) == items.count(item => item.forecast().outlook == outlook)
+    result.by_outlook.get(outlook.name)
+      == survey.items.count(item => item.standing.outlook() == outlook)
   }
 
-  claim every item in items {
-    if item.forecast().earliest_finish is some(day) {
+  claim every item in survey.items {
+    if item.standing.forecast().earliest_finish is some(day) {
       result.earliest_finish is some(latest) and day <= latest
     }
   }
 
-  claim result.earliest_finish is none
-    or any item in items { item.forecast().earliest_finish == result.earliest_finish }
+  claim result.earliest_finish is none or any item in survey.items {
+    item.standing.forecast().earliest_finish == result.earliest_finish
+  }
 
-  var to_fill = Cover {}
-  for span in items.filter_map(item => item.span_to_fill()) { to_fill.add(span) }
+  Survey { items, gaps } = survey
   Report {
     retirement,
     latest_complete_day: complete.last().map(day => Date.from_day_number(day)),
     merchants: items.size,
     by_status: Map.of(
       Status.all,
-      status => (Text(status.name), items.count(item => item.status() == status)),
+      status => (Text(status.name), items.count(item => item.standing.status() == status)),
     ),
     by_outlook: Map.of(
       Outlook.all,
-      outlook => (Text(outlook.name), items.count(item => item.forecast().outlook == outlook)),
+      outlook => (Text(outlook.name), items.count(item => item.standing.outlook() == outlook)),
     ),
-    earliest_finish: items.filter_map(item => item.forecast().earliest_finish).max(),
-    to_contact: in_order_of_contact(items).first_items(limit),
-    days_to_fill: to_fill.lost_days(complete).first_items(limit),
+    earliest_finish: items.filter_map(item => item.standing.forecast().earliest_finish).max(),
+    to_contact: first_to_contact(items, limit),
+    days_to_fill: spans_to_fill(items).lost_days(complete).first_items(limit),
     days_in_gaps: gaps.lost_days(complete).first_items(limit),
   }
 }
 
 // The sort is stable, so ties stay in the order of the team's view.
-fn in_order_of_contact(items: [Progress]) -> List<Progress> {
-  var unfinished = items.filter(item => item.status() is not :finished)
-  unfinished.sort_by(item => (item.status() is :fading, -item.standing.value.recent_count))
-  unfinished
+fn first_to_contact(items: [Item], limit: PageSize) -> List<Progress> {
+  var unfinished = items.filter(item => item.standing.status() is not :finished)
+  unfinished.sort_by(item => (item.standing.status() is :fading, -item.standing.recent_count))
+  unfinished.first_items(limit)
+    .map(item => Progress { merchant: item.merchant, standing: format.Flat(item.standing) })
+}
+
+fn spans_to_fill(items: [Item]) -> Cover {
+  var cover = Cover {}
+  for Item { standing, .. } in items {
+    last_used = standing.assessment().last_used
+    if standing.forecast().span_to_fill(last_used) is some(span) { cover.add(span) }
+  }
+
+  cover
 }
 
 // How many spans cover each day. There can be millions of spans, so they aren't kept.
@@ -175,18 +184,18 @@ fn Cover.add_gaps(edit self, uses: [DayNumber], length: Int) {
 
 // The lost days that are covered, by the most spans first and then oldest first. A span can be
 // centuries long, so this goes through the days once, and not once for each merchant.
-fn Cover.lost_days(self, complete: Days) -> List<DayToFill> {
+fn Cover.lost_days(self, complete: Days) -> List<LostDay> {
   latest = complete.last() else return []
   earliest = @changes.keys().min() else return []
   completed = Set.of(complete)
-  var needed = List<DayToFill>(), merchants = 0
+  var lost = List<LostDay>(), merchants = 0
   for day in earliest + 1..latest {
     merchants += (@changes.get(day - 1) else 0)
     if merchants > 0 and not completed.has(day) {
-      needed.push(DayToFill { day: Date.from_day_number(day), merchants })
+      lost.push(LostDay { day: Date.from_day_number(day), merchants })
     }
   }
 
-  needed.sort_by(entry => -entry.merchants)
-  needed
+  lost.sort_by(entry => -entry.merchants)
+  lost
 }

@@ -6,13 +6,13 @@ test "the days to fill are counted as if each span were asked about each lost da
   completed: Set<Day>,
 ) {
   spans = drawn.map(((after, length)) => Span { after, through: after + length })
-  var expected = List<DayToFill>(), complete = List<time.DayNumber>()
+  var expected = List<LostDay>(), complete = List<time.DayNumber>()
   for day in 0..80 {
     merchants = spans.count(span => span.after < day <= span.through)
     if completed.has(day) {
       complete.push(day)
     } else if merchants > 0 and completed.any(later => later > day) {
-      expected.push(DayToFill { day: Date.from_day_number(day), merchants })
+      expected.push(LostDay { day: Date.from_day_number(day), merchants })
     }
   }
 

@@ -10,13 +10,13 @@ const last_use = Date { year: 2025, month: 12, day: 31 }
 const lost_day = Date { year: 2026, month: 1, day: 30 }
 
 data Contact is Json { merchant: Text, recent_count: Int }
-data DayToFill is Json { day: Date, merchants: Int }
+data LostDay is Json { day: Date, merchants: Int }
 
 data Report is Json {
   merchants: Int,
   to_contact: List<Contact>,
-  days_to_fill: List<DayToFill>,
-  days_in_gaps: List<DayToFill>,
+  days_to_fill: List<LostDay>,
+  days_in_gaps: List<LostDay>,
 }
 
 fn row_of(merchant: Int, count: Int = 1) -> Row {
@@ -64,8 +64,8 @@ fn read_with_ancient_uses(id: Str) {
   rows = List.filled_by(merchant_count, i => row_of(merchant_count + i))
   built.upload_day(Date { year: 1, month: 1, day: 1 }, copy rows)
   built.upload_day(Date { year: 1_000, month: 1, day: 1 }, rows)
-  oldest = DayToFill { day: Date { year: 1_000, month: 1, day: 2 }, merchants: merchant_count }
-  in_gap = DayToFill { day: Date { year: 1, month: 1, day: 2 }, merchants: merchant_count }
+  oldest = LostDay { day: Date { year: 1_000, month: 1, day: 2 }, merchants: merchant_count }
+  in_gap = LostDay { day: Date { year: 1, month: 1, day: 2 }, merchants: merchant_count }
   report = read_report(id)
   if report.days_to_fill[0] != oldest or report.days_in_gaps[0] != in_gap {
     panic("the oldest lost day isn't first")
@@ -79,7 +79,7 @@ fn main() {
   report = read_report(id)
   if report.merchants != merchant_count
       or report.to_contact.size != 200
-      or report.days_to_fill != [DayToFill { day: lost_day, merchants: merchant_count }] {
+      or report.days_to_fill != [LostDay { day: lost_day, merchants: merchant_count }] {
     panic("the report is wrong")
   }
 
