@@ -13,9 +13,9 @@ import ./feature { Feature }
 import ./forecast { Outlook }
 import ./histories
 import ./judge { Standing }
+import ./notices { FeedNotice }
 import ./paging { Paged, PageSize }
 import ./replacements
-import ./retirements { Notice }
 import ./rhythm { Status }
 import ./state { database, Retirement, State }
 import ./usage { Snapshot }
@@ -65,7 +65,7 @@ spec fn is_left_out(wanted: Wanted, state: State, merchant: Str, retirement: Ret
   }
 }
 
-data Item is Json { retirement: Notice, standing: format.Flat<Standing> }
+data Item is Json { retirement: FeedNotice, standing: format.Flat<Standing> }
 
 // A proof doesn't know which rows a page visits, so only tests show that it skips none.
 fn show_feed(
@@ -96,25 +96,24 @@ fn item_for(
   spec merchant = viewer.merchant()
   claim identical(cache.snapshot, old cache.snapshot)
   claim if result is some(item) {
-    Notice { ..item.retirement, guidance: retirement.guidance }
-        == retirements.notice_of(state.retirements, id, retirement)
-      and item.retirement.id == id
-      and item.retirement.feature == retirement.feature
-      and replacements.is_staying(state.retirements, item.retirement.replacement)
+    item.retirement == notices.for_feed(state.retirements, id, retirement)
+      and item.retirement.terms.value.id == id
+      and item.retirement.terms.value.feature == retirement.feature
+      and replacements.is_staying(state.retirements, item.retirement.terms.value.replacement)
       and is_listed(item.standing.value, wanted, state, merchant, retirement)
   } else {
     is_left_out(wanted, state, merchant, retirement)
   }
 
   // Guidance is shown just while the replacement and every saved alternative are staying.
-  spec is_current = replacements.is_current(state.retirements, retirement)
+  spec is_current = notices.is_guidance_current(state.retirements, retirement)
   claim if result is some(item) {
     item.retirement.guidance == if is_current { retirement.guidance } else { "" }
   }
 
   // A merchant is never offered an alternative that's itself going away.
   claim if result is some(item) {
-    every offered in item.retirement.alternatives {
+    every offered in item.retirement.terms.value.alternatives {
       replacements.is_staying(state.retirements, offered)
     }
   }
@@ -122,8 +121,7 @@ fn item_for(
   history = cache.history_of(viewer, retirement.feature)
   standing = try judge.standing_of(cache.snapshot, viewer.merchant(), retirement, history)
   if not wanted.includes(standing) { return none }
-  var notice = retirements.notice_of(cache.snapshot.state.retirements, id, retirement)
-  if notice.is_guidance_withheld { notice.guidance = "" }
+  notice = notices.for_feed(cache.snapshot.state.retirements, id, retirement)
   Item { retirement: notice, standing: format.Flat(standing) }
 }
 

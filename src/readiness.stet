@@ -11,9 +11,9 @@ import ./access { Team }
 import ./feed { Progress }
 import ./forecast { Outlook, Span }
 import ./histories
-import ./judge
+import ./judge { Standing }
+import ./notices { TeamNotice }
 import ./paging { PageSize }
-import ./retirements { TeamNotice }
 import ./rhythm { Days, Status }
 import ./state { database, Retirement }
 import ./usage { Snapshot }
@@ -54,14 +54,14 @@ fn show(team: Team, id: Str, size: ListSize) -> Report {
 fn read_report(team: Team, id: Str, limit: PageSize) -> Report {
   store.read_state(database.state(), state => {
     retirement = error.found(state.retirements.get(id))
-    notice = retirements.team_notice_of(state.retirements, id, retirement)
+    notice = notices.for_team(state.retirements, id, retirement)
     snapshot = Snapshot(state)
     merchants = usage.callers_of(state, team, retirement.feature.call, after: "", limit: none)
     report_on(notice, survey_of(snapshot, team, retirement, merchants), snapshot.complete, limit)
   })
 }
 
-data Item { merchant: Text, standing: judge.Standing }
+data Item { merchant: Text, standing: Standing }
 
 // All that a report keeps of the histories, which are too large to keep themselves. `gaps` has the
 // longest gaps of each unfinished item.

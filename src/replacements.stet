@@ -15,13 +15,6 @@ pub spec fn is_staying(retirements: Retirements, feature: Feature) -> Bool {
   }
 }
 
-// Guidance may speak of anything that's saved with it, so it's current only while all of that
-// stays.
-pub spec fn is_current(retirements: Retirements, retirement: Retirement) -> Bool {
-  is_staying(retirements, retirement.replacement)
-    and every alternative in retirement.alternatives { is_staying(retirements, alternative) }
-}
-
 // Returns the retirement that takes this feature away, and its id. A field's own comes before its
 // call's.
 pub fn retirement_of(retirements: Retirements, feature: Feature) -> (Text, Retirement)? {
@@ -30,6 +23,12 @@ pub fn retirement_of(retirements: Retirements, feature: Feature) -> (Text, Retir
 
   retirements.find(it => it.feature, feature.key())
     else retirements.find(it => it.feature, Feature { call: feature.call }.key())
+}
+
+pub fn is_retired(retirements: Retirements, feature: Feature) -> Bool {
+  claim result == not is_staying(retirements, feature)
+
+  retirement_of(retirements, feature) is not none
 }
 
 // If this is a field's retirement and `id` is its whole call's, returns the call's date.

@@ -1,12 +1,12 @@
 // The migration team's routes for retirements.
 import error
-import format
 import json { Json }
 import time { Date }
 import server/http { Created, Reply, Request, Response }
 import server/verbs { Verbs }
 import ./access { Team }
 import ./feature { Feature, VisibleFeature }
+import ./notices { is_guidance_current, TeamNotice }
 import ./paging { Paged, Paging }
 import ./replacements
 import ./state { database, Guidance, Retirement, Retirements }
@@ -19,81 +19,9 @@ pub fn add_routes(edit router: http.Router<Text>) {
   router.write("DELETE /retirements/:id", withdraw)
 }
 
-// A retirement as it's shown. Its replacement is the one that's recommended today, and its
-// alternatives leave out that one, and any that are being retired. Guidance that goes with anything
-// that's being retired is withheld from feeds, and only shown here so that the team can rewrite it.
-pub data Notice is Json {
-  id: Text,
-  feature: Feature,
-  retires_on: Date,
-  due_on: Date,
-  replacement: Feature,
-  alternatives: List<Feature>,
-  guidance: Text,
-  is_guidance_withheld: Bool,
-}
-
-pub fn notice_of(retirements: Retirements, id: Str, retirement: Retirement) -> Notice {
-  claim replacements.is_staying(retirements, result.replacement)
-  claim if replacements.is_staying(retirements, retirement.replacement) {
-    result.replacement == retirement.replacement
-  }
-
-  claim result.retires_on == retirement.retires_on and result.guidance == retirement.guidance
-  claim replacements.is_due_on(result.due_on, retirements, retirement)
-  claim result.is_guidance_withheld
-    == (retirement.guidance != "" and not replacements.is_current(retirements, retirement))
-
-  claim result.alternatives == retirement.alternatives.filter(alternative => {
-    alternative != result.replacement and replacements.is_staying(retirements, alternative)
-  })
-
-  Retirement { feature, retires_on, guidance, .. } = retirement
-  due_on = replacements.due_on(retirements, retirement)
-  replacement = replacements.recommendation(retirements, retirement)
-  retired = retired_alternatives(retirements, retirement)
-  alternatives =
-    retirement.alternatives.filter(offered => offered != replacement and not retired.has(offered))
-  is_stale = replacement != retirement.replacement or not retired.is_empty()
-  is_guidance_withheld = is_stale and not guidance.is_empty()
-  Notice {
-    id,
-    feature,
-    retires_on,
-    due_on,
-    replacement,
-    alternatives,
-    guidance,
-    is_guidance_withheld,
-  }
-}
-
-// A retirement as the routes under /retirements show it. The whole saved list isn't part of a
-// Notice, so that no feed can have it.
-pub data TeamNotice is Json { notice: format.Flat<Notice>, saved_alternatives: List<Feature> }
-
-pub fn team_notice_of(retirements: Retirements, id: Str, retirement: Retirement) -> TeamNotice {
-  claim result.notice.value == notice_of(retirements, id, retirement)
-  claim result.saved_alternatives == retirement.alternatives
-
-  TeamNotice {
-    notice: format.Flat(notice_of(retirements, id, retirement)),
-    saved_alternatives: retirement.alternatives,
-  }
-}
-
-fn retired_alternatives(retirements: Retirements, retirement: Retirement) -> List<Feature> {
-  claim result
-    == retirement.alternatives.filter(offered => not replacements.is_staying(retirements, offered))
-
-  retirement.alternatives.filter(
-    offered => replacements.retirement_of(retirements, offered) is not none
-  )
-}
-
 // Call this once the retirement is in the table, so that it can't be its own replacement.
 fn check_replacement(retirements: Retirements, replacement: Feature) {
-  if replacements.retirement_of(retirements, replacement) is not none {
+  if replacements.is_retired(retirements, replacement) {
     fail error.conflict("the replacement is itself being retired", code: "replacement_retired")
   }
 }
@@ -121,7 +49,7 @@ fn create(team: Team, request: Request, new: NewRetirement) -> Response {
 
     state.retirements.insert(id, retirement)
     check_replacement(state.retirements, retirement.replacement)
-    Created(team_notice_of(state.retirements, id, retirement)).respond()
+    Created(notices.for_team(state.retirements, id, retirement)).respond()
   })
 }
 
@@ -129,14 +57,14 @@ fn list(_: Team, request: Request, paging: Paging) -> Paged<TeamNotice> {
   database.read(request, state => {
     soonest_first = state.retirements.all_by(it => it.date)
     Paged(soonest_first.page<TeamNotice>(paging.from, paging.limit, (id, retirement) => {
-      team_notice_of(state.retirements, id, retirement)
+      notices.for_team(state.retirements, id, retirement)
     }))
   })
 }
 
 fn show(_: Team, request: Request, id: Str) -> TeamNotice {
   database.read(request, state => {
-    team_notice_of(state.retirements, id, error.found(state.retirements.get(id)))
+    notices.for_team(state.retirements, id, error.found(state.retirements.get(id)))
   })
 }
 
@@ -152,7 +80,7 @@ Correction is Json { null_is_none = false }
 fn corrected(retirements: Retirements, saved: Retirement, correction: Correction) -> Retirement {
   // Words that were withheld are never let out by a correction that doesn't send them again.
   claim if succeeds and correction.guidance is none and result.guidance != "" {
-    replacements.is_current(retirements, saved) or not replacements.is_current(retirements, result)
+    is_guidance_current(retirements, saved) or not is_guidance_current(retirements, result)
   }
 
   // Unless it's sent again, guidance never comes to stand beside another replacement, or outlasts
@@ -197,7 +125,7 @@ fn corrected(retirements: Retirements, saved: Retirement, correction: Correction
   }
 
   is_guidance_alone = correction.guidance is not none and correction.replacement is none
-  if is_guidance_alone and replacements.retirement_of(retirements, saved.replacement) is not none {
+  if is_guidance_alone and replacements.is_retired(retirements, saved.replacement) {
     fail error.conflict(
       "the replacement is itself being retired, so send both replacement and guidance",
       code: "replacement_retired",
@@ -208,17 +136,19 @@ fn corrected(retirements: Retirements, saved: Retirement, correction: Correction
   if correction.retires_on is some(date) { retirement.retires_on = date }
   if correction.replacement is some(replacement) {
     check_replacement(retirements, replacement)
-    if replacement != saved.replacement { retirement.guidance = "" }
     retirement.replacement = replacement
   }
 
-  if correction.alternatives is some(alternatives) {
-    retirement.alternatives = alternatives
-    retired = retired_alternatives(retirements, saved)
-    if retired.any(offered => not retirement.alternatives.has(offered)) { retirement.guidance = "" }
+  if correction.alternatives is some(alternatives) { retirement.alternatives = alternatives }
+  retirement.guidance = match correction.guidance {
+    some(sent) => sent
+    none => if notices.can_keep_guidance(retirements, saved, retirement) {
+      saved.guidance
+    } else {
+      ""
+    }
   }
 
-  if correction.guidance is some(guidance) { retirement.guidance = guidance }
   retirement
 }
 
@@ -227,7 +157,7 @@ fn correct(team: Team, request: Request, id: Str, correction: Correction) -> Res
     access.permit(tx, :team)
     retirement = corrected(state.retirements, error.found(state.retirements.get(id)), correction)
     state.retirements.put(id, retirement)
-    http.json_of(200, team_notice_of(state.retirements, id, retirement))
+    http.json_of(200, notices.for_team(state.retirements, id, retirement))
   })
 }
 

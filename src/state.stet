@@ -12,7 +12,7 @@ import ./replacements
 
 pub type Guidance = Text where it.char_count() <= 4_000
 
-// `replacement` and `alternatives` are as the team gave them. Show `retirements.notice_of` instead.
+// `replacement` and `alternatives` are as the team gave them. Show a notice instead.
 pub data Retirement {
   feature: Feature,
   retires_on: Date,
@@ -131,25 +131,25 @@ pub State is saved_state.Stored {
     replacements_stay = retirements.all_new_values(
       before.retirements,
       retirement => (retirement.feature, retirement.replacement),
-      ((_, replacement)) => replacements.retirement_of(retirements, replacement) is none,
+      ((_, replacement)) => not replacements.is_retired(retirements, replacement),
     )
     kept_replacements_stay =
       tx.keeps_rule("a replacement is staying when it's set", replacements_stay)
     proved require kept_replacements_stay
 
     // Otherwise a withdrawal could bring back the old replacement, beside words about another.
-    guidance_is_current = retirements.all_new_values(
+    guidance_has_target = retirements.all_new_values(
       before.retirements,
       retirement => (retirement.guidance, retirement.replacement),
       ((guidance, replacement)) => {
-        guidance.is_empty() or replacements.retirement_of(retirements, replacement) is none
+        guidance.is_empty() or not replacements.is_retired(retirements, replacement)
       },
     )
-    kept_guidance_is_current = tx.keeps_rule(
+    kept_guidance_has_target = tx.keeps_rule(
       "guidance is only written for a replacement that's staying",
-      guidance_is_current,
+      guidance_has_target,
     )
-    proved require kept_guidance_is_current
+    proved require kept_guidance_has_target
 
     // So every chain of replacements ends. Only the tests that break a rule on purpose skip this.
     if not tx.skips_proof {
