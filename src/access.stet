@@ -10,12 +10,19 @@ import server/saved_state { Tx }
 import server/verbs
 import ./state { database, Side }
 
-// A role's rank is its number for the server library. No role includes another.
+// A role's rank is its number for the server library. A higher rank doesn't bring a lower one's
+// rights, so the team can't upload. Only `Staff` depends on their order.
 pub table Role | rank: Int {
   merchant     | 0
   collector    | 1
   team         | 2
 }
+
+// Claims have their own copy of the ranks, so that a slip in the table can't change both the code
+// and what's claimed of it.
+spec fn is_merchant_rank(rank: Int) -> Bool { rank == 0 }
+
+spec fn is_team_rank(rank: Int) -> Bool { rank == 2 }
 
 fn is_merchant_id(id: Str) -> Bool {
   1 <= id.size <= 64 and id.bytes.all(c => c.is_letter() or c.is_digit() or c is '_' | '-')
@@ -78,25 +85,26 @@ pub Collector is verbs.Caller<Text> {
   }
 }
 
-// `State.rules` judges a change by its `tx`, and a proof doesn't know that this is the caller whom
-// the route admitted. So each change begins with this, or with `permit_writing_to`.
-pub fn permit(tx: Tx, role: Role) {
-  claim succeeds == (tx.role == role.rank)
+// The team or the collector, since `HasRole` admits this rank and any above it.
+pub type Staff = verbs.HasRole<Text, lowest_staff_rank>
 
-  if tx.role != role.rank { fail error.forbidden() }
+// A type can't read the table of roles, so a claim keeps this in step with it.
+const lowest_staff_rank = 1
+
+claim every role: Role {
+  (role.rank >= lowest_staff_rank) == (role is :collector | :team)
 }
-
-// The team or the collector.
-pub type Staff = verbs.HasRole<Text, 1>
 
 // Leave to read one merchant's rows.
 pub check Viewer { reader: Reader, pub readonly side: Side }
 
 // A merchant may see their own rows, and the team may see anyone's.
 pub fn viewer_for(caller: SignedIn<Text>, merchant: Str) -> Viewer {
-  claim succeeds == (caller.role == 2 or (caller.role == 0 and caller.id == "merchant:{merchant}"))
+  claim succeeds
+    == (is_team_rank(caller.role)
+      or (is_merchant_rank(caller.role) and caller.id == "merchant:{merchant}"))
   claim if succeeds { result.reader.owner == merchant }
-  claim if succeeds { (result.side is :team) == (caller.role == 2) }
+  claim if succeeds { (result.side is :team) == is_team_rank(caller.role) }
 
   is_own = caller.role == Role.merchant.rank and caller.id == Role.merchant.caller_id(merchant)
   if not is_own and caller.role != Role.team.rank {
@@ -104,13 +112,6 @@ pub fn viewer_for(caller: SignedIn<Text>, merchant: Str) -> Viewer {
   }
 
   Viewer { reader: private_rows.read_as(merchant), side: if is_own { :merchant } else { :team } }
-}
-
-// Only a merchant and the team may write in that merchant's threads.
-pub fn permit_writing_to(tx: Tx, merchant: Str) {
-  claim succeeds == (tx.role == 2 or tx.user_id == "merchant:{merchant}")
-
-  if tx.user_id != Role.merchant.caller_id(merchant) { permit(tx, :team) }
 }
 
 pub fn Viewer.merchant(self) -> Str {
@@ -124,4 +125,28 @@ pub fn Viewer.open<T: Copy>(self, stored: Private<T>) -> read T {
   claim stored.owner == @reader.owner
 
   stored.read(@reader) else panic("that's another merchant's row")
+}
+
+// Whether this change is made for someone in that role.
+pub fn is_by(tx: Tx, role: Role) -> Bool { tx.role == role.rank }
+
+// Only a merchant and the team may write in that merchant's threads.
+pub fn may_write_to(tx: Tx, merchant: Str) -> Bool {
+  claim result == (is_team_rank(tx.role) or tx.user_id == "merchant:{merchant}")
+
+  is_by(tx, :team) or tx.user_id == Role.merchant.caller_id(merchant)
+}
+
+// `State.rules` judges a change by its `tx`, and a proof doesn't know that this is the caller whom
+// the route admitted. So each change begins with this, or with `permit_writing_to`.
+pub fn permit(tx: Tx, role: Role) {
+  claim succeeds == (tx.role == role.rank)
+
+  if not is_by(tx, role) { fail error.forbidden() }
+}
+
+pub fn permit_writing_to(tx: Tx, merchant: Str) {
+  claim succeeds == may_write_to(tx, merchant)
+
+  if not may_write_to(tx, merchant) { fail error.forbidden() }
 }

@@ -1,11 +1,13 @@
 // The stored data, and the rules that every change to it has to follow.
+part rules
+
 import error
 import json { Json }
 import time { Date }
 import server/private_rows { Private }
 import server/saved_state { Tx }
 import server/store
-import ./access { Role }
+import ./access
 import ./day_use { DayUse }
 import ./feature { Feature, FeatureKey }
 import ./replacements
@@ -67,11 +69,6 @@ pub fn Thread.waiting_since(self) -> Moment? {
   if @last_from is :merchant { @first_unanswered_at else @last_sent_at } else { none }
 }
 
-spec fn place_in_queue(threads: Threads, key: (Text, Text)) -> Moment? {
-  stored = try threads.row(key)
-  (try stored.read(private_rows.read_as(stored.owner))).waiting_since()
-}
-
 pub data ThreadIndexes { unanswered: store.Index<Moment> }
 
 pub ThreadIndexes is store.Indexes<(Text, Text), Private<Thread>> {
@@ -116,97 +113,59 @@ pub State is saved_state.Stored {
   // These guard every change, and are proved for every route, including any that's added later.
   fn rules(before: State, after: State, edit tx: Tx) {
     // A new table won't compile until it's listed here.
-    State { retirements, usage, days, keys, threads, messages } = after
+    State { retirements, usage: _, days: _, keys: _, threads, messages: _ } = after
 
-    is_team = tx.role == Role.team.rank
-    team_retires = retirements.all_changes(before.retirements, (_, _, _) => is_team)
-    kept_team_retires = tx.keeps_rule("only the team changes retirements", team_retires)
-    proved require kept_team_retires
+    kept_retirements =
+      tx.keeps_rule("only the team changes retirements", only_team_retires(before, after, tx))
+    proved require kept_retirements
 
-    team_issues_keys = keys.all_changes(before.keys, (_, _, _) => is_team)
-    kept_team_issues_keys = tx.keeps_rule("only the team changes keys", team_issues_keys)
-    proved require kept_team_issues_keys
+    kept_keys =
+      tx.keeps_rule("only the team changes keys", only_team_issues_keys(before, after, tx))
+    proved require kept_keys
 
-    // Giving a retirement another feature counts as setting its replacement.
-    replacements_stay = retirements.all_new_values(
-      before.retirements,
-      retirement => (retirement.feature, retirement.replacement),
-      ((_, replacement)) => not replacements.is_retired(retirements, replacement),
-    )
-    kept_replacements_stay =
-      tx.keeps_rule("a replacement is staying when it's set", replacements_stay)
-    proved require kept_replacements_stay
+    kept_replacements =
+      tx.keeps_rule("a replacement is staying when it's set", new_replacements_stay(before, after))
+    proved require kept_replacements
 
-    // Otherwise a withdrawal could bring back the old replacement, beside words about another.
-    guidance_has_target = retirements.all_new_values(
-      before.retirements,
-      retirement => (retirement.guidance, retirement.replacement),
-      ((guidance, replacement)) => {
-        guidance.is_empty() or not replacements.is_retired(retirements, replacement)
-      },
-    )
-    kept_guidance_has_target = tx.keeps_rule(
+    kept_guidance = tx.keeps_rule(
       "guidance is only written for a replacement that's staying",
-      guidance_has_target,
+      replacements_with_new_guidance_stay(before, after),
     )
-    proved require kept_guidance_has_target
+    proved require kept_guidance
 
-    // So every chain of replacements ends. Only the tests that break a rule on purpose skip this.
+    kept_usage = tx.keeps_rule(
+      "only the collector changes usage, of days that have begun",
+      usage_is_sound(before, after, tx),
+    )
+    proved require kept_usage
+
+    kept_days = tx.keeps_rule(
+      "only the collector completes a day, once it has data and is over",
+      days_are_sound(before, after, tx),
+    )
+    proved require kept_days
+
+    kept_threads = tx.keeps_rule(
+      "only its merchant and the team add to a thread",
+      threads_are_private(before, after, tx),
+    )
+    proved require kept_threads
+
+    kept_messages = tx.keeps_rule(
+      "only its merchant and the team add a message, which then stays",
+      messages_are_private(before, after, tx),
+    )
+    proved require kept_messages
+
+    // These two are only proved, and the tests that break a rule on purpose skip them.
     if not tx.skips_proof {
+      // Every chain of replacements still ends.
       proof replacements.no_circle_forms(before.retirements, retirements)
       proved require if replacements.has_no_circle(before.retirements) {
         replacements.has_no_circle(retirements)
       }
+
+      proved require keeps_places_in_queue(before.threads, threads, tx.now)
     }
-
-    is_collector = tx.role == Role.collector.rank
-    today = time.date(tx.now)
-    usage_is_sound = usage.all_changes(before.usage, ((_, merchant, day), _, row) => {
-      is_collector and day <= today and (row is none or row?.owner == merchant)
-    })
-
-    kept_usage_is_sound =
-      tx.keeps_rule("only the collector changes usage, of days that have begun", usage_is_sound)
-    proved require kept_usage_is_sound
-
-    days_are_sound = days.all_changes(before.days, (day, was, coverage) => {
-      is_collector and (coverage != :complete or (was is not none and day < today))
-    })
-
-    kept_days_are_sound = tx.keeps_rule(
-      "only the collector completes a day, once it has data and is over",
-      days_are_sound,
-    )
-    proved require kept_days_are_sound
-
-    threads_are_private = threads.all_changes(before.threads, ((merchant, _), _, row) => {
-      (is_team or tx.user_id == Role.merchant.caller_id(merchant)) and row?.owner == merchant
-    })
-
-    kept_threads_are_private =
-      tx.keeps_rule("only its merchant and the team add to a thread", threads_are_private)
-    proved require kept_threads_are_private
-
-    // A thread joins the queue at the time of its change, and keeps that place while it waits. A
-    // rule can't open a merchant's row as it runs, so this one is only proved.
-    if not tx.skips_proof {
-      proved require every key: (Text, Text) {
-        if place_in_queue(threads, key) is some(since) {
-          since == (place_in_queue(before.threads, key) else tx.now)
-        }
-      }
-    }
-
-    messages_are_private = messages.all_changes(before.messages, ((merchant, _, _), was, row) => {
-      (is_team or tx.user_id == Role.merchant.caller_id(merchant))
-        and row?.owner == merchant
-        and was is none
-    })
-
-    kept_messages_are_private = tx.keeps_rule(
-      "only its merchant and the team add a message, which then stays",
-      messages_are_private,
-    )
-    proved require kept_messages_are_private
   }
 }

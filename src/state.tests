@@ -1,5 +1,6 @@
 // These tests break each rule in `State.rules` on purpose. The routes never do, so nothing else
 // would notice if a rule were weakened or removed.
+import ./access { Role }
 import ./scenes/requests { feature_named }
 
 const today = Date { year: 2027, month: 3, day: 1 }
