@@ -19,25 +19,18 @@ None.
 13. A field's outlook never goes by a later date than its whole call's.
 
 ## Other rules
-- A gap is every calendar day between two uses, even one with no uploaded data. So a long outage makes items close later.
-- A silence has to beat the longest gap by a week, because months, quarters and working days drift by a few days.
 - `days_in_gaps` goes by an item's real longest gap, even where a short history has that taken as 30 days. A partial day on which the merchant made a use is in none of their gaps.
-- A job that isn't at a month's end isn't waited for if daily calls hid it. Daily calls that stop on 25 March finish on 3 April, before a job on the 15th.
 - A day that the collector has marked complete is silence for every merchant with no rows in it.
 - A use that's reported late counts on the day that it happened, so the order of uploads never matters. It leaves an item finished if the item would have finished had the report come on time.
 - Days are UTC. Counts for today are taken, and reopen an item at once. Those for a later day are refused.
-- An uploaded row is a merchant's whole total for that call and day. It replaces any earlier row, with all its fields, even on a complete day. A count of 0 takes the use back.
 - A batch is refused whole if it's empty, names a merchant's call twice, or has any odd row, such as one with a used field on a call whose count is 0.
-- Usage is kept for every call, retired or not, and is never pruned. So a merchant who stopped long before a retirement was posted gets it as a finished item.
-- Passing a retirement's date changes nothing about its items. An outlook goes by the days that were uploaded, so an item can still be `has_time` after that date if uploads are behind.
-- A report that the store interrupts starts again, so its moment may be some seconds after it was asked for.
+- Usage is kept for every call, retired or not. So a merchant who stopped long before a retirement was posted gets it as a finished item.
 - A feature has one retirement at most, but a call and its fields may each have their own. Retiring a call retires its fields, and retiring a field leaves its call.
 - A replacement that's already being retired is refused. If it's retired later, notices recommend its replacement instead, and so on.
-- A correction that changes the replacement and sends no `guidance` empties the guidance. It's compared with the replacement that was posted or last corrected, and not with one that's recommended in its place.
-- Guidance is withheld for any saved alternative that's being retired, even one that its words don't name, or that goes with this very retirement.
+- Whether a correction changes the replacement, and so empties the guidance, goes by the one that was posted or last corrected, and not by one that's recommended in its place.
+- An alternative that goes with the very retirement that offers it counts as being retired, so it withholds the guidance too.
 - While a replacement is being retired, a correction with `guidance` alone is refused even if the saved text or the new one is empty. So is one that sends that replacement again.
-- Names of calls and fields have up to 200 bytes, and are compared exactly. A row has up to 1,000 fields.
-- No name may have an ASCII control character below the space, or a space at either end. One that the team gives may have no other hidden character either, such as a no-break or zero-width space.
+- The name of a call or a field has 1 to 200 bytes, with no ASCII control character below the space, and no space at either end. One that the team gives may have no other hidden character either, such as a no-break or zero-width space.
 - Feeds and the list of retirements are paged by date, so a retirement whose date is corrected between two pages may be on both or on neither.
 - Merchants aren't registered: any id of up to 64 letters, digits, `_` and `-` may be uploaded or given a key.
 - A thread can only start on an item that's in the merchant's feed when the message arrives. It stays usable if the item finishes or is withdrawn. Posting a withdrawn retirement again starts new threads.
