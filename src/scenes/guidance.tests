@@ -31,7 +31,7 @@ test "a feed doesn't send a merchant to a replacement that has since been retire
   })
 }
 
-test "guidance is withheld if its replacement goes with its call, but not if it just loses a field" {
+test "guidance is withheld if its replacement goes with its call, but not if it loses a field" {
   (replacement, retired, advice): (Str, Str, Advice) = each(
     ("intents.method", "intents", ("orders", "Move on", true)),
     ("intents", "intents.method", ("intents", "Move on", false)),

@@ -262,7 +262,7 @@ test "31 silent days in a row finish a call that was seen once, when there are 3
 }
 
 // README.md gives this as a limit.
-test "a job on each last Friday is finished a day before it ends a five-week gap" {
+test "a job on each last Friday is finished a day before its run, if that's five weeks on" {
   with_retirement_on_1_may(path => {
     upload_days("2026-01-01", "2026-05-27")
     for day in ["2026-01-30", "2026-02-27", "2026-03-27", "2026-04-24"] {
