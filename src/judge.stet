@@ -29,6 +29,14 @@ pub fn Standing.status(self) -> Status { @assessment().status }
 
 pub fn Standing.outlook(self) -> Outlook { @forecast().outlook }
 
+// Claims read a Standing through those methods, as the code does, so this ties them to what's sent.
+claim every standing: Standing {
+  standing.assessment() == standing.flat_assessment.value
+    and standing.forecast() == standing.flat_forecast.value
+    and standing.status() == standing.assessment().status
+    and standing.outlook() == standing.forecast().outlook
+}
+
 // The merchant has used the feature, and this is what `assess` and `predict` say of all their days
 // of use, all the complete days and the day that the feature is gone.
 pub spec fn is_judged(
