@@ -33,8 +33,10 @@ pub fn DayUse.new(count: Count, fields: Map<Name, Count>) -> DayUse {
   names = fields.keys()
   packed_names = names.join("\n")
 
-  // Packing is safe only because a Name has no newline, so the lines split into the same names.
+  // Packing is safe only because a Name has no newline.
   prove every name in names { not name.bytes.has('\n') }
+
+  // So the lines split back into the same names.
   prove if names.size > 0 {
     packed_names.bytes.parts('\n') == names.map(name => name.bytes)
   }

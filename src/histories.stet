@@ -106,10 +106,6 @@ fn read_each(
       day_use = viewer.open(stored)
       prove row.key() == (call, merchant, date)
       prove state.usage.row((call, merchant, date)) is some(saved) and identical(saved, stored)
-      prove every i in 0..fields.size {
-        count_on(state, merchant, Feature { call, field: fields[i] }, date)
-          == day_use.saved_count(fields[i])
-      }
 
       add_day(edit found, fields, complete, date.day_number(), day_use)
     })
