@@ -203,7 +203,9 @@ The service doesn't read the words of guidance, so it can't tell if they name so
 | One item | Three years, with 100 fields a row, or with 1,000 | 0.03 s, or 0.4 s |
 | One item | Three years, with 1,000 fields whose names are the longest allowed | 2 s |
 
-With those 2.2 million rows, uploads took about 110,000 rows a second, and the server stayed under 150 MB. Rows of up to 32 fields are now saved in a packed form that's quicker to read. Those that an older build saved stay slower until they're uploaded again.
+Times depend on the machine. On a slower day, the report on 50,000 merchants took 12 to 23 s, and once almost 30 s.
+
+With the 2.2 million rows, uploads took about 110,000 rows a second, and the server stayed under 150 MB. Rows of up to 32 fields are now saved in a packed form that's quicker to read. Those that an older build saved stay slower until they're uploaded again.
 
 **A busy call will outgrow its report.** A report's time grows with all the rows that were ever uploaded for the call, even if just a field is retired, and usage is never pruned. One that needs over 30 s or 256 MiB fails with a 5xx, and never gives part. Uploads go on meanwhile. Three years for 50,000 merchants ran out of time before rows were packed, so don't count on that size now. With short histories a report covered 200,000 merchants, but not a million.
 
